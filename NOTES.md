@@ -1,0 +1,28 @@
+# Notes
+
+## Open questions about the spec
+SPEC.md is a short brief. These are the answers that the program gives today.
+
+- **What is drift?** Points for the changes since a rehearsal: for each percent of growth, each new
+  feature and each unit of an upgrade's size. The oversight office sets the weights and the limit.
+  The numbers that apply until it does are our own.
+- **Growth is a percentage of what?** Of the records that the rehearsal moved. So a rehearsal on a
+  small sample counts, but goes stale sooner. Should there be a smallest sample?
+- **Do deletions offset growth?** Yes, or +100 and -40 wouldn't equal +60. So a deletion can make
+  stale evidence current again. It never offsets a new feature or an upgrade.
+- **How long does leaving take?** The sum of all steps, run one after another and around the clock.
+  Working hours, parallel runs and a safety margin aren't counted.
+- **Does "proven" include fitting the notice period?** No. The report gives the two answers apart.
+- **Can a wrong entry be withdrawn?** No, since a department could then hide a failure. Should the
+  office be able to?
+
+## Rules that must always hold
+1. An exit is called proven only when every feature in use has current evidence for both export and
+   import.
+2. Once a rehearsal has failed, no earlier success of that step counts, whichever was logged first.
+3. Many small changes add up to exactly the same drift as one equal large change.
+4. Evidence that is older, or has drifted further, than the office's policy allows is never current.
+5. We're never told that leaving fits the notice period if, at today's volume, it doesn't.
+6. What we've logged is never lost, edited or counted twice.
+7. Only our department's members write its records, only they and the office read them, and only
+   the office sets the policy.
