@@ -1,0 +1,180 @@
+// The evidence for one step of an exit, which is the export or the import of one feature's data.
+import ./drift { Baseline, Change, MovedRecords, divide_up, drift_since, exact_drift, max_records }
+import ./policy { Policy }
+
+pub const seconds_per_day = 86_400
+
+pub type Records = Int where 0 <= it <= max_records
+pub type Seconds = Int where 1 <= it <= 1_000_000_000
+pub type Direction = export | import
+pub data Measurement { records: MovedRecords, seconds: Seconds }
+pub type Outcome = passed(Measurement) | failed
+pub data Rehearsal { at: Moment, direction: Direction, outcome: Outcome }
+
+// All that's known of a feature that's in use. `records` is today's volume. The lists are in the
+// order that they were logged, which needn't be the order in which things happened.
+pub data FeatureHistory {
+  id: Text,
+  name: Text,
+  records: Records,
+  rehearsals: List<Rehearsal> = [],
+  changes: List<Change> = [],
+}
+
+// What a passed rehearsal is worth today.
+pub data Evidence {
+  rehearsed_at: Moment,
+  measured: Measurement,
+  expires_at: Moment,
+  drift: i128,
+  is_too_old: Bool,
+  has_drifted: Bool,
+  scaled_seconds: i128,
+}
+
+pub type Standing = never_rehearsed | failed(Moment) | passed(Evidence)
+
+pub fn Standing.is_current(self) -> Bool {
+  self is :passed(evidence) and not evidence.is_too_old and not evidence.has_drifted
+}
+
+// Says that no rehearsal of the step came later, and that none failed at the same moment as a pass.
+pub spec fn is_last_word(rehearsal: Rehearsal, rehearsals: [Rehearsal]) -> Bool {
+  every other in rehearsals {
+    if other.direction == rehearsal.direction {
+      other.at < rehearsal.at
+        or (other.at == rehearsal.at
+          and (rehearsal.outcome is :failed or other.outcome is :passed(_)))
+    }
+  }
+}
+
+// Of two passes at the same moment, the one that was logged later counts, as a correction.
+fn Rehearsal.replaces(self, logged_earlier: Rehearsal) -> Bool {
+  @at > logged_earlier.at or (@at == logged_earlier.at and logged_earlier.outcome is :passed(_))
+}
+
+fn latest(rehearsals: [Rehearsal], direction: Direction) -> Rehearsal? {
+  claim (result is none) == every rehearsal in rehearsals { rehearsal.direction != direction }
+  claim if result is some(found) {
+    rehearsals.has(found) and found.direction == direction and is_last_word(found, rehearsals)
+  }
+
+  var found: Rehearsal? = none
+  for rehearsal in rehearsals {
+    if rehearsal.direction != direction { continue }
+    if found is some(earlier) and not rehearsal.replaces(earlier) { continue }
+    found = rehearsal
+  }
+
+  found
+}
+
+// Returns how long `records` would take at the measured rate. It's rounded up to a whole second.
+fn scale(measured: Measurement, records: Records) -> i128 {
+  claim (result - 1) * measured.records < measured.seconds * records <= result * measured.records
+
+  divide_up(i128(measured.seconds) * records, measured.records)
+}
+
+pub spec fn is_within_age(policy: Policy, at: Moment, now: Moment) -> Bool {
+  now.micros() - at.micros() <= policy.max_age_days * 86_400 * 1_000_000
+}
+
+pub spec fn is_within_drift(policy: Policy, baseline: Baseline, changes: [Change]) -> Bool {
+  exact_drift(policy, baseline, changes) <= policy.max_drift * baseline.records
+}
+
+fn weigh(
+  policy: Policy,
+  feature: FeatureHistory,
+  shared: [Change],
+  at: Moment,
+  measured: Measurement,
+  now: Moment,
+) -> Evidence {
+  claim result.is_too_old == not is_within_age(policy, at, now)
+  claim result.has_drifted == not is_within_drift(
+    policy,
+    Baseline { at, records: measured.records },
+    feature.changes + shared,
+  )
+
+  max_age = 24h * policy.max_age_days
+  drift = drift_since(policy, Baseline { at, records: measured.records }, feature.changes, shared)
+  Evidence {
+    rehearsed_at: at,
+    measured,
+    expires_at: at + max_age,
+    drift,
+    is_too_old: now - at > max_age,
+    has_drifted: drift > policy.max_drift,
+    scaled_seconds: scale(measured, feature.records),
+  }
+}
+
+// Says that the step has a passed rehearsal which nothing has overridden and the policy accepts.
+pub spec fn has_current_evidence(
+  policy: Policy,
+  feature: FeatureHistory,
+  shared: [Change],
+  direction: Direction,
+  now: Moment,
+) -> Bool {
+  any rehearsal in feature.rehearsals {
+    rehearsal.direction == direction
+      and rehearsal.outcome is :passed(measured)
+      and is_last_word(rehearsal, feature.rehearsals)
+      and is_within_age(policy, rehearsal.at, now)
+      and is_within_drift(
+        policy,
+        Baseline { at: rehearsal.at, records: measured.records },
+        feature.changes + shared,
+      )
+  }
+}
+
+// `shared` has the changes that concern every feature of the contract.
+pub fn standing_of(
+  policy: Policy,
+  feature: FeatureHistory,
+  shared: [Change],
+  direction: Direction,
+  now: Moment,
+) -> Standing {
+  claim if result.is_current() {
+    has_current_evidence(policy, feature, shared, direction, now)
+  }
+
+  // No success counts, even as a measurement, if the step has failed since.
+  claim if result is :passed(evidence) {
+    every other in feature.rehearsals {
+      if other.direction == direction and other.outcome is :failed {
+        other.at < evidence.rehearsed_at
+      }
+    }
+  }
+
+  // The step's latest rehearsal decides, and the policy is applied exactly.
+  claim match latest(feature.rehearsals, direction) {
+    none => result is :never_rehearsed
+    some(Rehearsal { at, outcome: :failed, .. }) => result == :failed(at)
+    some(Rehearsal { at, outcome: :passed(measured), .. }) => result is :passed(evidence)
+      and evidence.rehearsed_at == at
+      and evidence.measured == measured
+      and evidence.scaled_seconds == scale(measured, feature.records)
+      and result.is_current()
+        == (is_within_age(policy, at, now)
+          and is_within_drift(
+            policy,
+            Baseline { at, records: measured.records },
+            feature.changes + shared,
+          ))
+  }
+
+  rehearsal = latest(feature.rehearsals, direction) else return :never_rehearsed
+  match rehearsal.outcome {
+    :failed => :failed(rehearsal.at)
+    :passed(measured) => :passed(weigh(policy, feature, shared, rehearsal.at, measured, now))
+  }
+}
