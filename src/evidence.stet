@@ -2,8 +2,6 @@
 import ./drift { Baseline, Change, MovedRecords, divide_up, drift_since, exact_drift, max_records }
 import ./policy { Policy }
 
-pub const seconds_per_day = 86_400
-
 pub type Records = Int where 0 <= it <= max_records
 pub type Seconds = Int where 1 <= it <= 1_000_000_000
 pub type Direction = export | import
