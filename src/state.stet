@@ -10,8 +10,19 @@ pub type Name = Text
 
 pub data Department { name: Name }
 
-pub type State { pub departments: store.Table<Text, Department> = store.Table() }
+// An account's membership of a department. `name` is the account's, which never changes.
+pub data Seat { name: Text }
+
+pub type State {
+  pub departments: store.Table<Text, Department> = store.Table(),
+  pub seats: store.Table<(Text, Text), Seat> = store.Table(),  // by department and account
+}
+
 pub State is store.Tables
+
+pub fn State.has_seat(self, department: Str, account: Str) -> Bool {
+  @seats.has((department, account))
+}
 
 pub const database = saved_state.Database<State>.new()
 
@@ -19,10 +30,11 @@ pub State is saved_state.Stored {
   keeps_members = true
 
   fn rules(before: State, after: State, edit tx: Tx) {
-    State { departments } = after  // A new table won't compile until it's listed here.
+    State { departments, seats } = after  // A new table won't compile until it's listed here.
     is_office = tx.role >= office_role
 
     by_office = departments.all_changes(before.departments, (_, _, _) => is_office)
-    tx.guard_rule("only the office changes departments", by_office)
+      and seats.all_changes(before.seats, (_, _, _) => is_office)
+    tx.guard_rule("only the office changes departments and their members", by_office)
   }
 }

@@ -16,3 +16,9 @@ test "only the office changes departments" {
   allowed = is_allowed(who, state => state.departments.put("tax", Department { name: "Tax" }))
   expect allowed == (who == "office")
 }
+
+test "only the office gives out seats" {
+  who = each("office", "ann")
+  allowed = is_allowed(who, state => state.seats.put(("tax", "bo"), Seat { name: "bo" }))
+  expect allowed == (who == "office")
+}
