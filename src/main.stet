@@ -10,11 +10,13 @@ import server/members
 import server/saved_state
 import ./accounts
 import ./departments
+import ./oversight
 import ./state { database, office_role }
 
 fn add_routes(edit router: http.Router<Text>) {
   accounts.add_routes(edit router)
   departments.add_routes(edit router)
+  oversight.add_routes(edit router)
   router.health("/healthz", () => true)
 }
 

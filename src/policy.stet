@@ -1,10 +1,11 @@
 // The oversight office's policy, which says how fast evidence goes stale.
+import json { Json }
 
 pub type Days = Int where 1 <= it <= 36_500
 pub type Points = Int where 0 <= it <= 1_000_000
 
 // Evidence is current up to and including both limits.
-pub data Policy {
+pub data Policy is Json {
   max_age_days: Days,
   max_drift: Points,
   points_per_growth_percent: Points,

@@ -22,3 +22,8 @@ test "only the office gives out seats" {
   allowed = is_allowed(who, state => state.seats.put(("tax", "bo"), Seat { name: "bo" }))
   expect allowed == (who == "office")
 }
+
+test "only the office sets the policy" {
+  who = each("office", "ann")
+  expect is_allowed(who, state => { state.policy.max_drift += 1 }) == (who == "office")
+}
