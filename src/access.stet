@@ -1,10 +1,48 @@
 // Who may do what. A department's members read and write its records, and the office reads those of
-// every department.
+// every department. Anyone else gets 404, as if the records didn't exist.
+import error
 import server/http { SignedIn }
+import server/private_rows { Private, Reader }
+import server/saved_state { Tx }
 import ./state { office_role, State }
+
+// The right to look inside one department's rows.
+pub check Viewer { reader: Reader }
 
 pub fn may_read(state: State, caller: SignedIn<Text>, department: Str) -> Bool {
   claim result == (caller.role >= office_role or state.seats.has((department, caller.id)))
 
   caller.role >= office_role or state.has_seat(department, caller.id)
+}
+
+pub fn viewer_for(state: State, caller: SignedIn<Text>, department: Str) -> Viewer {
+  claim if succeeds { may_read(state, caller, result.reader.owner) }
+
+  if not (state.departments.has(department) and may_read(state, caller, department)) {
+    fail error.not_found()
+  }
+
+  Viewer { reader: private_rows.read_as(department) }
+}
+
+// The same for a change, which only a member may make.
+pub fn writer_for(state: State, tx: Tx, department: Str) -> Viewer {
+  claim if succeeds { state.seats.has((result.reader.owner, tx.user_id)) }
+
+  if tx.role >= office_role {
+    fail error.forbidden("Only a department writes its own records.")
+  }
+
+  if not state.has_seat(department, tx.user_id) { fail error.not_found() }
+  Viewer { reader: private_rows.read_as(department) }
+}
+
+pub fn contract_viewer(state: State, caller: SignedIn<Text>, contract: Str) -> Viewer {
+  viewer_for(state, caller, error.found(state.contracts.get(contract)).owner)
+}
+
+pub fn Viewer.department(self) -> Str { @reader.owner }
+
+pub fn Viewer.open<T: Copy + Owned>(self, stored: Private<T>) -> T {
+  stored.read(@reader) else panic("the row belongs to another department")
 }

@@ -1,6 +1,9 @@
 // Tests of the whole server.
+import server/access_test { Customer }
+import server/request_search
 import server/scenarios { anonymous }
-import ./scene { log_in, new_team, sign_up, with_server }
+import server/two_worlds
+import ./scene { log_in, new_contract, new_team, sign_up, with_server }
 
 with scenarios
 
@@ -41,5 +44,43 @@ test "a seat needs a department, and an account that isn't the office's" {
     expect team.office.put("{team.path}/members/{office_id}", "").status() == 409
     expect team.office.put("{team.path}/members/nobody", "").status() == 404
     expect team.office.put("/departments/nowhere/members/{sign_up("bo").1}", "").status() == 404
+  })
+}
+
+// The next three tests find each route by themselves. This shows them a working request for those
+// that they can't make up.
+fn set_up_department(name: Str) -> Customer {
+  team = new_team(name)
+  _ = new_contract(team)
+
+  (leaver, id) = sign_up("{name}2")
+  seat = "{team.path}/members/{id}"
+  expect team.office.put(seat, "").status() == 204
+  Customer {
+    people: [team.member],
+    staff: [team.office],
+    staff_only: ["PUT /policy", "POST /departments", "/departments/:department/members/*"],
+    refused: [(team.office, "POST PUT /contracts/* /departments/:department/contracts")],
+    leavers: [(leaver, team.office.new_request("DELETE", seat, ""))],
+  }
+}
+
+test "each route keeps departments apart" {
+  set_time_limit(5m)
+  access_test.run(with_server, set_up_department, [:shared("GET /policy")])
+}
+
+test "no sequence of requests breaks a rule or panics" (seed: request_search.Seed) {
+  request_search.run(with_server, seed, set_up_department)
+}
+
+test "nobody outside a department can tell that it has a contract" {
+  two_worlds.run(with_server, worlds => {
+    (ann, bo) = (new_team("ann"), new_team("bo"))
+    _ = worlds.secretly(
+      owner: ann.member,
+      outsiders: [bo.member, anonymous()],
+      () => ann.member.post("{ann.path}/contracts", `{"supplier":"Acme","notice_days":30}`),
+    )
   })
 }

@@ -1,5 +1,6 @@
 // What the tests of the routes share. They run the real server on a simulated network, disk and
 // clock.
+import json
 import server/scenarios { TestClient, anonymous, as_user }
 import ./main
 
@@ -23,7 +24,7 @@ pub fn sign_up(name: Str) -> (TestClient, Text) {
 }
 
 // A department with one member. `path` is the department's, and `seat` is the membership's.
-pub data Team { office: TestClient, member: TestClient, path: Text, seat: Text }
+pub data Team { name: Text, office: TestClient, member: TestClient, path: Text, seat: Text }
 
 pub fn new_team(name: Str) -> Team {
   office = log_in("office")
@@ -32,5 +33,11 @@ pub fn new_team(name: Str) -> Team {
   (member, id) = sign_up(name)
   seat = "{path}/members/{id}"
   expect office.put(seat, "").status() == 204
-  Team { office, member, path, seat }
+  Team { name, office, member, path, seat }
+}
+
+// Returns the path of a new contract.
+pub fn new_contract(team: Team, notice_days: Int = 30) -> Text {
+  body = json.object().put("supplier", "{team.name}'s supplier").put("notice_days", notice_days)
+  "/contracts/{team.member.post("{team.path}/contracts", body.finish()).text_at("id")}"
 }

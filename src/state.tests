@@ -1,9 +1,22 @@
 // These tests break each rule in `State.rules` on purpose. The routes never do, so nothing else
 // would notice if a rule were weakened or removed.
 
+fn contract_of(department: Str) -> Private<Contract> {
+  Private(department, Contract { supplier: "Acme", notice_days: 30 })
+}
+
+// Ann is in the tax department, which has the contract "acme", and Bo is in the police.
+fn sample_state() -> State {
+  var state = State {}
+  state.seats.put(("tax", "ann"), Seat { name: "ann" })
+  state.seats.put(("police", "bo"), Seat { name: "bo" })
+  state.contracts.put("acme", contract_of("tax"))
+  state
+}
+
 // Returns whether the rules let this account make the edit. Only "office" has the office's role.
 fn is_allowed(user_id: Str, make_edit: fn(edit State)) -> Bool {
-  before = State {}
+  before = sample_state()
   role = if user_id == "office" { office_role } else { 0 }
   var after = copy before, tx = saved_state.fake_tx(user_id, Moment.epoch(), role)
   make_edit(edit after)
@@ -26,4 +39,18 @@ test "only the office gives out seats" {
 test "only the office sets the policy" {
   who = each("office", "ann")
   expect is_allowed(who, state => { state.policy.max_drift += 1 }) == (who == "office")
+}
+
+test "a contract stays with its department, and only its members change it" {
+  who = each("office", "ann", "bo")
+  expect is_allowed(who, state => state.contracts.put("new", contract_of("tax"))) == (who == "ann")
+  expect not is_allowed(who, state => state.contracts.put("acme", contract_of("police")))
+  expect not is_allowed(who, state => state.contracts.remove("acme"))
+}
+
+test "a department has at most 1,000 contracts" {
+  total = each(1_000, 1_001)
+  allowed =
+    is_allowed("ann", state => for i in 1..total { state.contracts.put("{i}", contract_of("tax")) })
+  expect allowed == (total == 1_000)
 }
