@@ -41,6 +41,10 @@ pub fn contract_viewer(state: State, caller: SignedIn<Text>, contract: Str) -> V
   viewer_for(state, caller, error.found(state.contracts.get(contract)).owner)
 }
 
+pub fn contract_writer(state: State, tx: Tx, contract: Str) -> Viewer {
+  writer_for(state, tx, error.found(state.contracts.get(contract)).owner)
+}
+
 pub fn Viewer.department(self) -> Str { @reader.owner }
 
 pub fn Viewer.open<T: Copy + Owned>(self, stored: Private<T>) -> T {

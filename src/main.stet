@@ -13,6 +13,8 @@ import ./access
 import ./accounts
 import ./contracts
 import ./departments
+import ./features
+import ./logbook
 import ./oversight
 import ./state { database, office_role }
 
@@ -24,6 +26,8 @@ fn add_routes(edit router: http.Router<Text>) {
   departments.add_routes(edit router)
   oversight.add_routes(edit router)
   contracts.add_routes(edit router)
+  features.add_routes(edit router)
+  logbook.add_routes(edit router)
   router.health("/healthz", () => true)
 }
 

@@ -3,7 +3,7 @@ import server/access_test { Customer }
 import server/request_search
 import server/scenarios { anonymous }
 import server/two_worlds
-import ./scene { log_in, new_contract, new_team, sign_up, with_server }
+import ./scene { new_feature, dated, log_in, new_contract, new_team, sign_up, with_server }
 
 with scenarios
 
@@ -51,7 +51,11 @@ test "a seat needs a department, and an account that isn't the office's" {
 // that they can't make up.
 fn set_up_department(name: Str) -> Customer {
   team = new_team(name)
-  _ = new_contract(team)
+  contract = new_contract(team)
+  _ = new_feature(team, contract, "{name}'s mail", 1_000)
+  fax = new_feature(team, contract, "{name}'s fax", 10)
+  expect team.member.post("{fax}/retirement", dated(-9).put("note", "by {name}").finish()).status()
+    == 201
 
   (leaver, id) = sign_up("{name}2")
   seat = "{team.path}/members/{id}"

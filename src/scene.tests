@@ -1,6 +1,7 @@
 // What the tests of the routes share. They run the real server on a simulated network, disk and
 // clock.
 import json
+import time
 import server/scenarios { TestClient, anonymous, as_user }
 import ./main
 
@@ -40,4 +41,18 @@ pub fn new_team(name: Str) -> Team {
 pub fn new_contract(team: Team, notice_days: Int = 30) -> Text {
   body = json.object().put("supplier", "{team.name}'s supplier").put("notice_days", notice_days)
   "/contracts/{team.member.post("{team.path}/contracts", body.finish()).text_at("id")}"
+}
+
+// Returns the start of a day. Scenes begin during day 0, so the days before it are negative.
+pub fn start_of(day: Int) -> Moment {
+  (time.parse("2027-03-01T00:00:00Z") else panic("that's a time")) + 24h * day
+}
+
+// Begins the body of an entry.
+pub fn dated(day: Int) -> json.Writer { json.object().put("at", "{start_of(day)}") }
+
+// Returns the path of a new feature.
+pub fn new_feature(team: Team, contract: Str, name: Str, records: Int, day: Int = -1_000) -> Text {
+  body = dated(day).put("name", name).put("records", records).finish()
+  "{contract}/features/{team.member.post("{contract}/features", body).text_at("id")}"
 }

@@ -2,12 +2,16 @@
 import server/private_rows { Private }
 import server/saved_state { Tx }
 import server/store
+import ./entry { Entry }
+import ./evidence { Records }
 import ./policy { Days, initial_policy, Policy }
 
 // The role of the oversight office's accounts. All other accounts have role 0.
 pub const office_role = 1
 
 const max_contracts_per_department = 1_000
+const max_features_per_contract = 500
+const max_entries_per_contract = 100_000
 
 pub type Name = Text
   where it.size <= 200, "can have at most 200 bytes", not it.is_blank(), "can't be blank"
@@ -24,6 +28,9 @@ pub ContractIndexes is store.Indexes<Text, Private<Contract>> {
   fn add_keys(edit self, _id: Text, contract: Private<Contract>) { @department.add(contract.owner) }
 }
 
+// Where the log has left a feature. `records` is today's volume.
+pub data Feature { name: Name, records: Records, adopted_at: Moment, is_retired: Bool = false }
+
 // The owner of a `Private` row is a department.
 pub type State {
   pub policy: Policy = initial_policy,
@@ -31,12 +38,24 @@ pub type State {
   pub seats: store.Table<(Text, Text), Seat> = store.Table(),  // by department and account
   pub contracts: store.Table<Text, Private<Contract>, store.InMemory, ContractIndexes> =
     store.Table(),
+
+  // These two are keyed by contract and id, and ids are in the order that they were made.
+  pub features: store.Table<(Text, Text), Private<Feature>> = store.Table(),
+  pub log: store.Table<(Text, Text), Private<Entry>> = store.Table(),
 }
 
 pub State is store.Tables
 
 pub fn State.has_seat(self, department: Str, account: Str) -> Bool {
   @seats.has((department, account))
+}
+
+// Says whether `account` may save this row under `contract`. None is a removal, which nobody may
+// make.
+fn State.may_save<T>(self, account: Str, contract: Str, row: Private<T>?) -> Bool {
+  row is some(saved)
+    and @contracts.get(contract)?.owner == saved.owner
+    and @has_seat(saved.owner, account)
 }
 
 pub const database = saved_state.Database<State>.new()
@@ -46,7 +65,7 @@ pub State is saved_state.Stored {
 
   fn rules(before: State, after: State, edit tx: Tx) {
     // A new table won't compile until it's listed here.
-    State { policy, departments, seats, contracts } = after
+    State { policy, departments, seats, contracts, features, log } = after
     is_office = tx.role >= office_role
     tx.guard_rule("only the office sets the policy", is_office or policy == before.policy)
 
@@ -74,6 +93,28 @@ pub State is saved_state.Stored {
       "a department has a quota of contracts",
       within_quota,
       message: "The department has too many contracts.",
+    )
+
+    own_records = features.all_changes(
+      before.features,
+      ((contract, _), _, row) => before.may_save(tx.user_id, contract, row),
+    )
+      and log.all_changes(
+        before.log,
+        ((contract, _), _, row) => before.may_save(tx.user_id, contract, row),
+      )
+    tx.guard_rule("only members write a contract's features and log", own_records)
+    tx.guard_rule("an entry is never edited or removed", log.all_old_rows(before.log, _ => false))
+
+    has_room = log.all_changes(before.log, ((contract, _), _, _) => {
+      log.count_under(contract) <= max_entries_per_contract
+        and features.count_under(contract) <= max_features_per_contract
+    })
+
+    tx.guard_rule(
+      "a contract has a quota of features and entries",
+      has_room,
+      message: "The contract has too many features or log entries.",
     )
   }
 }

@@ -1,0 +1,107 @@
+// The routes for the features that a department uses under a contract, such as mail or a calendar.
+import error
+import json { Json }
+import unicode
+import server/http { Created, Reply, Request, Response, SignedIn }
+import server/private_rows { Private }
+import server/verbs { Verbs }
+import ./access { Viewer }
+import ./entry { Adoption, Event, Note, Retirement }
+import ./evidence { Records }
+import ./logbook { bad_field }
+import ./paging { Page, Wanted }
+import ./state { database, Feature, Name, State }
+
+pub fn add_routes(edit router: http.Router<Text>) {
+  router.write("POST /contracts/:contract/features", adopt)
+  router.read("GET /contracts/:contract/features", list)
+  router.write("POST /contracts/:contract/features/:feature/retirement", retire)
+}
+
+data NewFeature is Json { name: Name, records: Records, at: Moment, note: Note = "" }
+data NewRetirement is Json { at: Moment, note: Note = "" }
+
+data FeatureView is Json {
+  id: Text,
+  name: Text,
+  records: Int,
+  adopted_at: Moment,
+  is_retired: Bool,
+}
+
+fn view_of(id: Str, feature: Feature) -> FeatureView {
+  Feature { name, records, adopted_at, is_retired } = feature
+  FeatureView { id, name, records, adopted_at, is_retired }
+}
+
+// Returns the feature, if it can take an entry that's dated `at`.
+pub fn in_use_at(state: State, writer: Viewer, contract: Str, id: Str, at: Moment) -> Feature {
+  feature = writer.open(error.found(state.features.get((contract, id))))
+  if feature.is_retired {
+    fail error.conflict("The feature has been retired.", code: "retired")
+  }
+
+  if at <= feature.adopted_at {
+    fail bad_field("at", "has to be after the feature came into use")
+  }
+
+  feature
+}
+
+fn is_name_in_use(state: State, viewer: Viewer, contract: Str, name: Str) -> Bool {
+  key = unicode.name_key(name)
+  for row in state.features.all().under(contract) {
+    other = viewer.open(row.value())
+    if not other.is_retired and unicode.name_key(other.name) == key { return true }
+  }
+
+  false
+}
+
+fn adopt(caller: SignedIn<Text>, request: Request, contract: Str, new: NewFeature) -> Response {
+  database.write(request, caller, (state, tx) => {
+    writer = access.contract_writer(state, tx, contract)
+    if is_name_in_use(state, writer, contract, new.name) {
+      fail error.conflict("A feature with that name is in use.", code: "taken")
+    }
+
+    id = tx.new_id()
+    adoption = Adoption { feature: id, records: new.records }
+    _ = logbook.append(edit state, edit tx, writer, contract, new.at, :adoption(adoption), new.note)
+    feature = Feature { name: new.name, records: new.records, adopted_at: new.at }
+    state.features.insert((contract, id), Private(writer.department(), feature))
+    Created(view_of(id, feature)).respond()
+  })
+}
+
+fn retire(
+  caller: SignedIn<Text>,
+  request: Request,
+  contract: Str,
+  feature: Str,
+  new: NewRetirement,
+) -> Response {
+  database.write(request, caller, (state, tx) => {
+    writer = access.contract_writer(state, tx, contract)
+    retired = Feature { ..in_use_at(state, writer, contract, feature, new.at), is_retired: true }
+    state.features.put((contract, feature), Private(writer.department(), retired))
+    event = Event.retirement(Retirement { feature })
+    Created(logbook.append(edit state, edit tx, writer, contract, new.at, event, new.note))
+      .respond()
+  })
+}
+
+fn list(
+  caller: SignedIn<Text>,
+  request: Request,
+  contract: Str,
+  wanted: Wanted,
+) -> Page<FeatureView> {
+  database.read(request, state => {
+    viewer = access.contract_viewer(state, caller, contract)
+    rows = state.features.all().under(contract)
+    page =
+      rows.page(wanted.from, wanted.limit, ((_, id), stored) => view_of(id, viewer.open(stored)))
+    Page { items: page.items, next: page.next }
+  })
+}

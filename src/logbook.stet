@@ -1,0 +1,69 @@
+// Adding to a contract's log, and reading it.
+import error
+import json { Json }
+import server/http { Request, SignedIn }
+import server/private_rows { Private }
+import server/saved_state { Tx }
+import server/verbs { Verbs }
+import ./access { Viewer }
+import ./entry { Entry, Event, Note }
+import ./paging { Page, Wanted }
+import ./state { database, State }
+
+pub fn add_routes(edit router: http.Router<Text>) {
+  router.read("GET /contracts/:contract/log", list)
+}
+
+pub data EntryView is Json {
+  id: Text,
+  at: Moment,
+  event: Event,
+  note: Text,
+  logged_at: Moment,
+  logged_by: Text,
+}
+
+fn view_of(id: Str, stored: Entry) -> EntryView {
+  Entry { at, event, note, logged_at, logged_by } = stored
+  EntryView { id, at, event, note, logged_at, logged_by }
+}
+
+pub fn bad_field(field: Str, reason: error.Sentence) -> error.Error {
+  error.with_field(error.bad_request(reason), field)
+}
+
+pub fn append(
+  edit state: State,
+  edit tx: Tx,
+  writer: Viewer,
+  contract: Str,
+  at: Moment,
+  event: Event,
+  note: Note,
+) -> EntryView {
+  // A pass that was dated ahead would outlive the policy, and outrank every failure until then.
+  claim if succeeds { at <= tx.now }
+
+  if at > tx.now { fail bad_field("at", "can't be in the future") }
+  if at < Moment.epoch() { fail bad_field("at", "can't be before 1970") }
+
+  id = tx.new_id()
+  added = Entry { at, event, note, logged_at: tx.now, logged_by: tx.user_id }
+  state.log.insert((contract, id), Private(writer.department(), added))
+  view_of(id, added)
+}
+
+fn list(
+  caller: SignedIn<Text>,
+  request: Request,
+  contract: Str,
+  wanted: Wanted,
+) -> Page<EntryView> {
+  database.read(request, state => {
+    viewer = access.contract_viewer(state, caller, contract)
+    rows = state.log.all().under(contract)
+    page =
+      rows.page(wanted.from, wanted.limit, ((_, id), stored) => view_of(id, viewer.open(stored)))
+    Page { items: page.items, next: page.next }
+  })
+}
