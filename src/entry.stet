@@ -1,15 +1,23 @@
 // The entries of a contract's log. Each says what happened and when, and is never changed.
 import json { Json }
-import ./evidence { Records }
+import ./drift { MovedRecords }
+import ./evidence { Direction, Records, Seconds }
 
 pub type Note = Text where it.size <= 2_000
 
 // Each `feature` is a feature's id.
-pub type Event = adoption(Adoption) | retirement(Retirement)
+pub type Event =
+  | adoption(Adoption)
+  | retirement(Retirement)
+  | rehearsal_passed(Pass)
+  | rehearsal_failed(Failure)
+
 pub Event is Json { tag = :member("type") }
 
 pub data Adoption { feature: Text, records: Records }
 pub data Retirement { feature: Text }
+pub data Pass { feature: Text, direction: Direction, records: MovedRecords, seconds: Seconds }
+pub data Failure { feature: Text, direction: Direction }
 
 // `at` is when it happened, which may be long before it was logged. `logged_by` is an account's id.
 pub data Entry { at: Moment, event: Event, note: Note, logged_at: Moment, logged_by: Text }

@@ -1,5 +1,5 @@
 import server/scenarios
-import ./scene { new_feature, dated, new_contract, new_team, with_server }
+import ./scene { dated, new_contract, new_feature, new_team, with_server }
 
 with scenarios
 

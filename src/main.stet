@@ -16,6 +16,7 @@ import ./departments
 import ./features
 import ./logbook
 import ./oversight
+import ./rehearsals
 import ./state { database, office_role }
 
 // A department's rows can only be opened through these two, whose claims say for whom.
@@ -27,6 +28,7 @@ fn add_routes(edit router: http.Router<Text>) {
   oversight.add_routes(edit router)
   contracts.add_routes(edit router)
   features.add_routes(edit router)
+  rehearsals.add_routes(edit router)
   logbook.add_routes(edit router)
   router.health("/healthz", () => true)
 }

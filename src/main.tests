@@ -3,7 +3,9 @@ import server/access_test { Customer }
 import server/request_search
 import server/scenarios { anonymous }
 import server/two_worlds
-import ./scene { new_feature, dated, log_in, new_contract, new_team, sign_up, with_server }
+import ./scene {
+  dated, failure, log_in, new_contract, new_feature, new_team, pass, sign_up, with_server,
+}
 
 with scenarios
 
@@ -52,7 +54,10 @@ test "a seat needs a department, and an account that isn't the office's" {
 fn set_up_department(name: Str) -> Customer {
   team = new_team(name)
   contract = new_contract(team)
-  _ = new_feature(team, contract, "{name}'s mail", 1_000)
+  mail = new_feature(team, contract, "{name}'s mail", 1_000)
+  expect team.member.post("{mail}/rehearsals", pass(-20, "export", 1_000, 60)).status() == 201
+  expect team.member.post("{mail}/rehearsals", failure(-20, "import")).status() == 201
+
   fax = new_feature(team, contract, "{name}'s fax", 10)
   expect team.member.post("{fax}/retirement", dated(-9).put("note", "by {name}").finish()).status()
     == 201

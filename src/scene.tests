@@ -56,3 +56,17 @@ pub fn new_feature(team: Team, contract: Str, name: Str, records: Int, day: Int 
   body = dated(day).put("name", name).put("records", records).finish()
   "{contract}/features/{team.member.post("{contract}/features", body).text_at("id")}"
 }
+
+// These two return the body of a rehearsal.
+pub fn pass(day: Int, direction: Str, records: Int, seconds: Int) -> Text {
+  dated(day)
+    .put("direction", direction)
+    .put("outcome", "passed")
+    .put("records", records)
+    .put("seconds", seconds)
+    .finish()
+}
+
+pub fn failure(day: Int, direction: Str) -> Text {
+  dated(day).put("direction", direction).put("outcome", "failed").finish()
+}

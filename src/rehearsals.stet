@@ -1,0 +1,60 @@
+// The route that logs a rehearsal.
+import error
+import json { Json }
+import server/http { Created, Reply, Request, Response, SignedIn }
+import server/verbs { Verbs }
+import ./access
+import ./drift { MovedRecords }
+import ./entry { Event, Failure, Note, Pass }
+import ./evidence { Direction, Seconds }
+import ./features
+import ./logbook { bad_field }
+import ./state { database }
+
+pub fn add_routes(edit router: http.Router<Text>) {
+  router.write("POST /contracts/:contract/features/:feature/rehearsals", log_rehearsal)
+}
+
+type SentOutcome = passed | failed
+
+// `at` has no default. If it were the present, a pass that was logged late would quietly outrank a
+// failure that came after it.
+data NewRehearsal is Json {
+  at: Moment,
+  direction: Direction,
+  outcome: SentOutcome,
+  records: MovedRecords? = none,
+  seconds: Seconds? = none,
+  note: Note = "",
+}
+
+fn NewRehearsal.event(self, feature: Str) -> Event {
+  match @outcome {
+    :passed => {
+      records = error.check_field("records", @records, "is needed for a pass")
+      seconds = error.check_field("seconds", @seconds, "is needed for a pass")
+      :rehearsal_passed(Pass { feature, direction: @direction, records, seconds })
+    }
+    :failed => {
+      if @records is not none { fail bad_field("records", "is only for a pass") }
+      if @seconds is not none { fail bad_field("seconds", "is only for a pass") }
+      :rehearsal_failed(Failure { feature, direction: @direction })
+    }
+  }
+}
+
+fn log_rehearsal(
+  caller: SignedIn<Text>,
+  request: Request,
+  contract: Str,
+  feature: Str,
+  new: NewRehearsal,
+) -> Response {
+  event = new.event(feature)
+  database.write(request, caller, (state, tx) => {
+    writer = access.contract_writer(state, tx, contract)
+    _ = features.in_use_at(state, writer, contract, feature, new.at)
+    Created(logbook.append(edit state, edit tx, writer, contract, new.at, event, new.note))
+      .respond()
+  })
+}
