@@ -1,9 +1,11 @@
 // The entries of a contract's log. Each says what happened and when, and is never changed.
 import json { Json }
-import ./drift { MovedRecords }
+import ./drift { Amount, MovedRecords }
 import ./evidence { Direction, Records, Seconds }
+import ./policy { Days }
 
 pub type Note = Text where it.size <= 2_000
+pub type UpgradeSize = Int where 1 <= it <= 1_000_000
 
 // Each `feature` is a feature's id.
 pub type Event =
@@ -11,6 +13,9 @@ pub type Event =
   | retirement(Retirement)
   | rehearsal_passed(Pass)
   | rehearsal_failed(Failure)
+  | growth(Growth)
+  | upgrade(Upgrade)
+  | notice_change(NoticeChange)
 
 pub Event is Json { tag = :member("type") }
 
@@ -18,6 +23,9 @@ pub data Adoption { feature: Text, records: Records }
 pub data Retirement { feature: Text }
 pub data Pass { feature: Text, direction: Direction, records: MovedRecords, seconds: Seconds }
 pub data Failure { feature: Text, direction: Direction }
+pub data Growth { feature: Text, records: Amount }
+pub data Upgrade { size: UpgradeSize }
+pub data NoticeChange { from_days: Days, to_days: Days }
 
 // `at` is when it happened, which may be long before it was logged. `logged_by` is an account's id.
 pub data Entry { at: Moment, event: Event, note: Note, logged_at: Moment, logged_by: Text }

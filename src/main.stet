@@ -11,6 +11,7 @@ import server/private_rows
 import server/saved_state
 import ./access
 import ./accounts
+import ./changes
 import ./contracts
 import ./departments
 import ./features
@@ -29,6 +30,7 @@ fn add_routes(edit router: http.Router<Text>) {
   contracts.add_routes(edit router)
   features.add_routes(edit router)
   rehearsals.add_routes(edit router)
+  changes.add_routes(edit router)
   logbook.add_routes(edit router)
   router.health("/healthz", () => true)
 }

@@ -4,7 +4,8 @@ import server/request_search
 import server/scenarios { anonymous }
 import server/two_worlds
 import ./scene {
-  dated, failure, log_in, new_contract, new_feature, new_team, pass, sign_up, with_server,
+  dated, failure, growth, log_in, new_contract, new_feature, new_team, pass, sign_up, upgrade,
+  with_server,
 }
 
 with scenarios
@@ -57,6 +58,8 @@ fn set_up_department(name: Str) -> Customer {
   mail = new_feature(team, contract, "{name}'s mail", 1_000)
   expect team.member.post("{mail}/rehearsals", pass(-20, "export", 1_000, 60)).status() == 201
   expect team.member.post("{mail}/rehearsals", failure(-20, "import")).status() == 201
+  expect team.member.post("{mail}/growth", growth(-10, 100)).status() == 201
+  expect team.member.post("{contract}/upgrades", upgrade(-10, 2)).status() == 201
 
   fax = new_feature(team, contract, "{name}'s fax", 10)
   expect team.member.post("{fax}/retirement", dated(-9).put("note", "by {name}").finish()).status()

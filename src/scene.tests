@@ -70,3 +70,7 @@ pub fn pass(day: Int, direction: Str, records: Int, seconds: Int) -> Text {
 pub fn failure(day: Int, direction: Str) -> Text {
   dated(day).put("direction", direction).put("outcome", "failed").finish()
 }
+
+pub fn growth(day: Int, records: Int) -> Text { dated(day).put("records", records).finish() }
+
+pub fn upgrade(day: Int, size: Int) -> Text { dated(day).put("size", size).finish() }

@@ -1,0 +1,78 @@
+// The routes that log what has changed under a contract: growth, upgrades and the notice period.
+import error
+import json { Json }
+import server/http { Created, Reply, Request, Response, SignedIn }
+import server/private_rows { Private }
+import server/verbs { Verbs }
+import ./access
+import ./drift { Amount, max_records }
+import ./entry { Event, Growth, Note, NoticeChange, Upgrade, UpgradeSize }
+import ./evidence { Records }
+import ./features
+import ./logbook
+import ./policy { Days }
+import ./state { database }
+
+pub fn add_routes(edit router: http.Router<Text>) {
+  router.write("POST /contracts/:contract/features/:feature/growth", log_growth)
+  router.write("POST /contracts/:contract/upgrades", log_upgrade)
+  router.write("POST /contracts/:contract/notice", change_notice)
+}
+
+data NewGrowth is Json { at: Moment, records: Amount, note: Note = "" }
+data NewUpgrade is Json { at: Moment, size: UpgradeSize, note: Note = "" }
+data NewNotice is Json { notice_days: Days, note: Note = "" }
+
+fn log_growth(
+  caller: SignedIn<Text>,
+  request: Request,
+  contract: Str,
+  feature: Str,
+  new: NewGrowth,
+) -> Response {
+  database.write(request, caller, (state, tx) => {
+    writer = access.contract_writer(state, tx, contract)
+    var grown = features.in_use_at(state, writer, contract, feature, new.at)
+    grown.records = Records.of(grown.records + new.records)
+      else fail error.conflict("A feature holds 0 to {max_records} records.", code: "bad_volume")
+    state.features.put((contract, feature), Private(writer.department(), grown))
+
+    event = Event.growth(Growth { feature, records: new.records })
+    Created(logbook.append(edit state, edit tx, writer, contract, new.at, event, new.note))
+      .respond()
+  })
+}
+
+fn log_upgrade(
+  caller: SignedIn<Text>,
+  request: Request,
+  contract: Str,
+  new: NewUpgrade,
+) -> Response {
+  database.write(request, caller, (state, tx) => {
+    writer = access.contract_writer(state, tx, contract)
+    event = Event.upgrade(Upgrade { size: new.size })
+    Created(logbook.append(edit state, edit tx, writer, contract, new.at, event, new.note))
+      .respond()
+  })
+}
+
+// A longer period can make an exit fit, so the log shows the office each change of it.
+fn change_notice(
+  caller: SignedIn<Text>,
+  request: Request,
+  contract: Str,
+  new: NewNotice,
+) -> Response {
+  database.write(request, caller, (state, tx) => {
+    writer = access.contract_writer(state, tx, contract)
+    var terms = writer.open(error.found(state.contracts.get(contract)))
+    event =
+      Event.notice_change(NoticeChange { from_days: terms.notice_days, to_days: new.notice_days })
+    terms.notice_days = new.notice_days
+    state.contracts.put(contract, Private(writer.department(), terms))
+
+    now = tx.now
+    Created(logbook.append(edit state, edit tx, writer, contract, now, event, new.note)).respond()
+  })
+}
