@@ -18,6 +18,7 @@ import ./features
 import ./logbook
 import ./oversight
 import ./rehearsals
+import ./reports
 import ./state { database, office_role }
 
 // A department's rows can only be opened through these two, whose claims say for whom.
@@ -32,6 +33,7 @@ fn add_routes(edit router: http.Router<Text>) {
   rehearsals.add_routes(edit router)
   changes.add_routes(edit router)
   logbook.add_routes(edit router)
+  reports.add_routes(edit router)
   router.health("/healthz", () => true)
 }
 

@@ -50,6 +50,12 @@ pub fn State.has_seat(self, department: Str, account: Str) -> Bool {
   @seats.has((department, account))
 }
 
+// Says whether the contract has reached a quota, and so may have had an entry refused.
+pub fn State.is_full(self, contract: Str) -> Bool {
+  @log.count_under(contract) >= max_entries_per_contract
+    or @features.count_under(contract) >= max_features_per_contract
+}
+
 // Says whether `account` may save this row under `contract`. None is a removal, which nobody may
 // make.
 fn State.may_save<T>(self, account: Str, contract: Str, row: Private<T>?) -> Bool {

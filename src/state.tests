@@ -99,3 +99,11 @@ test "a contract has at most 500 features and 100,000 entries" {
   expect not is_allowed("ann", state => fill(edit state, features: 501, entries: 501))
   expect not is_allowed("ann", state => fill(edit state, features: 1, entries: 100_001))
 }
+
+test "a contract is full once it has reached either quota" {
+  set_time_limit(120s)
+  (features, entries, is_full) = each((499, 99_999, false), (500, 500, true), (1, 100_000, true))
+  var state = sample_state()
+  fill(edit state, features, entries)
+  expect state.is_full("acme") == is_full
+}

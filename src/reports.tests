@@ -1,0 +1,97 @@
+import server/scenarios { Reply, day, wait }
+import ./policy { initial_policy }
+import ./scene {
+  Team, dated, failure, growth, log_in, new_contract, new_feature, new_team, pass, upgrade,
+  with_server,
+}
+
+with scenarios
+
+// A contract with 30 days' notice whose exit is proven. Its one feature has 1,000 records, and each
+// step took ten days when it was rehearsed on day -100.
+fn proven_exit() -> (Team, Text, Text) {
+  team = new_team("ann")
+  contract = new_contract(team, notice_days: 30)
+  mail = new_feature(team, contract, "mail", 1_000)
+  for direction in ["export", "import"] {
+    expect team.member.post("{mail}/rehearsals", pass(-100, direction, 1_000, 864_000)).status()
+      == 201
+  }
+
+  (team, contract, mail)
+}
+
+fn is_proven(report: Reply) -> Bool { report.json_at("is_proven") == "true" }
+
+test "growth lengthens the exit, until the evidence is stale and the notice period too short" {
+  with_server(() => {
+    (team, contract, mail) = proven_exit()
+    _ = team.member.post("{mail}/growth", growth(-50, 500))
+    at_limit = team.office.get("{contract}/report")
+    expect is_proven(at_limit) and at_limit.text_at("fit") == "fits"
+    expect at_limit.json_at("exit_seconds") == "2592000"
+    expect at_limit.json_at("steps.0.evidence")
+      == `{"rehearsed_at":"2026-11-21T00:00:00.000Z",`
+        + `"expires_at":"2027-11-21T00:00:00.000Z","drift":100,"measured_records":1000,`
+        + `"measured_seconds":864000,"scaled_seconds":1296000}`
+
+    _ = team.member.post("{mail}/growth", growth(-40, 1))
+    beyond = team.office.get("{contract}/report")
+    expect not is_proven(beyond) and beyond.text_at("fit") == "too_slow"
+    expect beyond.json_at("steps.1.reasons") == `["drifted"]`
+  })
+}
+
+test "a failure overrides an earlier success, even one that's logged afterward" {
+  with_server(() => {
+    (team, contract, mail) = proven_exit()
+    _ = team.member.post("{mail}/rehearsals", failure(-10, "import"))
+    _ = team.member.post("{mail}/rehearsals", pass(-11, "import", 1_000, 60))
+    report = team.member.get("{contract}/report")
+    expect not is_proven(report) and report.text_at("fit") == "unknown"
+    expect report.json_at("steps.0.needs_repeating") == "false"
+    expect report.json_at("steps.1.needs_repeating") == "true"
+    expect report.text_at("steps.1.failed_at") == "2027-02-19T00:00:00.000Z"
+
+    _ = team.member.post("{mail}/rehearsals", pass(-9, "import", 1_000, 60))
+    expect is_proven(team.member.get("{contract}/report"))
+  })
+}
+
+test "a new feature needs its own evidence, and adds drift to the others" {
+  with_server(() => {
+    (team, contract, _) = proven_exit()
+    chat = new_feature(team, contract, "chat", 0, day: -20)
+    report = team.member.get("{contract}/report")
+    expect not is_proven(report) and report.json_at("steps.2.reasons") == `["never_rehearsed"]`
+
+    _ = team.member.post("{chat}/retirement", dated(-10).finish())
+    retired = team.member.get("{contract}/report")
+    expect is_proven(retired) and retired.int_at("steps.0.evidence.drift") == 25
+  })
+}
+
+test "evidence ages, and a new policy applies to it at once" {
+  with_server(() => {
+    (team, contract, _) = proven_exit()
+    _ = team.member.post("{contract}/upgrades", upgrade(-5, 4))
+    wait(day * 264)
+    expect is_proven(log_in("ann").get("{contract}/report"))
+
+    wait(day)
+    office = log_in("office")
+    expect office.get("{contract}/report").json_at("steps.0.reasons") == `["too_old"]`
+    _ = office.put("/policy", json.encode(Policy { ..initial_policy, max_drift: 39 }))
+    expect office.get("{contract}/report").json_at("steps.0.reasons") == `["too_old","drifted"]`
+  })
+}
+
+test "a duration that's too large for 64 bits is still exact" {
+  with_server(() => {
+    team = new_team("ann")
+    contract = new_contract(team)
+    mail = new_feature(team, contract, "mail", 1_000_000_000_000)
+    _ = team.member.post("{mail}/rehearsals", pass(-1, "export", 1, 1_000_000_000))
+    expect team.member.get("{contract}/report").contains(`"exit_seconds":1000000000000000000000,`)
+  })
+}
