@@ -1,7 +1,8 @@
 // Tests of the whole server.
+import tasks
 import server/access_test { Customer }
 import server/request_search
-import server/scenarios { anonymous }
+import server/scenarios { Reply, TestClient, anonymous }
 import server/two_worlds
 import ./scene {
   dated, failure, growth, log_in, new_contract, new_feature, new_team, pass, sign_up, upgrade,
@@ -47,6 +48,45 @@ test "a seat needs a department, and an account that isn't the office's" {
     expect team.office.put("{team.path}/members/{office_id}", "").status() == 409
     expect team.office.put("{team.path}/members/nobody", "").status() == 404
     expect team.office.put("/departments/nowhere/members/{sign_up("bo").1}", "").status() == 404
+  })
+}
+
+fn grow_once(member: TestClient, feature: Str, i: Int) -> Reply {
+  member.with_header("idempotency-key", "key-{i}").post("{feature}/growth", growth(-1, 10))
+}
+
+// `simulate` runs its part many times, with a crash, a power loss, a full disk or a failed sync at
+// each point in turn.
+test "whatever fails, an acknowledged entry is kept and a retry doesn't count it twice" {
+  with_server(() => {
+    team = new_team("ann")
+    contract = new_contract(team)
+    mail = new_feature(team, contract, "mail", 0)
+    replies = simulate(() => tasks.map_index(3, i => grow_once(team.member, mail, i)))
+
+    log = team.member.get("{contract}/log")
+    for reply in replies {
+      if reply.end is :status(201) { expect log.contains(reply.text_at("id")) }
+    }
+
+    volume = team.member.get("{contract}/features").int_at("items.0.records")
+    expect volume == 10 * (log.int_at("items.size") - 1)
+
+    retries = tasks.map_index(3, i => grow_once(team.member, mail, i))
+    expect retries.all(reply => reply.status() == 201)
+    expect team.member.get("{contract}/log").int_at("items.size") == 4
+    expect team.member.get("{contract}/features").int_at("items.0.records") == 30
+  })
+}
+
+test "a removed member can't read a reply again by repeating its request" {
+  with_server(() => {
+    team = new_team("ann")
+    mail = new_feature(team, new_contract(team), "mail", 0)
+    id = grow_once(team.member, mail, 0).text_at("id")
+    expect team.office.delete(team.seat).status() == 204
+    expect not grow_once(team.member, mail, 0).contains(id)
+    expect grow_once(team.member, mail, 1).status() == 404
   })
 }
 
