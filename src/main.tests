@@ -1,4 +1,5 @@
 // Tests of the whole server.
+import json
 import tasks
 import server/access_test { Customer }
 import server/request_search
@@ -51,6 +52,18 @@ test "a seat needs a department, and an account that isn't the office's" {
   })
 }
 
+test "a new password needs the old one, and ends other sessions" {
+  with_server(() => {
+    (office, stolen) = (log_in("office"), log_in("office"))
+    change = `{"password":"office password","new_password":"a better password"}`
+    expect stolen.post("/password", change.replace("office", "guessed")).status() == 403
+    expect office.post("/password", change).status() == 200
+    expect stolen.get("/policy").status() == 401
+    expect anonymous().post("/login", "name=office&password=a+better+password", :form).status()
+      == 200
+  })
+}
+
 fn grow_once(member: TestClient, feature: Str, i: Int) -> Reply {
   member.with_header("idempotency-key", "key-{i}").post("{feature}/growth", growth(-1, 10))
 }
@@ -90,10 +103,19 @@ test "a removed member can't read a reply again by repeating its request" {
   })
 }
 
+fn renew_password(client: TestClient, name: Str) -> Reply {
+  password = "{name} password"
+  client.post(
+    "/password",
+    json.object().put("password", password).put("new_password", password).finish(),
+  )
+}
+
 // The next three tests find each route by themselves. This shows them a working request for those
 // that they can't make up.
 fn set_up_department(name: Str) -> Customer {
-  team = new_team(name)
+  var team = new_team(name)
+  team.member = team.member.with_login(renew_password(team.member, name))
   contract = new_contract(team)
   mail = new_feature(team, contract, "{name}'s mail", 1_000)
   expect team.member.post("{mail}/rehearsals", pass(-20, "export", 1_000, 60)).status() == 201
@@ -134,5 +156,10 @@ test "nobody outside a department can tell that it has a contract" {
       outsiders: [bo.member, anonymous()],
       () => ann.member.post("{ann.path}/contracts", `{"supplier":"Acme","notice_days":30}`),
     )
+
+    // The search can't make up these two requests.
+    mail = new_feature(bo, new_contract(bo), "mail", 1_000)
+    _ = bo.member.post("{mail}/rehearsals", pass(-1, "export", 1_000, 60))
+    _ = renew_password(sign_up("cy").0, "cy")
   })
 }
