@@ -1,26 +1,31 @@
-// A check of the built server, on real sockets and files. It starts in an empty folder, with the
-// program's path in PROGRAM, a free port in PORT, and its address in URL.
+// Fills one contract of the built server to its quotas, kills the server, and checks the report.
+// It starts in an empty folder, with the program's path in PROGRAM and its address in URL.
 import exec
 import json { Json }
 import settings
+import tasks
 import web
 
 data Login is Json { name: Text, password: Text }
-data Session is Json { token: Text }
-data Named is Json { name: Text }
+data Session is Json { id: Text, token: Text }
+data Made is Json { id: Text }
+data Evidence is Json { drift: Int }
+data Step is Json { evidence: Evidence }
+data Report is Json { is_proven: Bool, is_full: Bool, exit_seconds: Int, steps: List<Step> }
 
-const office = Login { name: "office", password: "a long password" }
+const office_login = Login { name: "office", password: "a long password" }
+const feature_count = 500
+const entry_count = 100_000
 
 // Starts the server, and waits until it says that it's ready.
 fn start() -> exec.Child {
   program = settings.program("PROGRAM") else panic("PROGRAM isn't set")
   options = exec.Start {
     output: :pipe,
-    error: :inherit,
     overrides: exec.any_environment(),
     env: [
-      exec.Variable { name: "OFFICE_NAME", value: office.name },
-      exec.Variable { name: "OFFICE_PASSWORD", value: office.password },
+      exec.Variable { name: "OFFICE_NAME", value: office_login.name },
+      exec.Variable { name: "OFFICE_PASSWORD", value: office_login.password },
     ],
   }
 
@@ -29,13 +34,58 @@ fn start() -> exec.Child {
   server
 }
 
-fn main() {
+// Returns a client that's signed in, and its account's id.
+fn sign_in(path: Url, login: Login) -> (web.Client, Text) {
   url = settings.url("URL") else panic("URL isn't set")
-  var api = web.Client { site: web.site(url) }, server = start()
-  token = api.post_json<Session>("/login", json.encode(office)).token
-  api.auth = web.bearer_from_secret(copy token, url)
-  tax = Named { name: "Tax" }
-  if api.post_json<Named>("/departments", json.encode(tax)) != tax { panic("the reply is wrong") }
+  var client = web.Client { site: web.site(url) }
+  session = client.post_json<Session>(path, json.encode(login))
+  client.auth = web.bearer_from_secret(copy session.token, url)
+  (client, session.id)
+}
+
+fn days_ago(days: Int) -> json.Writer { json.object().put("at", "{Clock.now() - 24h * days}") }
+
+fn add_rehearsed_feature(member: web.Client, contract: Str, number: Int) {
+  new = days_ago(3).put("name", "{number}".pad_end(200, 'x')).put("records", 2_000)
+  feature = member.post_json<Made>("/contracts/{contract}/features", new.finish()).id
+  for direction in ["export", "import"] {
+    pass = days_ago(2)
+      .put("direction", direction)
+      .put("outcome", "passed")
+      .put("records", 1_000)
+      .put("seconds", 60)
+    _ = member.post_json<Made>("/contracts/{contract}/features/{feature}/rehearsals", pass.finish())
+  }
+}
+
+fn main() {
+  var server = start()
+  (office, _) = sign_in("/login", office_login)
+  (member, account) = sign_in("/join", Login { name: "ann", password: "another long password" })
+  department = office.post_json<Made>("/departments", `{"name":"Tax"}`).id
+  _ = office.request("/departments/{department}/members/{account}", web.Request { method: "PUT" })
+  terms = `{"supplier":"Acme","notice_days":30}`
+  contract = member.post_json<Made>("/departments/{department}/contracts", terms).id
+  tasks.each_index(feature_count, max_tasks: 16, i => add_rehearsed_feature(member, contract, i))
+
+  // Upgrades are the slowest entries for a report, since each concerns every step.
+  upgrade_count = entry_count - 3 * feature_count
+  upgrade = days_ago(1).put("size", 1).finish()
+  tasks.each_index(upgrade_count, max_tasks: 64, _ => {
+    _ = member.post_json<Made>("/contracts/{contract}/upgrades", upgrade)
+  })
+
+  _ = exec.stop(server, :kill, 0s)
+  server = start()
+  began = Clock.monotonic()
+  report = office.get_json<Report>("/contracts/{contract}/report")
+  Console.print("The largest report took {Clock.monotonic() - began}.")
+
+  step = Step { evidence: Evidence { drift: 10 * upgrade_count } }
+  steps = List.filled(2 * feature_count, step)
+  if report != (Report { is_proven: false, is_full: true, exit_seconds: 120 * steps.size, steps }) {
+    panic("the report is wrong")
+  }
 
   if exec.stop(server, :term, 10s) is not :exited(0) { panic("the server didn't stop cleanly") }
 }
