@@ -26,3 +26,21 @@ SPEC.md is a short brief. These are the answers that the program gives today.
 6. What we've logged is never lost, edited or counted twice.
 7. Only our department's members write its records, only they and the office read them, and only
    the office sets the policy.
+
+## Other rules
+- Where times tie, the cautious reading wins: a failure overrides a pass at the same moment, and a
+  change at the moment of a rehearsal counts as drift.
+- Of two passes at the same moment, the one logged later counts, so a measurement can be corrected.
+- `at` can't be in the future or before 1970. For a rehearsal, growth or a retirement, it has to be
+  after the feature's own `at`.
+- Upgrades and new features add drift to every step of their contract. Growth only affects its own
+  feature.
+- A retired feature leaves the report and takes no more entries, but its adoption still counts as
+  drift. Its name can be used again, for a new feature that starts without evidence.
+- Two features in use under one contract can't share a name, whatever its case.
+- A new policy or notice period applies at once, to old evidence too.
+- The office can't be a member of a department. An account may be a member of several.
+- Someone outside a department gets 404 for its records. Nothing but a membership is ever deleted.
+- Limits: 1,000 contracts in a department, 10^12 records in a feature, 10^9 seconds in a rehearsal,
+  36,500 days in a period, 10^6 for points and an upgrade's size, 200 bytes in a name and 2,000 in a
+  note. Retired features count toward a contract's 500.

@@ -1,3 +1,116 @@
 # Cloud Exit Rehearsals
 
 An HTTP service that decides when a rehearsal for leaving a software supplier has gone stale.
+Departments log rehearsed exports and imports, along with data growth, new features and upgrades.
+A report then says, under the oversight office's policy, which steps need repeating, whether the
+exit is proven, and whether leaving would still fit the contract's notice period.
+
+## Running it
+
+    stet build
+    OFFICE_NAME=office OFFICE_PASSWORD='a long password' tmp/main
+
+That creates the office's account, and serves http://127.0.0.1:8080 (set `HOST` and `PORT` to change
+it). The data is kept in `data/`, or in the folder that `DATA` names. In a second shell:
+
+```sh
+api() { token=$1 path=$2; shift 2; curl -s "127.0.0.1:8080$path" -H "Authorization: Bearer $token" "$@"; }
+field() { python3 -c "import json, sys; print(json.load(sys.stdin)['$1'])"; }
+
+# Ann makes an account, and the office adds it to a department.
+office=$(curl -s 127.0.0.1:8080/login --json '{"name":"office","password":"a long password"}' | field token)
+account=$(curl -s 127.0.0.1:8080/join --json '{"name":"ann","password":"her own password"}')
+ann=$(echo "$account" | field token)
+tax=/departments/$(api $office /departments --json '{"name":"Tax"}' | field id)
+api $office $tax/members/$(echo "$account" | field id) -X PUT
+
+# She rehearses the export of mail, and then the mail grows by a fifth.
+acme=/contracts/$(api $ann $tax/contracts --json '{"supplier":"Acme","notice_days":90}' | field id)
+mail=$acme/features/$(api $ann $acme/features \
+  --json '{"at":"2024-01-01T00:00:00Z","name":"mail","records":1000000}' | field id)
+api $ann $mail/rehearsals --json '{"at":"2026-11-02T09:00:00+01:00","direction":"export",
+  "outcome":"passed","records":1000000,"seconds":36000}'
+api $ann $mail/growth --json '{"at":"2026-12-31T00:00:00Z","records":200000}'
+
+api $office $acme/report
+```
+
+The report gives the export a drift of 40 and a duration of 43,200 seconds. The exit isn't proven,
+since the import has never been rehearsed.
+
+## How it decides
+
+Each feature in use has two *steps*, export and import. A step's latest rehearsal decides. If that
+passed, it's *current* while it's at most `max_age_days` old and its drift is at most `max_drift`.
+*Drift* is the sum of these points, for all that has changed since the rehearsal, rounded up once:
+
+| Policy field | At first | Counts |
+|-|-|-|
+| `points_per_growth_percent` | 2 | The feature's net growth, in percent of the records that were rehearsed |
+| `points_per_new_feature` | 25 | Each feature that the contract has gained |
+| `points_per_upgrade_unit` | 10 | The `size` of each upgrade, on a scale that the office agrees with departments |
+| `max_drift` | 100 | |
+| `max_age_days` | 365 | |
+
+A step's duration is `seconds × today's records ÷ rehearsed records`, rounded up. The report has:
+
+- `is_proven`: there's at least one feature in use, and every step is current.
+- `exit_seconds`: the sum of the durations, stale ones included. A step that has failed or was never
+  rehearsed has none.
+- `fit`: `too_slow` if that's more than `notice_seconds`. Otherwise it's `fits` if there are steps
+  and each has a duration, and `unknown` if not.
+- `steps`: each with `needs_repeating`, its `reasons` (`never_rehearsed`, `failed`, `too_old`,
+  `drifted`), and its `evidence` or `failed_at`.
+- `is_full`: the contract has reached 500 features or 100,000 log entries. A failure or a change may
+  then have been refused, so it's never proven and never `fits`. Register it afresh to go on.
+
+## Routes
+
+| Route | Who | Body |
+|-|-|-|
+| `POST /join`, `POST /login` | anyone | `name`, `password` |
+| `GET /healthz` | anyone | |
+| `POST /password` | signed in | `password`, `new_password` |
+| `POST /logout`, `GET /policy`, `GET /departments` | signed in | |
+| `PUT /policy` | office | all five fields |
+| `POST /departments` | office | `name` |
+| `GET /departments/:id/members` | office | |
+| `PUT`, `DELETE /departments/:id/members/:account` | office | |
+| `POST /departments/:id/contracts` | member | `supplier`, `notice_days` |
+| `POST /contracts/:id/notice` | member | `notice_days` |
+| `POST /contracts/:id/upgrades` | member | `at`, `size` |
+| `POST /contracts/:id/features` | member | `at`, `name`, `records` |
+| `POST /contracts/:id/features/:id/rehearsals` | member | `at`, `direction` (`export`, `import`), `outcome` (`passed`, `failed`), and for a pass `records`, `seconds` |
+| `POST /contracts/:id/features/:id/growth` | member | `at`, `records` (added, or deleted if negative) |
+| `POST /contracts/:id/features/:id/retirement` | member | `at` |
+| `GET /departments/:id/contracts`, `GET /contracts/:id` | member, office | |
+| `GET /contracts/:id/report`, `…/features`, `…/log` | member, office | |
+
+`at` is an RFC 3339 time that says when something happened, or when a rehearsal began. Each POST
+under `/contracts` adds a log entry, and may have a `note`. Send an `Idempotency-Key` header, so
+that a retry isn't counted twice. A list has `items` and `next`, and takes `?limit=` and
+`?from=NEXT`.
+
+## What's proved, and what's tested
+
+**Proved,** for any policy and any history of a contract, in whatever order it was logged:
+
+- An exit is proven only when every feature in use has current evidence for export and import, and
+  it is proven then, unless the contract is full or has no features.
+- No success counts if that step failed later, or at the same moment.
+- Many small changes of one kind since a rehearsal give exactly the drift of one equal large change.
+  Their order doesn't matter, and only a deletion can lower drift.
+- The limits on age and drift are applied exactly.
+- A duration is scaled exactly and rounded up. Leaving fits only if every step has a duration and
+  their sum is within the notice period.
+
+It's also proved that a department's contracts, features and log are opened only for its members
+and the office. That relies on the library's sign-in and store.
+
+**Checked on every write:** only the office changes the policy, departments and members; only a
+department's members write its records; no log entry is edited or removed; and the quotas hold.
+
+**Only tested:** reading requests, keeping today's volume, gathering a contract's history from its
+log, and writing the report, all against a plain model; that entries survive crashes and aren't
+counted twice by a retry with the same key; and that no reply gives away another department's
+records. The report on a full contract takes about 0.4 s.
