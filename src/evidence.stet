@@ -36,13 +36,15 @@ pub fn Standing.is_current(self) -> Bool {
   self is :passed(evidence) and not evidence.is_too_old and not evidence.has_drifted
 }
 
-// Says that no rehearsal of the step came later, and that none failed at the same moment as a pass.
-pub spec fn is_last_word(rehearsal: Rehearsal, rehearsals: [Rehearsal]) -> Bool {
-  every other in rehearsals {
+// Says that the rehearsal at this index decides its step. None happened later. At the same moment,
+// a failure overrides any pass, and a pass only overrides the passes that were logged before it.
+pub spec fn is_last_word(rehearsals: [Rehearsal], index: Int) -> Bool {
+  rehearsal = rehearsals.get(index) else return false
+  every i, other in rehearsals {
     if other.direction == rehearsal.direction {
       other.at < rehearsal.at
         or (other.at == rehearsal.at
-          and (rehearsal.outcome is :failed or other.outcome is :passed(_)))
+          and (rehearsal.outcome is :failed or (other.outcome is :passed(_) and i <= index)))
     }
   }
 }
@@ -55,14 +57,30 @@ fn Rehearsal.replaces(self, logged_earlier: Rehearsal) -> Bool {
 fn latest(rehearsals: [Rehearsal], direction: Direction) -> Rehearsal? {
   claim (result is none) == every rehearsal in rehearsals { rehearsal.direction != direction }
   claim if result is some(found) {
-    rehearsals.has(found) and found.direction == direction and is_last_word(found, rehearsals)
+    found.direction == direction
+      and any i, rehearsal in rehearsals { rehearsal == found and is_last_word(rehearsals, i) }
+  }
+
+  // The rule leaves no choice.
+  claim every i, rehearsal in rehearsals {
+    if rehearsal.direction == direction and is_last_word(rehearsals, i) { result == rehearsal }
   }
 
   var found: Rehearsal? = none
-  for rehearsal in rehearsals {
+  spec var index = 0
+  for done, rehearsal in rehearsals {
+    invariant match found {
+      none => every other in rehearsals[..done] { other.direction != direction }
+      some(best) => 0 <= index < done
+        and rehearsals[index] == best
+        and best.direction == direction
+        and is_last_word(rehearsals[..done], index)
+    }
+
     if rehearsal.direction != direction { continue }
     if found is some(earlier) and not rehearsal.replaces(earlier) { continue }
     found = rehearsal
+    spec index = done
   }
 
   found
@@ -119,10 +137,10 @@ pub spec fn has_current_evidence(
   direction: Direction,
   now: Moment,
 ) -> Bool {
-  any rehearsal in feature.rehearsals {
+  any i, rehearsal in feature.rehearsals {
     rehearsal.direction == direction
       and rehearsal.outcome is :passed(measured)
-      and is_last_word(rehearsal, feature.rehearsals)
+      and is_last_word(feature.rehearsals, i)
       and is_within_age(policy, rehearsal.at, now)
       and is_within_drift(
         policy,
@@ -140,9 +158,7 @@ pub fn standing_of(
   direction: Direction,
   now: Moment,
 ) -> Standing {
-  claim if result.is_current() {
-    has_current_evidence(policy, feature, shared, direction, now)
-  }
+  claim result.is_current() == has_current_evidence(policy, feature, shared, direction, now)
 
   // No success counts, even as a measurement, if the step has failed since.
   claim if result is :passed(evidence) {
