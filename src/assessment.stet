@@ -75,6 +75,8 @@ pub fn assess(policy: Policy, history: History, now: Moment) -> Assessment {
   claim result.features.size == history.features.size
   claim every i, feature in history.features {
     result.features[i].id == feature.id
+      and result.features[i].name == feature.name
+      and result.features[i].records == feature.records
       and result.features[i].export == standing_of(policy, feature, history.changes, :export, now)
       and result.features[i].import == standing_of(policy, feature, history.changes, :import, now)
   }
@@ -98,6 +100,7 @@ pub fn assess(policy: Policy, history: History, now: Moment) -> Assessment {
   spec needed =
     result.features.sum(feature => known_seconds(feature.export) + known_seconds(feature.import))
   claim result.exit_seconds == needed
+  claim result.notice_seconds == history.notice_days * 24 * 60 * 60
   claim (result.fit is :too_slow) == (needed > history.notice_days * 24 * 60 * 60)
   claim (result.fit is :fits)
     == (is_usable

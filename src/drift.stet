@@ -86,19 +86,39 @@ pub proof fn small_changes_add_up(
   claim drift_since(policy, baseline, small, others)
     == drift_since(policy, baseline, [large], others)
 
+  pieces_drift_alike(policy, baseline, others, small, large)
+}
+
+// The same of the exact drift, and also for changes that all came before the rehearsal.
+pub proof fn pieces_drift_alike(
+  policy: Policy,
+  baseline: Baseline,
+  others: [Change],
+  small: [Change],
+  large: Change,
+) {
+  require every change in small {
+    change.kind == large.kind and (change.at >= baseline.at) == (large.at >= baseline.at)
+  }
+
+  require small.sum(change => change.amount) == large.amount
+  claim exact_drift(policy, baseline, others + small)
+    == exact_drift(policy, baseline, others + [large])
+  claim exact_drift(policy, baseline, small + others)
+    == exact_drift(policy, baseline, [large] + others)
+
   all_of_one_kind(small, large, :growth, baseline.at)
   all_of_one_kind(small, large, :new_feature, baseline.at)
   all_of_one_kind(small, large, :upgrade, baseline.at)
-  prove exact_drift(policy, baseline, others + small)
-    == exact_drift(policy, baseline, others + [large])
-  prove exact_drift(policy, baseline, small + others)
-    == exact_drift(policy, baseline, [large] + others)
 }
 
 proof fn all_of_one_kind(small: [Change], large: Change, kind: Kind, since: Moment) {
-  require every change in small { change.kind == large.kind and change.at >= since }
+  require every change in small {
+    change.kind == large.kind and (change.at >= since) == (large.at >= since)
+  }
+
   claim amount_since(small, kind, since)
-    == if kind == large.kind { small.sum(change => change.amount) } else { 0 }
+    == if kind == large.kind and large.at >= since { small.sum(change => change.amount) } else { 0 }
 }
 
 // It doesn't matter in which order changes were logged.

@@ -1,5 +1,8 @@
 // The evidence for one step of an exit, which is the export or the import of one feature's data.
-import ./drift { Baseline, Change, MovedRecords, divide_up, drift_since, exact_drift, max_records }
+import ./drift {
+  Baseline, Change, MovedRecords, divide_up, drift_since, exact_drift, max_records,
+  order_is_ignored, pieces_drift_alike,
+}
 import ./policy { Policy }
 
 pub type Records = Int where 0 <= it <= max_records
@@ -101,6 +104,27 @@ pub spec fn is_within_drift(policy: Policy, baseline: Baseline, changes: [Change
   exact_drift(policy, baseline, changes) <= policy.max_drift * baseline.records
 }
 
+// Says that `evidence` has the right figures for a pass of this feature. Its drift and its duration
+// are the exact ones, rounded up.
+pub spec fn is_weighed_right(
+  evidence: Evidence,
+  policy: Policy,
+  feature: FeatureHistory,
+  shared: [Change],
+  now: Moment,
+) -> Bool {
+  Evidence { rehearsed_at, measured, expires_at, drift, is_too_old, has_drifted, scaled_seconds } =
+    evidence
+  baseline = Baseline { at: rehearsed_at, records: measured.records }
+  changes = feature.changes + shared
+
+  expires_at == rehearsed_at + 24h * policy.max_age_days
+    and is_too_old == not is_within_age(policy, rehearsed_at, now)
+    and drift == exact_drift(policy, baseline, changes).ceil_div(measured.records)
+    and has_drifted == not is_within_drift(policy, baseline, changes)
+    and scaled_seconds == (measured.seconds * feature.records).ceil_div(measured.records)
+}
+
 fn weigh(
   policy: Policy,
   feature: FeatureHistory,
@@ -109,12 +133,8 @@ fn weigh(
   measured: Measurement,
   now: Moment,
 ) -> Evidence {
-  claim result.is_too_old == not is_within_age(policy, at, now)
-  claim result.has_drifted == not is_within_drift(
-    policy,
-    Baseline { at, records: measured.records },
-    feature.changes + shared,
-  )
+  claim result.rehearsed_at == at and result.measured == measured
+  claim is_weighed_right(result, policy, feature, shared, now)
 
   max_age = 24h * policy.max_age_days
   drift = drift_since(policy, Baseline { at, records: measured.records }, feature.changes, shared)
@@ -150,6 +170,32 @@ pub spec fn has_current_evidence(
   }
 }
 
+// Says that `standing` is what the step's last word gives, in every figure.
+pub spec fn is_standing_right(
+  standing: Standing,
+  policy: Policy,
+  feature: FeatureHistory,
+  shared: [Change],
+  direction: Direction,
+  now: Moment,
+) -> Bool {
+  if standing is :never_rehearsed {
+    return every rehearsal in feature.rehearsals { rehearsal.direction != direction }
+  }
+
+  any i, rehearsal in feature.rehearsals {
+    rehearsal.direction == direction
+      and is_last_word(feature.rehearsals, i)
+      and match rehearsal.outcome {
+        :failed => standing == :failed(rehearsal.at)
+        :passed(measured) => standing is :passed(evidence)
+          and evidence.rehearsed_at == rehearsal.at
+          and evidence.measured == measured
+          and is_weighed_right(evidence, policy, feature, shared, now)
+      }
+  }
+}
+
 // `shared` has the changes that concern every feature of the contract.
 pub fn standing_of(
   policy: Policy,
@@ -169,26 +215,52 @@ pub fn standing_of(
     }
   }
 
-  // The step's latest rehearsal decides, and the policy is applied exactly.
-  claim match latest(feature.rehearsals, direction) {
-    none => result is :never_rehearsed
-    some(Rehearsal { at, outcome: :failed, .. }) => result == :failed(at)
-    some(Rehearsal { at, outcome: :passed(measured), .. }) => result is :passed(evidence)
-      and evidence.rehearsed_at == at
-      and evidence.measured == measured
-      and evidence.scaled_seconds == scale(measured, feature.records)
-      and result.is_current()
-        == (is_within_age(policy, at, now)
-          and is_within_drift(
-            policy,
-            Baseline { at, records: measured.records },
-            feature.changes + shared,
-          ))
+  claim is_standing_right(result, policy, feature, shared, direction, now)
+
+  // Someone who plans by the figures isn't surprised by the verdict.
+  claim if result is :passed(evidence) {
+    result.is_current() == (now <= evidence.expires_at and evidence.drift <= policy.max_drift)
   }
 
   rehearsal = latest(feature.rehearsals, direction) else return :never_rehearsed
   match rehearsal.outcome {
     :failed => :failed(rehearsal.at)
     :passed(measured) => :passed(weigh(policy, feature, shared, rehearsal.at, measured, now))
+  }
+}
+
+// Whether an upgrade or a feature's growth is logged in one piece or in many, the step's standing
+// is the same, down to the drift that's reported. The pieces have to fall on the same side of each
+// rehearsal as the whole.
+pub proof fn pieces_give_the_same_standing(
+  policy: Policy,
+  whole: FeatureHistory,
+  whole_shared: [Change],
+  split: FeatureHistory,
+  split_shared: [Change],
+  others: [Change],
+  small: [Change],
+  large: Change,
+  direction: Direction,
+  now: Moment,
+) {
+  require split.rehearsals == whole.rehearsals and split.records == whole.records
+  require is_permutation(whole.changes + whole_shared, others + [large])
+  require is_permutation(split.changes + split_shared, others + small)
+  require small.sum(change => change.amount) == large.amount
+  require every change in small {
+    change.kind == large.kind and every rehearsal in whole.rehearsals {
+      (change.at >= rehearsal.at) == (large.at >= rehearsal.at)
+    }
+  }
+
+  claim standing_of(policy, split, split_shared, direction, now)
+    == standing_of(policy, whole, whole_shared, direction, now)
+
+  if latest(whole.rehearsals, direction) is some(Rehearsal { at, outcome: :passed(measured), .. }) {
+    baseline = Baseline { at, records: measured.records }
+    order_is_ignored(policy, baseline, whole.changes + whole_shared, others + [large])
+    order_is_ignored(policy, baseline, split.changes + split_shared, others + small)
+    pieces_drift_alike(policy, baseline, others, small, large)
   }
 }
