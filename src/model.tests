@@ -3,7 +3,7 @@
 import json
 import server/scenarios { Reply, TestClient, kill, start }
 import ./scene {
-  dated, failure, growth, new_contract, new_feature, new_team, pass, upgrade, with_server,
+  dated, failure, growth, new_contract, new_feature, new_team, pass, start_of, upgrade, with_server,
 }
 
 type Slot = Int where 0 <= it <= 2
@@ -11,6 +11,17 @@ type Day = Int where -5 <= it <= -1
 type Small = Int where 1 <= it <= 12
 type Delta = Int where -12 <= it <= 12
 type Way = export | import
+type Days = Int where 1 <= it <= 6
+type Weight = Int where 0 <= it <= 30
+type Limit = Int where 0 <= it <= 120
+
+data ModelPolicy is json.Json {
+  max_age_days: Days,
+  max_drift: Limit,
+  points_per_growth_percent: Weight,
+  points_per_new_feature: Weight,
+  points_per_upgrade_unit: Weight,
+}
 
 type Action =
   | adopt(Small, Day)
@@ -20,18 +31,27 @@ type Action =
   | pass(Slot, Way, Small, Small, Day)  // records, and then hours
   | pass_both(Slot, Small, Small, Day)
   | fail_step(Slot, Way, Day)
+  | set_notice(Days)
+  | set_policy(ModelPolicy)
   | crash
 
 type Actions = List<Action> where it.size <= 20
 
-// The policy accepts evidence from day -4 on, with up to 60 points.
-const policy = `{"max_age_days":5,"max_drift":60,"points_per_growth_percent":1,`
-  + `"points_per_new_feature":20,"points_per_upgrade_unit":7}`
+// This accepts evidence from day -4 on, with up to 60 points.
+const first_policy = ModelPolicy {
+  max_age_days: 5,
+  max_drift: 60,
+  points_per_growth_percent: 1,
+  points_per_new_feature: 20,
+  points_per_upgrade_unit: 7,
+}
 
-data ModelFeature { path: Text, since: Int, records: Int, is_retired: Bool = false }
+data ModelFeature { path: Text, name: Text, since: Int, records: Int, is_retired: Bool = false }
 data ModelRun { slot: Int, way: Way, day: Int, passed: Bool, records: Int = 0, hours: Int = 0 }
 
 data Model {
+  policy: ModelPolicy = first_policy,
+  notice_days: Int = 1,
   features: List<ModelFeature> = [],
   runs: List<ModelRun> = [],
   growth: List<(Int, Int, Int)> = [],  // slot, day and records
@@ -42,22 +62,51 @@ fn Model.accepts(self, slot: Int, day: Int) -> Bool {
   @features.get(slot) is some(feature) and not feature.is_retired and day > feature.since
 }
 
-// Returns why the step has to be repeated, and how many seconds it would take if that's known.
-fn Model.judge(self, slot: Int, way: Way) -> (List<Text>, Int?) {
+data ModelEvidence is json.Json {
+  rehearsed_at: Moment,
+  expires_at: Moment,
+  drift: Int,
+  measured_records: Int,
+  measured_seconds: Int,
+  scaled_seconds: Int,
+}
+
+// What the report should say of a step.
+data Verdict { reasons: List<Text>, failed_at: Moment? = none, evidence: ModelEvidence? = none }
+
+fn Model.judge(self, slot: Int, way: Way) -> Verdict {
   runs = @runs.filter(run => run.slot == slot and run.way == way)
-  last =
-    runs.sorted_by(run => (run.day, not run.passed)).last() else return (["never_rehearsed"], none)
-  if not last.passed { return (["failed"], none) }
+
+  // The sort is stable, so of two passes on one day, this is the one that was logged later.
+  last = runs.sorted_by(run => (run.day, not run.passed)).last()
+    else return Verdict { reasons: ["never_rehearsed"] }
+  if not last.passed {
+    return Verdict { reasons: ["failed"], failed_at: start_of(last.day) }
+  }
 
   grown =
     @growth.sum(((of, day, records)) => if of == slot and day >= last.day { records } else { 0 })
-  points = 20 * @features.count(feature => feature.since >= last.day)
-    + 7 * @upgrades.sum(((day, size)) => if day >= last.day { size } else { 0 })
+  adopted = @features.count(feature => feature.since >= last.day)
+  upgraded = @upgrades.sum(((day, size)) => if day >= last.day { size } else { 0 })
+  drift = (@policy.points_per_growth_percent * 100 * max(grown, 0)).ceil_div(last.records)
+    + @policy.points_per_new_feature * adopted
+    + @policy.points_per_upgrade_unit * upgraded
 
+  expiry_day = last.day + @policy.max_age_days
   var reasons = List<Text>()
-  if last.day < -4 { reasons.push("too_old") }
-  if points > 60 or grown * 100 > (60 - points) * last.records { reasons.push("drifted") }
-  (reasons, (last.hours * 3_600 * @features[slot].records).ceil_div(last.records))
+  if expiry_day <= 0 { reasons.push("too_old") }  // Day 0 has already begun.
+  if drift > @policy.max_drift { reasons.push("drifted") }
+
+  evidence = ModelEvidence {
+    rehearsed_at: start_of(last.day),
+    expires_at: start_of(expiry_day),
+    drift,
+    measured_records: last.records,
+    measured_seconds: last.hours * 3_600,
+    scaled_seconds: (last.hours * 3_600 * @features[slot].records).ceil_div(last.records),
+  }
+
+  Verdict { reasons, evidence }
 }
 
 fn Model.compare(self, report: Reply) {
@@ -65,18 +114,24 @@ fn Model.compare(self, report: Reply) {
   for slot, feature in @features {
     if feature.is_retired { continue }
     for way in Way.all {
-      (reasons, seconds) = @judge(slot, way)
-      expect feature.path.ends_with(report.text_at("steps.{steps}.feature"))
-      expect report.text_at("steps.{steps}.direction") == way.name
-      expect report.json_at("steps.{steps}.reasons") == json.encode(reasons)
-      expect report.json_at("steps.{steps}.needs_repeating") == "{not reasons.is_empty()}"
+      Verdict { reasons, failed_at, evidence } = @judge(slot, way)
+      step = "steps.{steps}"
+      expect feature.path.ends_with("/{report.text_at("{step}.feature")}")
+      expect report.text_at("{step}.name") == feature.name
+      expect report.int_at("{step}.records") == feature.records
+      expect report.text_at("{step}.direction") == way.name
+      expect report.json_at("{step}.reasons") == json.encode(reasons)
+      expect report.json_at("{step}.needs_repeating") == "{not reasons.is_empty()}"
+      expect report.json_at("{step}.failed_at") == json.encode(failed_at)
+      expect report.json_at("{step}.evidence") == json.encode(evidence)
       all_current = all_current and reasons.is_empty()
-      if seconds is some(known) { total += known } else { all_measured = false }
+      if evidence is some(known) { total += known.scaled_seconds } else { all_measured = false }
       steps += 1
     }
   }
 
-  fit = if total > 86_400 {
+  notice_seconds = @notice_days * 86_400
+  fit = if total > notice_seconds {
     "too_slow"
   } else if steps > 0 and all_measured {
     "fits"
@@ -85,7 +140,8 @@ fn Model.compare(self, report: Reply) {
   }
 
   expect report.int_at("steps.size") == steps and report.int_at("exit_seconds") == total
-  expect report.text_at("fit") == fit
+  expect report.int_at("notice_seconds") == notice_seconds and report.text_at("fit") == fit
+  expect report.json_at("policy") == json.encode(@policy) and report.json_at("is_full") == "false"
   expect report.json_at("is_proven") == "{steps > 0 and all_current}"
 }
 
@@ -103,13 +159,14 @@ fn Model.rehearse(edit self, member: TestClient, run: ModelRun) {
   if is_valid { @runs.push(run) }
 }
 
-test "reports agree with a plain model" (actions: Actions) with scenarios {
+fn run_on_both(actions: [Action]) {
   with_server(() => {
     team = new_team("ann")
-    expect team.office.put("/policy", policy).status() == 200
+    expect team.office.put("/policy", json.encode(first_policy)).status() == 200
     contract = new_contract(team, notice_days: 1)
     first = ModelFeature {
       path: new_feature(team, contract, "first", 10, day: -9),
+      name: "first",
       since: -9,
       records: 10,
     }
@@ -118,8 +175,9 @@ test "reports agree with a plain model" (actions: Actions) with scenarios {
     for i, action in actions {
       match action {
         :adopt(records, since) => {
-          path = new_feature(team, contract, "feature {i}", records, since)
-          model.features.push(ModelFeature { path, since, records })
+          name = "feature {i}"
+          path = new_feature(team, contract, name, records, since)
+          model.features.push(ModelFeature { path, name, since, records })
         }
         :retire(slot) => if model.accepts(slot, 0) {
           expect team.member.post("{model.features[slot].path}/retirement", dated(0).finish())
@@ -147,6 +205,15 @@ test "reports agree with a plain model" (actions: Actions) with scenarios {
         }
         :fail_step(slot, way, day) =>
           model.rehearse(team.member, ModelRun { slot, way, day, passed: false })
+        :set_notice(days) => {
+          body = json.object().put("notice_days", days).finish()
+          expect team.member.post("{contract}/notice", body).status() == 201
+          model.notice_days = days
+        }
+        :set_policy(policy) => {
+          expect team.office.put("/policy", json.encode(policy)).status() == 200
+          model.policy = policy
+        }
         :crash => {
           kill()
           start([])
@@ -156,4 +223,20 @@ test "reports agree with a plain model" (actions: Actions) with scenarios {
       model.compare(team.office.get("{contract}/report"))
     }
   })
+}
+
+test "reports agree with a plain model" (actions: Actions) with scenarios { run_on_both(actions) }
+
+// Generated actions seldom do this.
+test "a correction counts, and still does after a restart" with scenarios {
+  run_on_both([
+    :pass_both(0, 10, 2, -3),
+    :grow(0, 5, -3),
+    :pass(0, :export, 5, 7, -3),
+    :crash,
+    :pass(0, :export, 12, 1, -3),
+    :fail_step(0, :import, -3),
+    :pass(0, :import, 10, 2, -3),
+    :crash,
+  ])
 }
