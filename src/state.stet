@@ -73,11 +73,15 @@ pub State is saved_state.Stored {
     // A new table won't compile until it's listed here.
     State { policy, departments, seats, contracts, features, log } = after
     is_office = tx.role >= office_role
-    tx.guard_rule("only the office sets the policy", is_office or policy == before.policy)
+    policy_by_office = is_office or policy == before.policy
+    kept_policy_by_office = tx.keeps_rule("only the office sets the policy", policy_by_office)
+    proved require kept_policy_by_office
 
     by_office = departments.all_changes(before.departments, (_, _, _) => is_office)
       and seats.all_changes(before.seats, (_, _, _) => is_office)
-    tx.guard_rule("only the office changes departments and their members", by_office)
+    kept_by_office =
+      tx.keeps_rule("only the office changes departments and their members", by_office)
+    proved require kept_by_office
 
     // A contract is never removed or handed to another department, which would hide its failures.
     by_member = contracts.all_changes(before.contracts, (_, old_row, new_row) => {
@@ -86,7 +90,11 @@ pub State is saved_state.Stored {
         and (old_row?.owner else row.owner) == row.owner
     })
 
-    tx.guard_rule("a contract stays with its department, and only its members change it", by_member)
+    kept_by_member = tx.keeps_rule(
+      "a contract stays with its department, and only its members change it",
+      by_member,
+    )
+    proved require kept_by_member
 
     within_quota = contracts.all_new_values(
       before.contracts,
@@ -109,8 +117,13 @@ pub State is saved_state.Stored {
         before.log,
         ((contract, _), _, row) => before.may_save(tx.user_id, contract, row),
       )
-    tx.guard_rule("only members write a contract's features and log", own_records)
-    tx.guard_rule("an entry is never edited or removed", log.all_old_rows(before.log, _ => false))
+    kept_own_records =
+      tx.keeps_rule("only members write a contract's features and log", own_records)
+    proved require kept_own_records
+
+    log_is_fixed = log.all_old_rows(before.log, _ => false)
+    kept_log_is_fixed = tx.keeps_rule("an entry is never edited or removed", log_is_fixed)
+    proved require kept_log_is_fixed
 
     has_room = log.all_changes(before.log, ((contract, _), _, _) => {
       log.count_under(contract) <= max_entries_per_contract
