@@ -29,3 +29,28 @@ pub data NoticeChange { from_days: Days, to_days: Days }
 
 // `at` is when it happened, which may be long before it was logged. `logged_by` is an account's id.
 pub data Entry { at: Moment, event: Event, note: Note, logged_at: Moment, logged_by: Text }
+
+pub fn Event.feature(self) -> Str? {
+  match self {
+    :adoption(Adoption { feature, .. })
+      | :retirement(Retirement { feature })
+      | :rehearsal_passed(Pass { feature, .. })
+      | :rehearsal_failed(Failure { feature, .. })
+      | :growth(Growth { feature, .. }) => feature
+    :upgrade(_) | :notice_change(_) => none
+  }
+}
+
+// What a feature's row keeps of its log, so that a request needn't read all of that.
+pub type Tally = adoptions | records | retirements
+
+// Returns how much the event adds to one of this feature's tallies.
+pub fn Event.adds(self, id: Str, tally: Tally) -> Int {
+  if @feature() != id { return 0 }
+  match (self, tally) {
+    (:adoption(_), :adoptions) | (:retirement(_), :retirements) => 1
+    (:adoption(adoption), :records) => adoption.records
+    (:growth(growth), :records) => growth.records
+    else => 0
+  }
+}

@@ -8,7 +8,7 @@ import server/verbs { Verbs }
 import ./access { Viewer }
 import ./entry { Entry, Event, Note }
 import ./paging { Page, Wanted }
-import ./state { database, State }
+import ./state { counts_once, database, new_entry_counts_once, State }
 
 pub fn add_routes(edit router: http.Router<Text>) {
   router.read("GET /contracts/:contract/log", list)
@@ -43,6 +43,7 @@ pub fn append(
 ) -> EntryView {
   // A pass that was dated ahead would outlive the policy, and outrank every failure until then.
   claim if succeeds { at <= tx.now }
+  claim if succeeds { counts_once((old state).log, state.log, contract, event) }
 
   if at > tx.now { fail bad_field("at", "can't be in the future") }
   if at < Moment.epoch() { fail bad_field("at", "can't be before 1970") }
@@ -50,6 +51,7 @@ pub fn append(
   id = tx.new_id()
   added = Entry { at, event, note, logged_at: tx.now, logged_by: tx.user_id }
   state.log.insert((contract, id), Private(writer.department(), added))
+  proof new_entry_counts_once((old state).log, state.log, (contract, id), event)
   view_of(id, added)
 }
 

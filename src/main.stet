@@ -21,8 +21,13 @@ import ./rehearsals
 import ./reports
 import ./state { database, office_role }
 
-// A department's rows can only be opened through these two, whose claims say for whom.
-claim never uses private_rows.read_as except [access.viewer_for, access.writer_for]
+// A department's rows can only be opened through these two, whose claims say for whom, and by
+// the rules, which only say yes or no to a change.
+claim never uses private_rows.read_as except [
+  access.viewer_for,
+  access.writer_for,
+  state.State.rules,
+]
 
 fn add_routes(edit router: http.Router<Text>) {
   accounts.add_routes(edit router)

@@ -1,8 +1,10 @@
 // The stored data, and the rules that every change to it follows.
+part tallies
+
 import server/private_rows { Private }
 import server/saved_state { Tx }
 import server/store
-import ./entry { Entry }
+import ./entry { Entry, Event, Tally }
 import ./evidence { Records }
 import ./policy { Days, initial_policy, Policy }
 
@@ -124,6 +126,16 @@ pub State is saved_state.Stored {
     log_is_fixed = log.all_old_rows(before.log, _ => false)
     kept_log_is_fixed = tx.keeps_rule("an entry is never edited or removed", log_is_fixed)
     proved require kept_log_is_fixed
+
+    tx.guard_rule(
+      "a feature's volume and retirement follow its log",
+      after.features_follow_log(before),
+    )
+
+    // That rule looks at one change. What it's for is proved here, of the whole log.
+    if not tx.skips_proof {
+      proved require if before.matches_log() { after.matches_log() }
+    }
 
     has_room = log.all_changes(before.log, ((contract, _), _, _) => {
       log.count_under(contract) <= max_entries_per_contract

@@ -1,15 +1,14 @@
 // These tests break each rule in `State.rules` on purpose. The routes never do, so nothing else
 // would notice if a rule were weakened or removed.
-import ./entry { Event, Retirement }
+import ./entry { Adoption, Failure, Growth, Retirement, Upgrade }
 
 fn contract_of(department: Str) -> Private<Contract> {
   Private(department, Contract { supplier: "Acme", notice_days: 30 })
 }
 
-fn log_entry(edit state: State, id: Int, department: Str = "tax", note: Str = "") {
+fn log_event(edit state: State, id: Str, event: Event, department: Str = "tax", note: Str = "") {
   at = Moment.epoch()
-  event = Event.retirement(Retirement { feature: "1" })
-  state.log.put(("acme", "{id}"), Private(department, Entry {
+  state.log.put(("acme", id), Private(department, Entry {
     at,
     event,
     note,
@@ -18,9 +17,20 @@ fn log_entry(edit state: State, id: Int, department: Str = "tax", note: Str = ""
   }))
 }
 
+fn log_entry(edit state: State, id: Int, department: Str = "tax", note: Str = "") {
+  log_event(edit state, "{id}", :upgrade(Upgrade { size: 1 }), department, note)
+}
+
+const mail = Feature { name: "mail", records: 10, adopted_at: Moment.epoch() }
+
+fn put_feature(edit state: State, id: Str, feature: Feature, department: Str = "tax") {
+  state.features.put(("acme", id), Private(department, feature))
+}
+
+// This also logs its adoption.
 fn add_feature(edit state: State, id: Int, department: Str = "tax") {
-  feature = Feature { name: "mail", records: 0, adopted_at: Moment.epoch() }
-  state.features.put(("acme", "{id}"), Private(department, feature))
+  put_feature(edit state, "{id}", mail, department)
+  log_event(edit state, "adoption {id}", :adoption(Adoption { feature: "{id}", records: 10 }))
 }
 
 // Ann is in the tax department, which has the contract "acme", and Bo is in the police.
@@ -36,7 +46,10 @@ fn sample_state() -> State {
 
 // Returns whether the rules let this account make the edit. Only "office" has the office's role.
 fn is_allowed(user_id: Str, make_edit: fn(edit State)) -> Bool {
-  before = sample_state()
+  is_allowed_from(sample_state(), user_id, make_edit)
+}
+
+fn is_allowed_from(before: State, user_id: Str, make_edit: fn(edit State)) -> Bool {
   role = if user_id == "office" { office_role } else { 0 }
   var after = copy before, tx = saved_state.fake_tx(user_id, Moment.epoch(), role)
   make_edit(edit after)
@@ -80,6 +93,9 @@ test "only members write a contract's features and log" {
   is_own = who == "ann" and owner == "tax"
   expect is_allowed(who, state => add_feature(edit state, 1, owner)) == is_own
   expect is_allowed(who, state => log_entry(edit state, 1, owner)) == is_own
+
+  renamed = Feature { ..mail, name: "post" }
+  expect is_allowed(who, state => put_feature(edit state, "0", renamed, owner)) == is_own
   expect not is_allowed(who, state => state.features.remove(("acme", "0")))
 }
 
@@ -88,22 +104,67 @@ test "an entry is never edited or removed" {
   expect not is_allowed("ann", state => state.log.remove(("acme", "0")))
 }
 
-fn fill(edit state: State, features: Int, entries: Int) {
+test "a feature's volume moves by just its logged growth" {
+  stored = each(5, 10, 15)
+  grown: List<Int> = each([], [5], [-5], [2, 3], [5, 5], [5, -5])
+  allowed = is_allowed("ann", state => {
+    put_feature(edit state, "0", Feature { ..mail, records: stored })
+    for i, records in grown {
+      log_event(edit state, "growth {i}", :growth(Growth { feature: "0", records }))
+    }
+  })
+
+  expect allowed == (stored == 10 + grown.sum())
+}
+
+test "a feature is retired just when its log says so, and stays retired" {
+  (is_retired, times_logged) = (each(false, true), each(0..=2))
+  allowed = is_allowed("ann", state => {
+    put_feature(edit state, "0", Feature { ..mail, is_retired })
+    for i in 0..times_logged {
+      log_event(edit state, "retirement {i}", :retirement(Retirement { feature: "0" }))
+    }
+  })
+
+  expect allowed == (times_logged == if is_retired { 1 } else { 0 })
+
+  var retired = sample_state()
+  put_feature(edit retired, "0", Feature { ..mail, is_retired: true })
+  expect not is_allowed_from(retired, "ann", state => put_feature(edit state, "0", mail))
+}
+
+test "a feature comes with its adoption, and no entry is about a feature that has none" {
+  expect not is_allowed("ann", state => put_feature(edit state, "1", Feature {
+    ..mail,
+    records: 0,
+  }))
+
+  feature = each("0", "1")
+  adoption = Event.adoption(Adoption { feature, records: 0 })
+  expect not is_allowed("ann", state => log_event(edit state, "new", adoption))
+
+  failure = Event.rehearsal_failed(Failure { feature, direction: :export })
+  expect is_allowed("ann", state => log_event(edit state, "new", failure)) == (feature == "0")
+}
+
+// Returns the sample, with this many features and entries in all.
+fn filled(features: Int, entries: Int) -> State {
+  var state = sample_state()
   for i in 1..features { add_feature(edit state, i) }
-  for i in 1..entries { log_entry(edit state, i) }
+  for i in 1..entries - features { log_entry(edit state, i) }
+  state
 }
 
 test "a contract has at most 500 features and 100,000 entries" {
   set_time_limit(120s)
-  expect is_allowed("ann", state => fill(edit state, features: 500, entries: 100_000))
-  expect not is_allowed("ann", state => fill(edit state, features: 501, entries: 501))
-  expect not is_allowed("ann", state => fill(edit state, features: 1, entries: 100_001))
+  nearly_full = filled(features: 499, entries: 99_999)
+  expect is_allowed_from(nearly_full, "ann", state => add_feature(edit state, -1))
+  expect not is_allowed_from(filled(500, 501), "ann", state => add_feature(edit state, -1))
+  expect not is_allowed_from(filled(1, 100_000), "ann", state => log_entry(edit state, -1))
 }
 
 test "a contract is full once it has reached either quota" {
   set_time_limit(120s)
-  (features, entries, is_full) = each((499, 99_999, false), (500, 500, true), (1, 100_000, true))
-  var state = sample_state()
-  fill(edit state, features, entries)
-  expect state.is_full("acme") == is_full
+  (features, entries, is_full) = each((499, 99_999, false), (500, 501, true), (1, 100_000, true))
+  expect filled(features, entries).is_full("acme") == is_full
 }

@@ -1,0 +1,105 @@
+// A feature's row keeps its volume and its retirement, which its log also has. This is what holds
+// the two together: a rule for each change, and the fact that it's meant to keep.
+part of state
+
+type Log = store.Table<(Text, Text), Private<Entry>>
+
+// Only the rules may call this, as a claim in main.stet makes sure.
+fn opened<T: Copy + Owned>(row: Private<T>) -> T {
+  row.read(private_rows.read_as(row.owner)) else panic("a row's owner can read it")
+}
+
+// What a claim sees of a row, whoever owns it.
+pub spec fn content<T: Copy + Owned>(row: Private<T>) -> T { opened(row) }
+
+fn tally_of(row: Private<Feature>?, tally: Tally) -> Int {
+  feature = opened(row else return 0)
+  match tally {
+    :adoptions => 1
+    :records => feature.records
+    :retirements => if feature.is_retired { 1 } else { 0 }
+  }
+}
+
+// Says whether the feature has a row, which has moved by just what the new entries say.
+fn State.feature_follows_log(self, before: State, contract: Str, id: Str) -> Bool {
+  (old_row, new_row) = (before.features.get((contract, id)), @features.get((contract, id)))
+  new_row is not none and Tally.all.all(tally => {
+    @log.total_change(before.log, row => opened(row).event.adds(id, tally))
+      == tally_of(new_row, tally) - tally_of(old_row, tally)
+  })
+}
+
+// A change to either table can set the two apart.
+fn State.features_follow_log(self, before: State) -> Bool {
+  @features.all_changes(
+    before.features,
+    ((contract, id), _, _) => @feature_follows_log(before, contract, id),
+  )
+    and @log.all_changes(before.log, ((contract, _), _, row) => {
+      added = opened(row else return false)
+      @feature_follows_log(before, contract, added.event.feature() else return true)
+    })
+}
+
+// What all the entries in a contract's log add to one of a feature's tallies.
+spec fn logged(log: Log, contract: Str, id: Str, tally: Tally) -> Int {
+  opaque
+  log.entries()
+    .sum(((key, row)) => if key.0 == contract { content(row).event.adds(id, tally) } else { 0 })
+}
+
+// Says that a feature has a row just when its adoption was logged, that its volume is that adoption
+// plus all its logged growth, and that it's retired just when that was logged.
+pub spec fn State.matches_log(self) -> Bool {
+  every key: (Text, Text) {
+    every tally: Tally {
+      logged(@log, key.0, key.1, tally) == tally_of(@features.row(key), tally)
+    }
+  }
+}
+
+pub proof fn new_state_matches_log() { claim State {}.matches_log() }
+
+// Says that from `was` to `log`, the tallies have moved by one event of this contract.
+pub spec fn counts_once(was: Log, log: Log, contract: Str, event: Event) -> Bool {
+  every key: (Text, Text) {
+    every tally: Tally {
+      logged(log, key.0, key.1, tally)
+        == logged(was, key.0, key.1, tally)
+          + if key.0 == contract { event.adds(key.1, tally) } else { 0 }
+    }
+  }
+}
+
+pub proof fn new_entry_counts_once(was: Log, log: Log, added: (Text, Text), event: Event) {
+  require log.differs_only_at(was, added), was.row(added) is none
+  require log.row(added) is some(row) and content(row).event == event
+  claim counts_once(was, log, added.0, event)
+
+  prove every key: (Text, Text) {
+    every tally: Tally {
+      logged(log, key.0, key.1, tally)
+        == logged(was, key.0, key.1, tally)
+          + if key.0 == added.0 { event.adds(key.1, tally) } else { 0 }
+    }
+  } by {
+    new_entry_moves_tally(was, log, added, key.0, key.1, tally)
+  }
+}
+
+proof fn new_entry_moves_tally(
+  was: Log,
+  log: Log,
+  added: (Text, Text),
+  contract: Str,
+  id: Str,
+  tally: Tally,
+) {
+  require log.differs_only_at(was, added), was.row(added) is none
+  claim if log.row(added) is some(row) {
+    logged(log, contract, id, tally)
+      == logged(was, contract, id, tally)
+        + if added.0 == contract { content(row).event.adds(id, tally) } else { 0 }
+  }
+}
