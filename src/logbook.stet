@@ -8,7 +8,7 @@ import server/verbs { Verbs }
 import ./access { Viewer }
 import ./entry { Entry, Event, Note }
 import ./paging { Page, Wanted }
-import ./state { counts_once, database, new_entry_counts_once, State }
+import ./state { content, counts_once, database, new_entry_counts_once, State }
 
 pub fn add_routes(edit router: http.Router<Text>) {
   router.read("GET /contracts/:contract/log", list)
@@ -43,6 +43,15 @@ pub fn append(
 ) -> EntryView {
   // A pass that was dated ahead would outlive the policy, and outrank every failure until then.
   claim if succeeds { at <= tx.now }
+
+  // The log gains just this entry.
+  claim if succeeds {
+    (old state).log.row((contract, result.id)) is none
+      and state.log.differs_only_at((old state).log, (contract, result.id))
+      and state.log.row((contract, result.id)) is some(row)
+      and content(row) == Entry { at, event, note, logged_at: tx.now, logged_by: tx.user_id }
+  }
+
   claim if succeeds { counts_once((old state).log, state.log, contract, event) }
 
   if at > tx.now { fail bad_field("at", "can't be in the future") }

@@ -66,6 +66,28 @@ fn State.may_save<T>(self, account: Str, contract: Str, row: Private<T>?) -> Boo
     and @has_seat(saved.owner, account)
 }
 
+fn State.notice_days(self, contract: Str) -> Int? {
+  opened(try @contracts.get(contract)).notice_days
+}
+
+// A longer period can make an exit fit. So it only changes along with an entry that shows the
+// office both periods, and no entry tells of a change that wasn't made.
+fn State.notices_follow_log(self, before: State) -> Bool {
+  is_logged = @contracts.all_changes(before.contracts, (id, old_row, _) => {
+    old_row is none
+      or @notice_days(id) == before.notice_days(id)
+      or @log.count_under(id) > before.log.count_under(id)
+  })
+
+  is_logged and @log.all_changes(before.log, ((contract, _), _, row) => {
+    (old_days, new_days) = (before.notice_days(contract), @notice_days(contract))
+    match opened(row else return true).event {
+      :notice_change(change) => old_days == change.from_days and new_days == change.to_days
+      else => old_days == new_days
+    }
+  })
+}
+
 pub const database = saved_state.Database<State>.new()
 
 pub State is saved_state.Stored {
@@ -126,6 +148,21 @@ pub State is saved_state.Stored {
     log_is_fixed = log.all_old_rows(before.log, _ => false)
     kept_log_is_fixed = tx.keeps_rule("an entry is never edited or removed", log_is_fixed)
     proved require kept_log_is_fixed
+
+    // A pass that was dated ahead would outlive the policy, and outrank every failure until then.
+    is_dated_right = log.all_changes(before.log, (_, _, row) => {
+      added = opened(row else return true)
+      added.at <= tx.now and added.logged_at == tx.now and added.logged_by == tx.user_id
+    })
+
+    kept_is_dated_right = tx.keeps_rule(
+      "an entry is in the past, and says when and by whom it was logged",
+      is_dated_right,
+    )
+    proved require kept_is_dated_right
+
+    kept_notice = tx.keeps_rule("a notice period follows its log", after.notices_follow_log(before))
+    proved require kept_notice
 
     tx.guard_rule(
       "a feature's volume and retirement follow its log",

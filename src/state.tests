@@ -1,6 +1,6 @@
 // These tests break each rule in `State.rules` on purpose. The routes never do, so nothing else
 // would notice if a rule were weakened or removed.
-import ./entry { Adoption, Failure, Growth, Retirement, Upgrade }
+import ./entry { Adoption, Failure, Growth, NoticeChange, Retirement, Upgrade }
 
 fn contract_of(department: Str) -> Private<Contract> {
   Private(department, Contract { supplier: "Acme", notice_days: 30 })
@@ -145,6 +145,39 @@ test "a feature comes with its adoption, and no entry is about a feature that ha
 
   failure = Event.rehearsal_failed(Failure { feature, direction: :export })
   expect is_allowed("ann", state => log_event(edit state, "new", failure)) == (feature == "0")
+}
+
+test "an entry is in the past, and says when and by whom it was logged" {
+  (at, logged_at, logged_by) = (each(-1, 0, 1), each(-1, 0, 1), each("ann", "bo"))
+  added = Entry {
+    at: Moment.from_ms(at),
+    event: :upgrade(Upgrade { size: 1 }),
+    note: "",
+    logged_at: Moment.from_ms(logged_at),
+    logged_by,
+  }
+
+  allowed = is_allowed("ann", state => state.log.put(("acme", "new"), Private("tax", added)))
+  expect allowed == (at <= 0 and logged_at == 0 and logged_by == "ann")
+}
+
+test "a notice period changes only along with an entry that shows both periods" {
+  days: Days = each(30, 90)
+  logged: (Days, Days)? = each(none, (30, 30), (30, 90), (60, 90))
+  allowed = is_allowed("ann", state => {
+    state.contracts.put("acme", Private("tax", Contract { supplier: "Acme", notice_days: days }))
+    if logged is some((from_days, to_days)) {
+      log_event(edit state, "notice", :notice_change(NoticeChange { from_days, to_days }))
+    }
+  })
+
+  expect allowed == ((logged else (30, 30)) == (30, days))
+
+  // Another kind of entry won't do.
+  expect not is_allowed("ann", state => {
+    state.contracts.put("acme", Private("tax", Contract { supplier: "Acme", notice_days: 90 }))
+    log_entry(edit state, 1)
+  })
 }
 
 // Returns the sample, with this many features and entries in all.
