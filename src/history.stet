@@ -5,31 +5,173 @@ import ./assessment { History }
 import ./drift { Change }
 import ./entry { Entry }
 import ./evidence { FeatureHistory, Measurement, Rehearsal }
-import ./state { State }
+import ./log_spec {
+  growth_of, is_in_use, log_of, rehearsals_of, Row, row_tells_of_log, shared_changes, volume_of,
+  walk_reads_log,
+}
+import ./state { content, State }
+
+// Says that the history has each feature in use once, with all that the log says of it, and nothing
+// else.
+pub spec fn tells_of(history: History, log: [Entry]) -> Bool {
+  features = history.features
+  history.changes == shared_changes(log)
+    and (every id: Text {
+      is_in_use(log, id) == any feature in features { feature.id == id }
+    })
+    and (every i, feature in features {
+      every other in features[..i] { other.id != feature.id }
+    })
+    and every feature in features {
+      feature.records == volume_of(log, feature.id)
+        and feature.rehearsals == rehearsals_of(log, feature.id)
+        and feature.changes == growth_of(log, feature.id)
+    }
+}
 
 pub fn history_of(state: State, viewer: Viewer, contract: Str) -> History {
-  var in_use = Map<Text, FeatureHistory>(), shared = List<Change>()
-  for row in state.features.all().under(contract) {
-    (id, feature) = (row.key().1, viewer.open(row.value()))
-    if feature.is_retired { continue }
-    in_use[id] = FeatureHistory { id, name: feature.name, records: feature.records }
+  claim succeeds == state.contracts.has(contract)
+  claim if succeeds and state.matches_log() { tells_of(result, log_of(state, contract)) }
+  claim if succeeds {
+    state.contracts.row(contract) is some(terms)
+      and result.notice_days == content(terms).notice_days
+      and result.is_full == state.is_full(contract)
   }
 
-  for row in state.log.all().under(contract) {
-    file_entry(edit in_use, edit shared, viewer.open(row.value()))
+  var in_use = features_in_use(state, viewer, contract)
+  shared = file_log(edit in_use, state, viewer, contract)
+  features = in_use.values()
+  spec log = log_of(state, contract)
+  prove every id: Text {
+    if state.matches_log() {
+      is_in_use(log, id) == in_use.has(id)
+        and if in_use.get(id) is some(feature) { feature.records == volume_of(log, id) }
+    }
+  } by {
+    row_tells_of_log(state, contract, id)
+  }
+
+  prove every id, feature in in_use { feature.id == id }
+  prove every feature in features { in_use.get(feature.id) == feature }
+  prove every id: Text {
+    in_use.has(id) == any feature in features { feature.id == id }
+  }
+
+  prove every i, feature in features {
+    every other in features[..i] { other.id != feature.id }
   }
 
   History {
     notice_days: viewer.open(error.found(state.contracts.get(contract))).notice_days,
-    features: in_use.values(),
+    features,
     changes: shared,
     is_full: state.is_full(contract),
   }
 }
 
+// Returns them by id, with nothing of their logs yet.
+fn features_in_use(state: State, viewer: Viewer, contract: Str) -> Map<Text, FeatureHistory> {
+  claim every id: Text { result.get(id) == blank_history(state, contract, id) }
+
+  var in_use = Map<Text, FeatureHistory>()
+  for row in state.features.all().under(contract) {
+    invariant every id: Text {
+      in_use.get(id)
+        == if _rest.rows_left().has((contract, id)) {
+          none
+        } else {
+          blank_history(state, contract, id)
+        }
+    }
+
+    (id, feature) = (row.key().1, viewer.open(row.value()))
+    if feature.is_retired { continue }
+    in_use[id] = FeatureHistory { id, name: feature.name, records: feature.records }
+  }
+
+  in_use
+}
+
+spec fn blank_history(state: State, contract: Str, id: Text) -> FeatureHistory? {
+  feature = content(try state.features.row((contract, id)))
+  if feature.is_retired {
+    none
+  } else {
+    FeatureHistory { id, name: feature.name, records: feature.records }
+  }
+}
+
+// Says that each feature has gained just its own rehearsals and growth from these entries.
+spec fn has_filed(
+  was: Map<Text, FeatureHistory>,
+  now: Map<Text, FeatureHistory>,
+  log: [Entry],
+) -> Bool {
+  every id: Text {
+    match was.get(id) {
+      none => not now.has(id)
+      some(before) => now.get(id) is some(after)
+        and (after.id, after.name, after.records) == (before.id, before.name, before.records)
+        and after.rehearsals == before.rehearsals + rehearsals_of(log, id)
+        and after.changes == before.changes + growth_of(log, id)
+    }
+  }
+}
+
+// Returns the changes that concern every feature.
+fn file_log(
+  edit in_use: Map<Text, FeatureHistory>,
+  state: State,
+  viewer: Viewer,
+  contract: Str,
+) -> List<Change> {
+  claim has_filed(old in_use, in_use, log_of(state, contract))
+  claim result == shared_changes(log_of(state, contract))
+
+  var shared = List<Change>()
+  spec var seen: [Row] = []
+  spec var log: [Entry] = []
+  for row in state.log.all().under(contract) {
+    invariant every i in 0..seen.size {
+      every j in 0..i { seen[j].0 < seen[i].0 }
+    }
+
+    invariant every done in seen {
+      done.0.0 == contract and identical(state.log.row(done.0), some(done.1))
+    }
+
+    invariant every key: (Text, Text) {
+      if _rest.rows_left().has(key) {
+        every done in seen { done.0 < key }
+      }
+    }
+
+    invariant every key: (Text, Text) {
+      if key.0 == contract and state.log.row(key) is not none {
+        _rest.rows_left().has(key) or any done in seen { done.0 == key }
+      }
+    }
+
+    invariant log == seen.map(done => content(done.1))
+    invariant has_filed(old in_use, in_use, log)
+    invariant shared == shared_changes(log)
+
+    stored = row.value()
+    file_entry(edit in_use, edit shared, viewer.open(stored))
+    spec seen = seen + [(row.key(), stored)]
+    spec log = log + [content(stored)]
+  }
+
+  proof walk_reads_log(state, contract, seen)
+  shared
+}
+
 // A retired feature isn't in `in_use`. Its rehearsals and growth no longer matter, but its adoption
 // changed the system, and still counts.
 fn file_entry(edit in_use: Map<Text, FeatureHistory>, edit shared: List<Change>, logged: Entry) {
+  claim has_filed(old in_use, in_use, [logged])
+  claim shared == old shared + shared_changes([logged])
+
   at = logged.at
   match logged.event {
     :adoption(_) => shared.push(Change { at, kind: :new_feature, amount: 1 })

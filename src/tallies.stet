@@ -43,7 +43,7 @@ fn State.features_follow_log(self, before: State) -> Bool {
 }
 
 // What all the entries in a contract's log add to one of a feature's tallies.
-spec fn logged(log: Log, contract: Str, id: Str, tally: Tally) -> Int {
+pub spec fn logged(log: Log, contract: Str, id: Str, tally: Tally) -> Int {
   opaque
   log.entries()
     .sum(((key, row)) => if key.0 == contract { content(row).event.adds(id, tally) } else { 0 })

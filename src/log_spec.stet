@@ -1,0 +1,141 @@
+// What a contract's stored log says, for claims. None of this runs, and it shares no code with
+// history.stet, which is proved against it.
+import server/private_rows { Private }
+import ./drift { Change }
+import ./entry { Entry, Tally }
+import ./evidence { Measurement, Rehearsal }
+import ./state { content, logged, State }
+
+pub type Row = ((Text, Text), Private<Entry>)
+
+spec fn rows_of(state: State, contract: Str) -> [Row] {
+  state.log.entries().filter(row => row.0.0 == contract)
+}
+
+// All of the contract's entries, in the order of their ids.
+pub spec fn log_of(state: State, contract: Str) -> [Entry] {
+  opaque
+  rows_of(state, contract).map(row => content(row.1))
+}
+
+spec fn adopts(entry: Entry, id: Str) -> Bool {
+  entry.event is :adoption(adoption) and adoption.feature == id
+}
+
+spec fn retires(entry: Entry, id: Str) -> Bool {
+  entry.event is :retirement(retirement) and retirement.feature == id
+}
+
+pub spec fn is_in_use(log: [Entry], id: Str) -> Bool {
+  (any entry in log { adopts(entry, id) }) and every entry in log { not retires(entry, id) }
+}
+
+// Today's volume: the records that the feature was adopted with, plus all of its growth.
+pub spec fn volume_of(log: [Entry], id: Str) -> Int {
+  log.sum(entry => match entry.event {
+    :adoption(adoption) if adoption.feature == id => adoption.records
+    :growth(growth) if growth.feature == id => growth.records
+    else => 0
+  })
+}
+
+// Every adoption and every upgrade, whichever features are still in use.
+pub spec fn shared_changes(log: [Entry]) -> [Change] { log.flat_map(entry => shared_change(entry)) }
+
+spec fn shared_change(entry: Entry) -> [Change] {
+  match entry.event {
+    :adoption(_) => [Change { at: entry.at, kind: :new_feature, amount: 1 }]
+    :upgrade(upgrade) => [Change { at: entry.at, kind: :upgrade, amount: upgrade.size }]
+    else => []
+  }
+}
+
+pub spec fn growth_of(log: [Entry], id: Str) -> [Change] {
+  log.flat_map(entry => growth_in(entry, id))
+}
+
+spec fn growth_in(entry: Entry, id: Str) -> [Change] {
+  match entry.event {
+    :growth(growth) if growth.feature == id => [
+      Change { at: entry.at, kind: :growth, amount: growth.records },
+    ]
+    else => []
+  }
+}
+
+pub spec fn rehearsals_of(log: [Entry], id: Str) -> [Rehearsal] {
+  log.flat_map(entry => rehearsal_in(entry, id))
+}
+
+spec fn rehearsal_in(entry: Entry, id: Str) -> [Rehearsal] {
+  match entry.event {
+    :rehearsal_passed(pass) if pass.feature == id => [
+      Rehearsal {
+        at: entry.at,
+        direction: pass.direction,
+        outcome: :passed(Measurement { records: pass.records, seconds: pass.seconds }),
+      },
+    ]
+    :rehearsal_failed(failure) if failure.feature == id => [
+      Rehearsal { at: entry.at, direction: failure.direction, outcome: :failed },
+    ]
+    else => []
+  }
+}
+
+// A walk that meets each of the contract's rows, in order, has read its log.
+pub proof fn walk_reads_log(state: State, contract: Str, seen: [Row]) {
+  require every i in 0..seen.size {
+    every j in 0..i { seen[j].0 < seen[i].0 }
+  }
+
+  require every row in seen {
+    row.0.0 == contract and identical(state.log.row(row.0), some(row.1))
+  }
+
+  require every key: (Text, Text) {
+    if key.0 == contract and state.log.row(key) is not none {
+      any row in seen { row.0 == key }
+    }
+  }
+
+  claim seen.map(row => content(row.1)) == log_of(state, contract)
+
+  rows = rows_of(state, contract)
+  prove every row in seen { rows.has(row) }
+  prove every row in rows { seen.has(row) }
+  prove state.log.entries().strictly_sorted((a, b) => a.0 < b.0)
+  prove rows.strictly_sorted((a, b) => a.0 < b.0)
+  same_members_sorted(seen, rows, (a, b) => a.0 < b.0)
+}
+
+// So a feature's row can be read in place of its log.
+pub proof fn row_tells_of_log(state: State, contract: Text, id: Text) {
+  require state.matches_log()
+  claim is_in_use(log_of(state, contract), id)
+    == (state.features.row((contract, id)) is some(row) and not content(row).is_retired)
+  claim if state.features.row((contract, id)) is some(row) {
+    content(row).records == volume_of(log_of(state, contract), id)
+  }
+
+  log = log_of(state, contract)
+  tally_adds_up(state, contract, id, :adoptions)
+  tally_adds_up(state, contract, id, :records)
+  tally_adds_up(state, contract, id, :retirements)
+  tallies_mean(log, id)
+  key = (contract, id)
+  prove logged(state.log, key.0, key.1, :adoptions)
+    == if state.features.row(key) is not none { 1 } else { 0 }
+}
+
+proof fn tally_adds_up(state: State, contract: Str, id: Str, tally: Tally) {
+  claim logged(state.log, contract, id, tally)
+    == log_of(state, contract).sum(entry => entry.event.adds(id, tally))
+}
+
+proof fn tallies_mean(log: [Entry], id: Str) {
+  claim log.sum(entry => entry.event.adds(id, :adoptions)) == log.count(entry => adopts(entry, id))
+  claim log.sum(entry => entry.event.adds(id, :retirements))
+    == log.count(entry => retires(entry, id))
+  claim log.sum(entry => entry.event.adds(id, :records)) == volume_of(log, id)
+}
