@@ -2,12 +2,12 @@
 import json { Json, RawJson }
 import server/http { Request, SignedIn }
 import server/verbs { Verbs }
-import ./access
+import ./access { Viewer }
 import ./assessment { assess, AssessedFeature, Fit }
 import ./evidence { Direction, Evidence, Standing }
 import ./history { history_of }
 import ./policy { Policy }
-import ./state { database }
+import ./state { database, State }
 
 pub fn add_routes(edit router: http.Router<Text>) {
   router.read("GET /contracts/:contract/report", show_report)
@@ -79,7 +79,34 @@ fn view_of(evidence: Evidence) -> EvidenceView {
   }
 }
 
+// Says that the step shows this standing, and no other.
+spec fn shows(step: Step, standing: Standing) -> Bool {
+  step.needs_repeating == not standing.is_current() and match standing {
+    :never_rehearsed =>
+      step.reasons == [:never_rehearsed] and step.failed_at is none and step.evidence is none
+    :failed(at) => step.reasons == [:failed] and step.failed_at == at and step.evidence is none
+    :passed(evidence) => step.failed_at is none
+      and (every reason in step.reasons { reason is :too_old | :drifted })
+      and step.reasons.has(:too_old) == evidence.is_too_old
+      and step.reasons.has(:drifted) == evidence.has_drifted
+      and step.evidence is some(view)
+      and (view.rehearsed_at, view.expires_at) == (evidence.rehearsed_at, evidence.expires_at)
+      and view.measured_records == evidence.measured.records
+      and view.measured_seconds == evidence.measured.seconds
+      and identical(view.drift, number(evidence.drift))
+      and identical(view.scaled_seconds, number(evidence.scaled_seconds))
+  }
+}
+
+spec fn is_step_of(step: Step, feature: AssessedFeature, direction: Direction) -> Bool {
+  (step.feature, step.name, step.direction) == (feature.id, feature.name, direction)
+    and step.records == feature.records
+    and shows(step, if direction is :export { feature.export } else { feature.import })
+}
+
 fn step_of(feature: AssessedFeature, direction: Direction) -> Step {
+  claim is_step_of(result, feature, direction)
+
   standing = match direction {
     :export => feature.export
     :import => feature.import
@@ -97,23 +124,54 @@ fn step_of(feature: AssessedFeature, direction: Direction) -> Step {
   }
 }
 
+fn steps_of(features: [AssessedFeature]) -> List<Step> {
+  claim result.size == 2 * features.size
+  claim every i, feature in features {
+    is_step_of(result[2 * i], feature, :export) and is_step_of(result[2 * i + 1], feature, :import)
+  }
+
+  var steps = List<Step>()
+  for feature in features {
+    steps.push(step_of(feature, :export))
+    steps.push(step_of(feature, :import))
+  }
+
+  steps
+}
+
+fn report_on(state: State, viewer: Viewer, contract: Str, now: Moment) -> Report {
+  // The report is the assessment of the contract's history, under the stored policy.
+  claim if history_of(state, viewer, contract) returns past
+      and assess(state.policy, past, now) returns verdict {
+    succeeds
+      and (result.as_of, result.policy, result.is_full) == (now, state.policy, past.is_full)
+      and (result.is_proven, result.fit) == (verdict.is_proven, verdict.fit)
+      and identical(result.exit_seconds, number(verdict.exit_seconds))
+      and result.notice_seconds == verdict.notice_seconds
+      and result.steps.size == 2 * verdict.features.size
+      and every i, feature in verdict.features {
+        is_step_of(result.steps[2 * i], feature, :export)
+          and is_step_of(result.steps[2 * i + 1], feature, :import)
+      }
+  }
+
+  past = history_of(state, viewer, contract)
+  verdict = assess(state.policy, past, now)
+  Report {
+    as_of: now,
+    is_proven: verdict.is_proven,
+    fit: verdict.fit,
+    exit_seconds: number(verdict.exit_seconds),
+    notice_seconds: verdict.notice_seconds,
+    is_full: past.is_full,
+    policy: state.policy,
+    steps: steps_of(verdict.features),
+  }
+}
+
 fn show_report(caller: SignedIn<Text>, request: Request, contract: Str) -> Report {
   now = Clock.now()
   database.read(request, state => {
-    viewer = access.contract_viewer(state, caller, contract)
-    past = history_of(state, viewer, contract)
-    verdict = assess(state.policy, past, now)
-    Report {
-      as_of: now,
-      is_proven: verdict.is_proven,
-      fit: verdict.fit,
-      exit_seconds: number(verdict.exit_seconds),
-      notice_seconds: verdict.notice_seconds,
-      is_full: past.is_full,
-      policy: state.policy,
-      steps: verdict.features.flat_map(
-        feature => Direction.all.map(direction => step_of(feature, direction))
-      ),
-    }
+    report_on(state, access.contract_viewer(state, caller, contract), contract, now)
   })
 }
