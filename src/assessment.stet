@@ -1,6 +1,8 @@
 // The verdict on a whole contract: whether its exit is proven, and would fit the notice period.
 import ./drift { Change }
-import ./evidence { FeatureHistory, Records, Standing, has_current_evidence, standing_of }
+import ./evidence {
+  FeatureHistory, Records, Standing, has_current_evidence, is_standing_right, standing_of,
+}
 import ./policy { Days, Policy }
 
 const seconds_per_day = 86_400
@@ -53,7 +55,7 @@ fn AssessedFeature.is_current(self) -> Bool { @export.is_current() and @import.i
 
 fn AssessedFeature.is_measured(self) -> Bool { @export is :passed(_) and @import is :passed(_) }
 
-spec fn known_seconds(standing: Standing) -> Int {
+pub spec fn known_seconds(standing: Standing) -> Int {
   if standing is :passed(evidence) { evidence.scaled_seconds } else { 0 }
 }
 
@@ -79,6 +81,18 @@ pub fn assess(policy: Policy, history: History, now: Moment) -> Assessment {
       and result.features[i].records == feature.records
       and result.features[i].export == standing_of(policy, feature, history.changes, :export, now)
       and result.features[i].import == standing_of(policy, feature, history.changes, :import, now)
+  }
+
+  claim every i, feature in history.features {
+    is_standing_right(result.features[i].export, policy, feature, history.changes, :export, now)
+      and is_standing_right(
+        result.features[i].import,
+        policy,
+        feature,
+        history.changes,
+        :import,
+        now,
+      )
   }
 
   // An exit is proven only when every feature has current evidence for both steps.

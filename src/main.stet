@@ -15,6 +15,7 @@ import ./changes
 import ./contracts
 import ./departments
 import ./features
+import ./harms
 import ./logbook
 import ./oversight
 import ./rehearsals

@@ -1,0 +1,173 @@
+// What must never happen to those who rely on a report, said of the stored log itself. Nothing
+// calls this code, but `stet prove` proves it. `report_on` is proved to show these same verdicts.
+import ./access { Viewer }
+import ./assessment { assess, known_seconds }
+import ./drift { Baseline }
+import ./entry { Entry }
+import ./evidence {
+  Direction, FeatureHistory, is_standing_right, is_within_age, is_within_drift, Measurement,
+  Rehearsal, Standing,
+}
+import ./history { history_of }
+import ./log_spec { growth_of, is_in_use, log_of, rehearsals_of, shared_changes, volume_of }
+import ./policy { Policy }
+import ./state { content, State }
+
+// An exit is never called proven while a feature in use lacks a pass, in either direction, that
+// no failure has overridden and that the policy accepts.
+pub proof fn proven_exit_was_rehearsed(
+  state: State,
+  viewer: Viewer,
+  contract: Str,
+  now: Moment,
+  id: Text,
+  direction: Direction,
+) {
+  require state.matches_log(), is_in_use(log_of(state, contract), id)
+  claim if history_of(state, viewer, contract) returns past
+      and assess(state.policy, past, now) returns verdict
+      and verdict.is_proven {
+    has_accepted_pass(state.policy, log_of(state, contract), id, direction, now)
+  }
+
+  log = log_of(state, contract)
+  if history_of(state, viewer, contract) returns past
+      and assess(state.policy, past, now) returns verdict
+      and verdict.is_proven {
+    prove every i, feature in past.features {
+      has_accepted_pass(state.policy, log, feature.id, direction, now)
+    } by {
+      standing_is_logged(verdict.features[i].export, state.policy, feature, log, :export, now)
+      standing_is_logged(verdict.features[i].import, state.policy, feature, log, :import, now)
+    }
+  }
+}
+
+// Leaving is never said to fit unless each feature in use has passes that no failure has
+// overridden, and moving all the records that the log gives it, at their rates, ends within the
+// contract's notice period.
+pub proof fn fitting_exit_is_in_time(state: State, viewer: Viewer, contract: Str, now: Moment) {
+  require state.matches_log()
+
+  spec log = log_of(state, contract)
+  claim if history_of(state, viewer, contract) returns past
+      and assess(state.policy, past, now) returns verdict
+      and verdict.fit is :fits {
+    (every id: Text {
+      is_in_use(log, id) == any feature in verdict.features { feature.id == id }
+    })
+      and (every feature in verdict.features {
+        rests_on_log(feature.export, log, feature.id, :export)
+          and rests_on_log(feature.import, log, feature.id, :import)
+      })
+      and state.contracts.row(contract) is some(terms)
+      and verdict.features.sum(feature => {
+        seconds_for(feature.export, volume_of(log, feature.id))
+          + seconds_for(feature.import, volume_of(log, feature.id))
+      }) <= content(terms).notice_days * 86_400
+  }
+
+  if history_of(state, viewer, contract) returns past
+      and assess(state.policy, past, now) returns verdict
+      and verdict.fit is :fits {
+    prove every i, feature in verdict.features {
+      rests_on_log(feature.export, log, feature.id, :export)
+        and rests_on_log(feature.import, log, feature.id, :import)
+        and known_seconds(feature.export) == seconds_for(feature.export, volume_of(log, feature.id))
+        and known_seconds(feature.import) == seconds_for(feature.import, volume_of(log, feature.id))
+    } by {
+      standing_is_logged(feature.export, state.policy, past.features[i], log, :export, now)
+      standing_is_logged(feature.import, state.policy, past.features[i], log, :import, now)
+    }
+  }
+}
+
+// Says that the log has no failure of the step at `at` or later, in whatever order it was logged.
+spec fn has_not_failed_since(log: [Entry], id: Str, direction: Direction, at: Moment) -> Bool {
+  every entry in log {
+    if entry.event is :rehearsal_failed(failure)
+        and failure.feature == id
+        and failure.direction == direction {
+      entry.at < at
+    }
+  }
+}
+
+spec fn has_accepted_pass(
+  policy: Policy,
+  log: [Entry],
+  id: Str,
+  direction: Direction,
+  now: Moment,
+) -> Bool {
+  opaque
+  any entry in log {
+    entry.event is :rehearsal_passed(pass)
+      and pass.feature == id
+      and pass.direction == direction
+      and has_not_failed_since(log, id, direction, entry.at)
+      and is_within_age(policy, entry.at, now)
+      and is_within_drift(
+        policy,
+        Baseline { at: entry.at, records: pass.records },
+        growth_of(log, id) + shared_changes(log),
+      )
+  }
+}
+
+// Says that the standing's measurement is that of a logged pass, which no failure has overridden.
+spec fn rests_on_log(standing: Standing, log: [Entry], id: Str, direction: Direction) -> Bool {
+  opaque
+  :passed(evidence) = standing else return false
+  has_not_failed_since(log, id, direction, evidence.rehearsed_at) and any entry in log {
+    entry.at == evidence.rehearsed_at and is_pass(entry, id, direction, evidence.measured)
+  }
+}
+
+spec fn is_pass(entry: Entry, id: Str, direction: Direction, measured: Measurement) -> Bool {
+  entry.event is :rehearsal_passed(pass)
+    and pass.feature == id
+    and pass.direction == direction
+    and pass.records == measured.records
+    and pass.seconds == measured.seconds
+}
+
+spec fn seconds_for(standing: Standing, records: Int) -> Int {
+  :passed(evidence) = standing else return 0
+  (evidence.measured.seconds * records).ceil_div(evidence.measured.records)
+}
+
+proof fn standing_is_logged(
+  standing: Standing,
+  policy: Policy,
+  feature: FeatureHistory,
+  log: [Entry],
+  direction: Direction,
+  now: Moment,
+) {
+  require feature.rehearsals == rehearsals_of(log, feature.id),
+    feature.changes == growth_of(log, feature.id)
+  require is_standing_right(standing, policy, feature, shared_changes(log), direction, now)
+  claim if standing is :passed(_) { rests_on_log(standing, log, feature.id, direction) }
+  claim if standing.is_current() { has_accepted_pass(policy, log, feature.id, direction, now) }
+  claim known_seconds(standing) == seconds_for(standing, feature.records)
+
+  rehearsals_are_logged(log, feature.id)
+}
+
+proof fn rehearsals_are_logged(log: [Entry], id: Str) {
+  claim every rehearsal in rehearsals_of(log, id) {
+    if rehearsal.outcome is :passed(measured) {
+      any entry in log {
+        entry.at == rehearsal.at and is_pass(entry, id, rehearsal.direction, measured)
+      }
+    }
+  }
+
+  claim every entry in log {
+    if entry.event is :rehearsal_failed(failure) and failure.feature == id {
+      rehearsals_of(log, id)
+        .has(Rehearsal { at: entry.at, direction: failure.direction, outcome: :failed })
+    }
+  }
+}
