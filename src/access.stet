@@ -16,7 +16,8 @@ pub fn may_read(state: State, caller: SignedIn<Text>, department: Str) -> Bool {
 }
 
 pub fn viewer_for(state: State, caller: SignedIn<Text>, department: Str) -> Viewer {
-  claim if succeeds { may_read(state, caller, result.reader.owner) }
+  claim succeeds == (state.departments.has(department) and may_read(state, caller, department))
+  claim if succeeds { result.reader.owner == department }
 
   if not (state.departments.has(department) and may_read(state, caller, department)) {
     fail error.not_found()
@@ -27,7 +28,8 @@ pub fn viewer_for(state: State, caller: SignedIn<Text>, department: Str) -> View
 
 // The same for a change, which only a member may make.
 pub fn writer_for(state: State, tx: Tx, department: Str) -> Viewer {
-  claim if succeeds { state.seats.has((result.reader.owner, tx.user_id)) }
+  claim succeeds == (tx.role < office_role and state.seats.has((department, tx.user_id)))
+  claim if succeeds { result.reader.owner == department }
 
   if tx.role >= office_role {
     fail error.forbidden("Only a department writes its own records.")
@@ -49,4 +51,55 @@ pub fn Viewer.department(self) -> Str { @reader.owner }
 
 pub fn Viewer.open<T: Copy + Owned>(self, stored: Private<T>) -> T {
   stored.read(@reader) else panic("the row belongs to another department")
+}
+
+// Returns the refusal, if there is one.
+fn refusal_of(ask: fn() -> Viewer fails error.Error) -> error.Error? {
+  _ = ask() catch refusal { return refusal }
+  none
+}
+
+// Whether a department exists, and whatever it has stored, someone outside it gets the very same
+// 404 from each of the four ways in. Nothing calls these two, but `stet prove` proves them.
+pub fn outsider_can_read_nothing(
+  state: State,
+  caller: SignedIn<Text>,
+  department: Str,
+  contract: Str,
+) -> ProofOnly<Bool> fails nothing {
+  claim result
+
+  if caller.role >= office_role or state.seats.has((department, caller.id)) {
+    return proof_only(true)
+  }
+
+  if state.contracts.get(contract) is some(row) and row.owner != department {
+    return proof_only(true)
+  }
+
+  by_department = refusal_of(() => viewer_for(state, caller, department))
+  by_contract = refusal_of(() => contract_viewer(state, caller, contract))
+  proof_only(
+    identical(by_department, some(error.not_found())) and identical(by_contract, by_department)
+  )
+}
+
+pub fn outsider_can_write_nothing(
+  state: State,
+  tx: Tx,
+  department: Str,
+  contract: Str,
+) -> ProofOnly<Bool> fails nothing {
+  claim result
+
+  if tx.role >= office_role or state.seats.has((department, tx.user_id)) { return proof_only(true) }
+  if state.contracts.get(contract) is some(row) and row.owner != department {
+    return proof_only(true)
+  }
+
+  by_department = refusal_of(() => writer_for(state, tx, department))
+  by_contract = refusal_of(() => contract_writer(state, tx, contract))
+  proof_only(
+    identical(by_department, some(error.not_found())) and identical(by_contract, by_department)
+  )
 }

@@ -6,7 +6,7 @@ import server/request_search
 import server/scenarios { Reply, TestClient, anonymous }
 import server/two_worlds
 import ./scene {
-  dated, failure, growth, log_in, new_contract, new_feature, new_team, pass, sign_up, upgrade,
+  Team, dated, failure, growth, log_in, new_contract, new_feature, new_team, pass, sign_up, upgrade,
   with_server,
 }
 
@@ -148,6 +148,13 @@ test "no sequence of requests breaks a rule or panics" (seed: request_search.See
   request_search.run(with_server, seed, set_up_department)
 }
 
+// The search for leaks can't make up these two requests.
+fn show_other_requests(team: Team) {
+  mail = new_feature(team, new_contract(team), "mail", 1_000)
+  _ = team.member.post("{mail}/rehearsals", pass(-1, "export", 1_000, 60))
+  _ = renew_password(sign_up("cy").0, "cy")
+}
+
 test "nobody outside a department can tell that it has a contract" {
   two_worlds.run(with_server, worlds => {
     (ann, bo) = (new_team("ann"), new_team("bo"))
@@ -157,9 +164,25 @@ test "nobody outside a department can tell that it has a contract" {
       () => ann.member.post("{ann.path}/contracts", `{"supplier":"Acme","notice_days":30}`),
     )
 
-    // The search can't make up these two requests.
-    mail = new_feature(bo, new_contract(bo), "mail", 1_000)
-    _ = bo.member.post("{mail}/rehearsals", pass(-1, "export", 1_000, 60))
-    _ = renew_password(sign_up("cy").0, "cy")
+    show_other_requests(bo)
+  })
+}
+
+// Each department has a feature called "mail", so a mix-up by name would show too.
+test "nobody outside a department can tell what it has logged" {
+  set_time_limit(5m)
+  two_worlds.run(with_server, worlds => {
+    (ann, bo) = (new_team("ann"), new_team("bo"))
+    contract = new_contract(ann)
+    _ = worlds.secretly(owner: ann.member, outsiders: [bo.member, anonymous()], () => {
+      mail = new_feature(ann, contract, "mail", 1_000)
+      expect ann.member.post("{mail}/rehearsals", failure(-1, "export")).status() == 201
+      expect ann.member.post("{mail}/growth", growth(-1, 100)).status() == 201
+      expect ann.member.post("{contract}/upgrades", upgrade(-1, 2)).status() == 201
+      expect ann.member.post("{contract}/notice", `{"notice_days":90}`).status() == 201
+      ann.member.get("{contract}/features")
+    })
+
+    show_other_requests(bo)
   })
 }
