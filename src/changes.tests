@@ -1,6 +1,6 @@
 import tasks
 import server/scenarios
-import ./scene { growth, new_contract, new_feature, new_team, upgrade, with_server }
+import ./scene { dated, growth, new_contract, new_feature, new_team, upgrade, with_server }
 
 with scenarios
 
@@ -32,6 +32,32 @@ test "of three deletions at the same time, only those that there are records for
 
     expect statuses.sorted() == [201, 201, 409]
     expect team.member.get("{contract}/features").int_at("items.0.records") == 200
+  })
+}
+
+test "growth and retirements at the same time leave a feature as its log says" {
+  with_server(() => {
+    team = new_team("ann")
+    contract = new_contract(team)
+    mail = new_feature(team, contract, "mail", 1_000)
+    statuses = simulate(only: [], () => {
+      tasks.map_index(4, i => if i % 2 == 0 {
+        team.member.post("{mail}/growth", growth(-1, 10)).status()
+      } else {
+        team.member.post("{mail}/retirement", dated(-1).finish()).status()
+      })
+    })
+
+    expect statuses.all(status => status is 201 | 409)
+    expect [statuses[1], statuses[3]].sorted() == [201, 409]
+    grown = [statuses[0], statuses[2]].count(status => status == 201)
+    features = team.member.get("{contract}/features")
+    expect features.int_at("items.0.records") == 1_000 + 10 * grown
+    expect features.json_at("items.0.is_retired") == "true"
+
+    log = team.member.get("{contract}/log")
+    expect log.int_at("items.size") == grown + 2
+    expect log.text_at("items.{grown + 1}.event.type") == "retirement"
   })
 }
 

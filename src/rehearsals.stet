@@ -29,6 +29,19 @@ data NewRehearsal is Json {
 }
 
 fn NewRehearsal.event(self, feature: Str) -> Event {
+  // A failure that's sent is never turned into a pass, or put down to another step.
+  claim if succeeds {
+    match result {
+      :rehearsal_passed(pass) => @outcome is :passed
+        and (pass.feature, pass.direction) == (feature, @direction)
+        and @records == pass.records
+        and @seconds == pass.seconds
+      :rehearsal_failed(failure) => @outcome is :failed
+        and failure == Failure { feature, direction: @direction }
+      else => false
+    }
+  }
+
   match @outcome {
     :passed => {
       records = error.check_field("records", @records, "is needed for a pass")
@@ -50,8 +63,8 @@ fn log_rehearsal(
   feature: Str,
   new: NewRehearsal,
 ) -> Response {
-  event = new.event(feature)
   database.write(request, caller, (state, tx) => {
+    event = new.event(feature)
     writer = access.contract_writer(state, tx, contract)
     _ = features.in_use_at(state, writer, contract, feature, new.at)
     Created(logbook.append(edit state, edit tx, writer, contract, new.at, event, new.note))
