@@ -3,15 +3,16 @@ import error
 import json { Json }
 import server/http { Created, Reply, Request, Response, SignedIn }
 import server/private_rows { Private }
+import server/saved_state { Tx }
 import server/verbs { Verbs }
 import ./access
 import ./drift { Amount, max_records }
 import ./entry { Event, Growth, Note, NoticeChange, Upgrade, UpgradeSize }
 import ./evidence { Records }
 import ./features
-import ./logbook
+import ./logbook { EntryView }
 import ./policy { Days }
-import ./state { database }
+import ./state { database, row_moves_with_log, State }
 
 pub fn add_routes(edit router: http.Router<Text>) {
   router.write("POST /contracts/:contract/features/:feature/growth", log_growth)
@@ -23,6 +24,21 @@ data NewGrowth is Json { at: Moment, records: Amount, note: Note = "" }
 data NewUpgrade is Json { at: Moment, size: UpgradeSize, note: Note = "" }
 data NewNotice is Json { notice_days: Days, note: Note = "" }
 
+fn grow(edit state: State, edit tx: Tx, contract: Str, feature: Str, new: NewGrowth) -> EntryView {
+  claim if succeeds and (old state).matches_log() { state.matches_log() }
+
+  writer = access.contract_writer(state, tx, contract)
+  var grown = features.in_use_at(state, writer, contract, feature, new.at)
+  grown.records = Records.of(grown.records + new.records)
+    else fail error.conflict("A feature holds 0 to {max_records} records.", code: "bad_volume")
+  state.features.put((contract, feature), Private(writer.department(), grown))
+
+  event = Event.growth(Growth { feature, records: new.records })
+  added = logbook.append(edit state, edit tx, writer, contract, new.at, event, new.note)
+  proof row_moves_with_log(old state, state, (contract, feature), event)
+  added
+}
+
 fn log_growth(
   caller: SignedIn<Text>,
   request: Request,
@@ -31,15 +47,7 @@ fn log_growth(
   new: NewGrowth,
 ) -> Response {
   database.write(request, caller, (state, tx) => {
-    writer = access.contract_writer(state, tx, contract)
-    var grown = features.in_use_at(state, writer, contract, feature, new.at)
-    grown.records = Records.of(grown.records + new.records)
-      else fail error.conflict("A feature holds 0 to {max_records} records.", code: "bad_volume")
-    state.features.put((contract, feature), Private(writer.department(), grown))
-
-    event = Event.growth(Growth { feature, records: new.records })
-    Created(logbook.append(edit state, edit tx, writer, contract, new.at, event, new.note))
-      .respond()
+    Created(grow(edit state, edit tx, contract, feature, new)).respond()
   })
 }
 

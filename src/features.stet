@@ -4,13 +4,14 @@ import json { Json }
 import unicode
 import server/http { Created, Reply, Request, Response, SignedIn }
 import server/private_rows { Private }
+import server/saved_state { Tx }
 import server/verbs { Verbs }
 import ./access { Viewer }
 import ./entry { Adoption, Event, Note, Retirement }
 import ./evidence { Records }
-import ./logbook { bad_field }
+import ./logbook { bad_field, EntryView }
 import ./paging { Page, Wanted }
-import ./state { database, Feature, Name, State }
+import ./state { database, Feature, Name, row_moves_with_log, State }
 
 pub fn add_routes(edit router: http.Router<Text>) {
   router.write("POST /contracts/:contract/features", adopt)
@@ -58,20 +59,45 @@ fn is_name_in_use(state: State, viewer: Viewer, contract: Str, name: Str) -> Boo
   false
 }
 
+fn add_feature(edit state: State, edit tx: Tx, contract: Str, new: NewFeature) -> FeatureView {
+  claim if succeeds and (old state).matches_log() { state.matches_log() }
+
+  writer = access.contract_writer(state, tx, contract)
+  if is_name_in_use(state, writer, contract, new.name) {
+    fail error.conflict("A feature with that name is in use.", code: "taken")
+  }
+
+  id = tx.new_id()
+  event = Event.adoption(Adoption { feature: id, records: new.records })
+  _ = logbook.append(edit state, edit tx, writer, contract, new.at, event, new.note)
+  feature = Feature { name: new.name, records: new.records, adopted_at: new.at }
+  state.features.insert((contract, id), Private(writer.department(), feature))
+  proof row_moves_with_log(old state, state, (contract, id), event)
+  view_of(id, feature)
+}
+
 fn adopt(caller: SignedIn<Text>, request: Request, contract: Str, new: NewFeature) -> Response {
   database.write(request, caller, (state, tx) => {
-    writer = access.contract_writer(state, tx, contract)
-    if is_name_in_use(state, writer, contract, new.name) {
-      fail error.conflict("A feature with that name is in use.", code: "taken")
-    }
-
-    id = tx.new_id()
-    adoption = Adoption { feature: id, records: new.records }
-    _ = logbook.append(edit state, edit tx, writer, contract, new.at, :adoption(adoption), new.note)
-    feature = Feature { name: new.name, records: new.records, adopted_at: new.at }
-    state.features.insert((contract, id), Private(writer.department(), feature))
-    Created(view_of(id, feature)).respond()
+    Created(add_feature(edit state, edit tx, contract, new)).respond()
   })
+}
+
+fn retire_feature(
+  edit state: State,
+  edit tx: Tx,
+  contract: Str,
+  feature: Str,
+  new: NewRetirement,
+) -> EntryView {
+  claim if succeeds and (old state).matches_log() { state.matches_log() }
+
+  writer = access.contract_writer(state, tx, contract)
+  retired = Feature { ..in_use_at(state, writer, contract, feature, new.at), is_retired: true }
+  state.features.put((contract, feature), Private(writer.department(), retired))
+  event = Event.retirement(Retirement { feature })
+  added = logbook.append(edit state, edit tx, writer, contract, new.at, event, new.note)
+  proof row_moves_with_log(old state, state, (contract, feature), event)
+  added
 }
 
 fn retire(
@@ -82,12 +108,7 @@ fn retire(
   new: NewRetirement,
 ) -> Response {
   database.write(request, caller, (state, tx) => {
-    writer = access.contract_writer(state, tx, contract)
-    retired = Feature { ..in_use_at(state, writer, contract, feature, new.at), is_retired: true }
-    state.features.put((contract, feature), Private(writer.department(), retired))
-    event = Event.retirement(Retirement { feature })
-    Created(logbook.append(edit state, edit tx, writer, contract, new.at, event, new.note))
-      .respond()
+    Created(retire_feature(edit state, edit tx, contract, feature, new)).respond()
   })
 }
 

@@ -8,7 +8,7 @@ import server/verbs { Verbs }
 import ./access { Viewer }
 import ./entry { Entry, Event, Note }
 import ./paging { Page, Wanted }
-import ./state { content, counts_once, database, new_entry_counts_once, State }
+import ./state { content, counts_once, database, new_entry_counts_once, no_row_moves, State }
 
 pub fn add_routes(edit router: http.Router<Text>) {
   router.read("GET /contracts/:contract/log", list)
@@ -54,6 +54,11 @@ pub fn append(
 
   claim if succeeds { counts_once((old state).log, state.log, contract, event) }
 
+  // With these three events, the caller has to move the feature's row too.
+  claim if succeeds and (old state).matches_log() {
+    state.matches_log() or event is :adoption(_) | :growth(_) | :retirement(_)
+  }
+
   if at > tx.now { fail bad_field("at", "can't be in the future") }
   if at < Moment.epoch() { fail bad_field("at", "can't be before 1970") }
 
@@ -61,6 +66,7 @@ pub fn append(
   added = Entry { at, event, note, logged_at: tx.now, logged_by: tx.user_id }
   state.log.insert((contract, id), Private(writer.department(), added))
   proof new_entry_counts_once((old state).log, state.log, (contract, id), event)
+  proof no_row_moves(old state, state, contract, event)
   view_of(id, added)
 }
 

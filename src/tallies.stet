@@ -3,6 +3,7 @@
 part of state
 
 type Log = store.Table<(Text, Text), Private<Entry>>
+type Features = store.Table<(Text, Text), Private<Feature>>
 
 // Only the rules may call this, as a claim in main.stet makes sure.
 fn opened<T: Copy + Owned>(row: Private<T>) -> T {
@@ -51,10 +52,13 @@ pub spec fn logged(log: Log, contract: Str, id: Str, tally: Tally) -> Int {
 
 // Says that a feature has a row just when its adoption was logged, that its volume is that adoption
 // plus all its logged growth, and that it's retired just when that was logged.
-pub spec fn State.matches_log(self) -> Bool {
+pub spec fn State.matches_log(self) -> Bool { are_in_step(@log, @features) }
+
+spec fn are_in_step(log: Log, features: Features) -> Bool {
+  opaque
   every key: (Text, Text) {
     every tally: Tally {
-      logged(@log, key.0, key.1, tally) == tally_of(@features.row(key), tally)
+      logged(log, key.0, key.1, tally) == tally_of(features.row(key), tally)
     }
   }
 }
@@ -63,6 +67,7 @@ pub proof fn new_state_matches_log() { claim State {}.matches_log() }
 
 // Says that from `was` to `log`, the tallies have moved by one event of this contract.
 pub spec fn counts_once(was: Log, log: Log, contract: Str, event: Event) -> Bool {
+  opaque
   every key: (Text, Text) {
     every tally: Tally {
       logged(log, key.0, key.1, tally)
@@ -101,5 +106,27 @@ proof fn new_entry_moves_tally(
     logged(log, contract, id, tally)
       == logged(was, contract, id, tally)
         + if added.0 == contract { content(row).event.adds(id, tally) } else { 0 }
+  }
+}
+
+// A change that logs one event, and moves that feature's row by as much, keeps the two in step.
+pub proof fn row_moves_with_log(was: State, now: State, key: (Text, Text), event: Event) {
+  require counts_once(was.log, now.log, key.0, event), event.feature() == key.1
+  require now.features.differs_only_at(was.features, key)
+  require moves_by(was.features.row(key), now.features.row(key), key.1, event)
+  claim if was.matches_log() { now.matches_log() }
+}
+
+spec fn moves_by(was: Private<Feature>?, now: Private<Feature>?, id: Str, event: Event) -> Bool {
+  tally_of(now, :adoptions) == tally_of(was, :adoptions) + event.adds(id, :adoptions)
+    and tally_of(now, :records) == tally_of(was, :records) + event.adds(id, :records)
+    and tally_of(now, :retirements) == tally_of(was, :retirements) + event.adds(id, :retirements)
+}
+
+// Any other event leaves the rows as they are.
+pub proof fn no_row_moves(was: State, now: State, contract: Str, event: Event) {
+  require counts_once(was.log, now.log, contract, event), identical(now.features, was.features)
+  claim if was.matches_log() and event is not :adoption(_) | :growth(_) | :retirement(_) {
+    now.matches_log()
   }
 }
