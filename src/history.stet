@@ -53,13 +53,6 @@ pub fn history_of(state: State, viewer: Viewer, contract: Str) -> History {
 
   prove every id, feature in in_use { feature.id == id }
   prove every feature in features { in_use.get(feature.id) == feature }
-  prove every id: Text {
-    in_use.has(id) == any feature in features { feature.id == id }
-  }
-
-  prove every i, feature in features {
-    every other in features[..i] { other.id != feature.id }
-  }
 
   History {
     notice_days: viewer.open(error.found(state.contracts.get(contract))).notice_days,

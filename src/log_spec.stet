@@ -102,8 +102,6 @@ pub proof fn walk_reads_log(state: State, contract: Str, seen: [Row]) {
   claim seen.map(row => content(row.1)) == log_of(state, contract)
 
   rows = rows_of(state, contract)
-  prove every row in seen { rows.has(row) }
-  prove every row in rows { seen.has(row) }
   prove state.log.entries().strictly_sorted((a, b) => a.0 < b.0)
   prove rows.strictly_sorted((a, b) => a.0 < b.0)
   same_members_sorted(seen, rows, (a, b) => a.0 < b.0)

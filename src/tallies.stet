@@ -81,32 +81,6 @@ pub proof fn new_entry_counts_once(was: Log, log: Log, added: (Text, Text), even
   require log.differs_only_at(was, added), was.row(added) is none
   require log.row(added) is some(row) and content(row).event == event
   claim counts_once(was, log, added.0, event)
-
-  prove every key: (Text, Text) {
-    every tally: Tally {
-      logged(log, key.0, key.1, tally)
-        == logged(was, key.0, key.1, tally)
-          + if key.0 == added.0 { event.adds(key.1, tally) } else { 0 }
-    }
-  } by {
-    new_entry_moves_tally(was, log, added, key.0, key.1, tally)
-  }
-}
-
-proof fn new_entry_moves_tally(
-  was: Log,
-  log: Log,
-  added: (Text, Text),
-  contract: Str,
-  id: Str,
-  tally: Tally,
-) {
-  require log.differs_only_at(was, added), was.row(added) is none
-  claim if log.row(added) is some(row) {
-    logged(log, contract, id, tally)
-      == logged(was, contract, id, tally)
-        + if added.0 == contract { content(row).event.adds(id, tally) } else { 0 }
-  }
 }
 
 // A change that logs one event, and moves that feature's row by as much, keeps the two in step.
