@@ -58,6 +58,11 @@ fn add_rehearsed_feature(member: web.Client, contract: Str, number: Int) {
   }
 }
 
+fn is_conflict(member: web.Client, path: Url, body: Str) -> Bool {
+  _ = member.post_json<Made>(path, body) catch e { return e.source is :peer and e.code == "409" }
+  false
+}
+
 fn main() {
   var server = start()
   (office, _) = sign_in("/login", office_login)
@@ -74,6 +79,11 @@ fn main() {
   tasks.each_index(upgrade_count, max_tasks: 64, _ => {
     _ = member.post_json<Made>("/contracts/{contract}/upgrades", upgrade)
   })
+
+  // The report's drift shows below that this one wasn't saved.
+  if not is_conflict(member, "/contracts/{contract}/upgrades", upgrade) {
+    panic("an entry beyond the quota wasn't refused")
+  }
 
   _ = exec.stop(server, :kill, 0s)
   server = start()
