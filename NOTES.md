@@ -26,13 +26,16 @@ SPEC.md is a short brief. These are the answers that the program gives today.
 6. What we've logged is never lost, edited or counted twice.
 7. Only our department's members write its records, only they and the office read them, and only
    the office sets the policy.
+8. A feature's volume is its adoption plus its logged growth, and it's retired just when its log
+   says so. A notice period never changes without an entry in the log.
+9. No entry is dated in the future, and each says when and by whom it was logged.
 
 ## Other rules
 - Where times tie, the cautious reading wins: a failure overrides a pass at the same moment, and a
   change at the moment of a rehearsal counts as drift.
 - Of two passes at the same moment, the one logged later counts, so a measurement can be corrected.
-- `at` can't be in the future or before 1970. For a rehearsal, growth or a retirement, it has to be
-  after the feature's own `at`.
+- `at` can't be before 1970. For a rehearsal, growth or a retirement, it has to be after the
+  feature's own `at`.
 - Upgrades and new features add drift to every step of their contract. Growth only affects its own
   feature.
 - A retired feature leaves the report and takes no more entries, but its adoption still counts as

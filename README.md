@@ -93,24 +93,51 @@ that a retry isn't counted twice. A list has `items` and `next`, and takes `?lim
 
 ## What's proved, and what's tested
 
-**Proved,** for any policy and any history of a contract, in whatever order it was logged:
+**Proved of the report,** for any policy and any stored log, in whatever order things were logged:
 
+- It covers each feature whose adoption is in the log and whose retirement isn't, once. No
+  rehearsal, growth, upgrade or adoption is dropped, counted twice or given to another feature.
 - An exit is proven only when every feature in use has current evidence for export and import, and
   it is proven then, unless the contract is full or has no features.
-- No success counts if that step failed later, or at the same moment.
-- Many small changes of one kind since a rehearsal give exactly the drift of one equal large change.
-  Their order doesn't matter, and only a deletion can lower drift.
-- The limits on age and drift are applied exactly.
-- A duration is scaled exactly and rounded up. Leaving fits only if every step has a duration and
-  their sum is within the notice period.
+- No success counts if that step failed later, or at the same moment. Of two passes at the same
+  moment, the one that comes later in the log counts.
+- Each step's drift, expiry, duration and reasons are those that "How it decides" describes, and the
+  limits on age and drift are applied exactly.
+- Many small changes of one kind give a step exactly the drift and the verdict of one equal large
+  change, unless a rehearsal falls among them. Their order doesn't matter, and only a deletion can
+  lower drift.
+- Leaving fits only if every step has a pass that no failure has overridden, and moving the volumes
+  that the log gives, at those rates, ends within the notice period.
 
-It's also proved that a department's contracts, features and log are opened only for its members
-and the office. That relies on the library's sign-in and store.
+**Proved of every route,** and also checked on every write:
 
-**Checked on every write:** only the office changes the policy, departments and members; only a
-department's members write its records; no log entry is edited or removed; and the quotas hold.
+- A feature's volume is its adoption plus its logged growth, and it's retired just when its log says
+  so.
+- No log entry is edited, removed or dated in the future, and each says when and by whom it was
+  logged. A notice period only changes along with an entry that shows the old one and the new.
+- Only the office changes the policy, departments and members, and only a department's members write
+  its records.
 
-**Only tested:** reading requests, keeping today's volume, gathering a contract's history from its
-log, and writing the report, all against a plain model; that entries survive crashes and aren't
-counted twice by a retry with the same key; and that no reply gives away another department's
-records. The report on a full contract takes about 0.4 s.
+**Proved of access:** a department's contracts, features and log are opened only for its members and
+the office, and by the rules that check a write. The access check lets members and the office in,
+and gives anyone else the same 404 as for a department or a contract that doesn't exist.
+
+**Where the proofs stop.** They take the library's word for its store and its sign-in, and say
+nothing of a request that panics. The report's proofs rely on volumes and retirements agreeing with
+the log. That's proved from an empty store onward, and isn't checked again of the data on disk.
+
+**Only checked on every write:** the quotas.
+
+**Only tested:**
+
+- That a valid request is accepted, and logs what was sent. Of that, only the step from a
+  rehearsal's parsed body to its event is proved.
+- That the report's route uses the present time, and how its figures are written as JSON. Every
+  field but `as_of` is compared with a plain model.
+- That the log's order is the order of logging, even across a restart.
+- When a contract counts as full, and that names and dates are refused as NOTES.md says.
+- That entries survive crashes, and aren't counted twice by a retry with the same key.
+- That each route checks access before anything that's private could affect its reply, and that no
+  list or count gives away another department's records. Timing isn't tested.
+
+The report on a full contract takes about 0.4 s.
