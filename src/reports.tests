@@ -95,3 +95,26 @@ test "a duration that's too large for 64 bits is still exact" {
     expect team.member.get("{contract}/report").contains(`"exit_seconds":1000000000000000000000,`)
   })
 }
+
+test "retiring a feature and adopting it again doesn't bring back its old passes" {
+  with_server(() => {
+    (team, contract, mail) = proven_exit()
+    (path, body) = each(("rehearsals", failure(-10, "import")), ("growth", growth(-10, 501)))
+    expect team.member.post("{mail}/{path}", body).status() == 201
+    expect not is_proven(team.office.get("{contract}/report"))
+
+    expect team.member.post("{mail}/retirement", dated(each(-200, -1)).finish()).status() == 201
+    again = team.member.post(
+      "{contract}/features",
+      dated(-150).put("name", "mail").put("records", 1_501).finish(),
+    )
+    if again.status() == 201 {
+      for direction in ["export", "import"] {
+        old_pass = pass(-100, direction, 1_000, 864_000)
+        _ = team.member.post("{contract}/features/{again.text_at("id")}/rehearsals", old_pass)
+      }
+    }
+
+    expect not is_proven(team.office.get("{contract}/report"))
+  })
+}
