@@ -1,5 +1,7 @@
 import server/scenarios
-import ./scene { dated, new_contract, new_feature, new_team, with_server }
+import ./scene {
+  dated, failure, growth, new_contract, new_feature, new_team, pass, start_of, with_server,
+}
 
 with scenarios
 
@@ -46,5 +48,65 @@ test "an entry is dated after its feature's adoption, and not in the future" {
     expect team.member.post("{contract}/features", ancient).text_at("field") == "at"
     expect team.member.get("{contract}/log").int_at("items.size") == 1
     expect team.member.get("{contract}/features").json_at("items.0.is_retired") == "false"
+  })
+}
+
+type Day = Int where -6 <= it <= -1
+type Spelling = mail | upper | padded
+
+table spelled(spelling: Spelling) -> Str {
+  :mail   => "mail"
+  :upper  => "MAIL"
+  :padded => " Mail "
+}
+
+// One feature's time under the name. Any of its requests may be refused.
+data Stint {
+  spelling: Spelling,
+  adopted: Day,
+  failed: Day?,
+  grown: Day?,
+  passed: Day,
+  retired: Day,
+}
+
+type Stints = List<Stint> where it.size <= 5
+
+// The claims follow a feature by its id, but the office knows it by its name.
+test "evidence for a name overlooks no failure or growth under that name" (stints: Stints) {
+  with_server(() => {
+    team = new_team("ann")
+    contract = new_contract(team)
+    var failures = List<Day>(), growths = List<Day>()
+    for stint in stints {
+      new = dated(stint.adopted).put("name", spelled(stint.spelling)).put("records", 100)
+      adopted = team.member.post("{contract}/features", new.finish())
+      if adopted.status() != 201 { continue }
+
+      mail = "{contract}/features/{adopted.text_at("id")}"
+      if stint.failed is some(day)
+          and team.member.post("{mail}/rehearsals", failure(day, "export")).status() == 201 {
+        failures.push(day)
+      }
+
+      if stint.grown is some(day)
+          and team.member.post("{mail}/growth", growth(day, 1)).status() == 201 {
+        growths.push(day)
+      }
+
+      _ = team.member.post("{mail}/rehearsals", pass(stint.passed, "export", 100, 60))
+      report = team.office.get("{contract}/report")
+      if report.json_at("steps.0.evidence") != "null" {
+        expect report.text_at("steps.0.evidence.rehearsed_at") == "{start_of(stint.passed)}"
+        expect failures.all(day => day < stint.passed)
+        expect report.int_at("steps.0.evidence.drift")
+          >= 2 * growths.count(day => day >= stint.passed)
+      }
+
+      // The second is for when the first is dated too early.
+      for day in [Int(stint.retired), 0] {
+        _ = team.member.post("{mail}/retirement", dated(day).finish())
+      }
+    }
   })
 }
