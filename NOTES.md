@@ -39,7 +39,8 @@ SPEC.md is a short brief. These are the answers that the program gives today.
 - Upgrades and new features add drift to every step of their contract. Growth only affects its own
   feature.
 - A retired feature leaves the report and takes no more entries, but its adoption still counts as
-  drift. Its name can be used again, for a new feature that starts without evidence.
+  drift. Its name can be used again, for a new feature that starts without evidence. That one's `at`
+  can't be before any rehearsal or growth that the contract has under the name.
 - Two features in use under one contract can't share a name, whatever its case.
 - A new policy or notice period applies at once, to old evidence too.
 - The office can't be a member of a department. An account may be a member of several.

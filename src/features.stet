@@ -49,23 +49,28 @@ pub fn in_use_at(state: State, writer: Viewer, contract: Str, id: Str, at: Momen
   feature
 }
 
-fn is_name_in_use(state: State, viewer: Viewer, contract: Str, name: Str) -> Bool {
+// A new feature's rehearsals come after its `at`. If that could be before a retired namesake's
+// failure or growth, the passes from before those could be logged again, and would count.
+fn check_name_is_free(state: State, viewer: Viewer, contract: Str, name: Str, at: Moment) {
   key = unicode.name_key(name)
   for row in state.features.all().under(contract) {
     other = viewer.open(row.value())
-    if not other.is_retired and unicode.name_key(other.name) == key { return true }
-  }
+    if unicode.name_key(other.name) != key { continue }
+    if not other.is_retired {
+      fail error.conflict("A feature with that name is in use.", code: "taken")
+    }
 
-  false
+    if state.has_activity_after(row.key().1, at) {
+      fail bad_field("at", "can't be before a rehearsal or growth that's logged under that name")
+    }
+  }
 }
 
 fn add_feature(edit state: State, edit tx: Tx, contract: Str, new: NewFeature) -> FeatureView {
   claim if succeeds and (old state).matches_log() { state.matches_log() }
 
   writer = access.contract_writer(state, tx, contract)
-  if is_name_in_use(state, writer, contract, new.name) {
-    fail error.conflict("A feature with that name is in use.", code: "taken")
-  }
+  check_name_is_free(state, writer, contract, new.name, new.at)
 
   id = tx.new_id()
   event = Event.adoption(Adoption { feature: id, records: new.records })

@@ -1,4 +1,4 @@
-import server/scenarios
+import server/scenarios { kill, start }
 import ./scene {
   dated, failure, growth, new_contract, new_feature, new_team, pass, start_of, with_server,
 }
@@ -30,6 +30,46 @@ test "a name is taken while its feature is in use" {
     expect team.member.post("{contract}/features", again).text_at("error") == "taken"
 
     expect team.member.post("{mail}/retirement", dated(-2).finish()).status() == 201
+    expect team.member.post("{contract}/features", again).status() == 201
+  })
+}
+
+test "a name is free again from its last rehearsal or growth, even after a restart" {
+  with_server(() => {
+    team = new_team("ann")
+    (contract, other) = (new_contract(team), new_contract(team))
+    mail = new_feature(team, contract, "mail", 1_000)
+    (path, body) = each(
+      ("rehearsals", pass(-10, "export", 1_000, 60)),
+      ("rehearsals", failure(-10, "import")),
+      ("growth", growth(-10, 1)),
+    )
+    expect team.member.post("{mail}/{path}", body).status() == 201
+    expect team.member.post("{mail}/retirement", dated(-5).finish()).status() == 201
+
+    // Another feature's entries don't matter.
+    chat = new_feature(team, contract, "chat", 1_000)
+    expect team.member.post("{chat}/growth", growth(-1, 1)).status() == 201
+    kill()
+    start([])
+
+    early = dated(-11).put("name", "Mail").put("records", 0).finish()
+    refused = team.member.post("{contract}/features", early)
+    expect refused.status() == 400 and refused.text_at("field") == "at"
+    expect team.member.post("{other}/features", early).status() == 201
+
+    in_time = dated(-10).put("name", "Mail").put("records", 0).finish()
+    expect team.member.post("{contract}/features", in_time).status() == 201
+  })
+}
+
+test "a feature with a wrong date can be replaced while nothing is logged of it" {
+  with_server(() => {
+    team = new_team("ann")
+    contract = new_contract(team)
+    mail = new_feature(team, contract, "mail", 1_000, day: -10)
+    expect team.member.post("{mail}/retirement", dated(-1).finish()).status() == 201
+    again = dated(-1_000).put("name", "mail").put("records", 1_000).finish()
     expect team.member.post("{contract}/features", again).status() == 201
   })
 }

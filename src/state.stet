@@ -33,6 +33,19 @@ pub ContractIndexes is store.Indexes<Text, Private<Contract>> {
 // Where the log has left a feature. `records` is today's volume.
 pub data Feature { name: Name, records: Records, adopted_at: Moment, is_retired: Bool = false }
 
+// `activity` has each rehearsal and each growth, by its feature's id and when it happened.
+pub data LogIndexes { activity: store.Index<(Text, Moment)> }
+
+pub LogIndexes is store.Indexes<(Text, Text), Private<Entry>> {
+  fn add_keys(edit self, _key: (Text, Text), row: Private<Entry>) {
+    entry = row.read_for_index(@activity)
+    if entry.event is :rehearsal_passed(_) | :rehearsal_failed(_) | :growth(_)
+        and entry.event.feature() is some(feature) {
+      @activity.add((feature, entry.at))
+    }
+  }
+}
+
 // The owner of a `Private` row is a department.
 pub type State {
   pub policy: Policy = initial_policy,
@@ -43,13 +56,18 @@ pub type State {
 
   // These two are keyed by contract and id, and ids are in the order that they were made.
   pub features: store.Table<(Text, Text), Private<Feature>> = store.Table(),
-  pub log: store.Table<(Text, Text), Private<Entry>> = store.Table(),
+  pub log: store.Table<(Text, Text), Private<Entry>, store.InMemory, LogIndexes> = store.Table(),
 }
 
 pub State is store.Tables
 
 pub fn State.has_seat(self, department: Str, account: Str) -> Bool {
   @seats.has((department, account))
+}
+
+// Says whether a rehearsal of the feature, or its growth, is dated after `at`.
+pub fn State.has_activity_after(self, feature: Str, at: Moment) -> Bool {
+  @log.all_by(it => it.activity).under(feature).after((feature, at)).limit(1).count() > 0
 }
 
 // Says whether the contract has reached a quota, and so may have had an entry refused.

@@ -2,7 +2,7 @@
 // the two together: a rule for each change, and the fact that it's meant to keep.
 part of state
 
-type Log = store.Table<(Text, Text), Private<Entry>>
+type Log = store.Table<(Text, Text), Private<Entry>, store.InMemory, LogIndexes>
 type Features = store.Table<(Text, Text), Private<Feature>>
 
 // Only the rules may call this, as a claim in main.stet makes sure.
