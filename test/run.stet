@@ -1,49 +1,16 @@
 // Fills one contract of the built server to its quotas, kills the server, and checks the report.
-// It starts in an empty folder, with the program's path in PROGRAM and its address in URL.
 import exec
 import json { Json }
-import settings
 import tasks
 import web
+import ./built { days_ago, log_in_office, Made, new_contract, start }
 
-data Login is Json { name: Text, password: Text }
-data Session is Json { id: Text, token: Text }
-data Made is Json { id: Text }
 data Evidence is Json { drift: Int }
 data Step is Json { evidence: Evidence }
 data Report is Json { is_proven: Bool, is_full: Bool, exit_seconds: Int, steps: List<Step> }
 
-const office_login = Login { name: "office", password: "a long password" }
 const feature_count = 500
 const entry_count = 100_000
-
-// Starts the server, and waits until it says that it's ready.
-fn start() -> exec.Child {
-  program = settings.program("PROGRAM") else panic("PROGRAM isn't set")
-  options = exec.Start {
-    output: :pipe,
-    overrides: exec.any_environment(),
-    env: [
-      exec.Variable { name: "OFFICE_NAME", value: office_login.name },
-      exec.Variable { name: "OFFICE_PASSWORD", value: office_login.password },
-    ],
-  }
-
-  :started(server) = exec.start(program, options) else panic("the server didn't start")
-  if Exec.stream(server, :output)?.next() is none { panic("the server didn't start") }
-  server
-}
-
-// Returns a client that's signed in, and its account's id.
-fn sign_in(path: Url, login: Login) -> (web.Client, Text) {
-  url = settings.url("URL") else panic("URL isn't set")
-  var client = web.Client { site: web.site(url) }
-  session = client.post_json<Session>(path, json.encode(login))
-  client.auth = web.bearer_from_secret(copy session.token, url)
-  (client, session.id)
-}
-
-fn days_ago(days: Int) -> json.Writer { json.object().put("at", "{Clock.now() - 24h * days}") }
 
 fn add_rehearsed_feature(member: web.Client, contract: Str, number: Int) {
   new = days_ago(3).put("name", "{number}".pad_end(200, 'x')).put("records", 2_000)
@@ -65,12 +32,8 @@ fn is_conflict(member: web.Client, path: Url, body: Str) -> Bool {
 
 fn main() {
   var server = start()
-  (office, _) = sign_in("/login", office_login)
-  (member, account) = sign_in("/join", Login { name: "ann", password: "another long password" })
-  department = office.post_json<Made>("/departments", `{"name":"Tax"}`).id
-  _ = office.request("/departments/{department}/members/{account}", web.Request { method: "PUT" })
-  terms = `{"supplier":"Acme","notice_days":30}`
-  contract = member.post_json<Made>("/departments/{department}/contracts", terms).id
+  office = log_in_office()
+  (member, contract) = new_contract(office, "ann")
   tasks.each_index(feature_count, max_tasks: 16, i => add_rehearsed_feature(member, contract, i))
 
   // Upgrades are the slowest entries for a report, since each concerns every step.

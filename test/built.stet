@@ -1,0 +1,54 @@
+// What the scripts share. Each starts in an empty folder, with the program's path in PROGRAM and
+// its address in URL.
+import exec
+import json { Json }
+import settings
+import web
+
+data Login is Json { name: Text, password: Text }
+data Session is Json { id: Text, token: Text }
+pub data Made { id: Text }
+pub Made is Json
+
+const office_login = Login { name: "office", password: "a long password" }
+
+// Starts the server, and waits until it says that it's ready.
+pub fn start(memory: Str = "1G") -> exec.Child {
+  program = settings.program("PROGRAM") else panic("PROGRAM isn't set")
+  options = exec.Start {
+    output: :pipe,
+    overrides: exec.any_environment(),
+    env: [
+      exec.Variable { name: "OFFICE_NAME", value: office_login.name },
+      exec.Variable { name: "OFFICE_PASSWORD", value: office_login.password },
+      exec.Variable { name: "STET_MEMORY", value: "{memory}" },
+    ],
+  }
+
+  :started(server) = exec.start(program, options) else panic("the server didn't start")
+  if Exec.stream(server, :output)?.next() is none { panic("the server didn't start") }
+  server
+}
+
+// Returns a client that's signed in, and its account's id.
+fn sign_in(path: Url, login: Login) -> (web.Client, Text) {
+  url = settings.url("URL") else panic("URL isn't set")
+  var client = web.Client { site: web.site(url) }
+  session = client.post_json<Session>(path, json.encode(login))
+  client.auth = web.bearer_from_secret(copy session.token, url)
+  (client, session.id)
+}
+
+pub fn log_in_office() -> web.Client { sign_in("/login", office_login).0 }
+
+// Makes a department with one member and one contract. Returns the member and the contract's id.
+pub fn new_contract(office: web.Client, name: Str) -> (web.Client, Text) {
+  (member, account) = sign_in("/join", Login { name, password: "another long password" })
+  department = office.post_json<Made>("/departments", `{"name":"Tax"}`).id
+  _ = office.request("/departments/{department}/members/{account}", web.Request { method: "PUT" })
+  terms = `{"supplier":"Acme","notice_days":30}`
+  contract = member.post_json<Made>("/departments/{department}/contracts", terms).id
+  (member, contract)
+}
+
+pub fn days_ago(days: Int) -> json.Writer { json.object().put("at", "{Clock.now() - 24h * days}") }
