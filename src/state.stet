@@ -15,6 +15,11 @@ const max_contracts_per_department = 1_000
 const max_features_per_contract = 500
 const max_entries_per_contract = 100_000
 
+// All departments share the server's memory. An entry counts as its note and about what the rest of
+// it takes there, so one account can log a whole contract afresh in a day, with short notes.
+const max_daily_bytes_per_account = 60_000_000
+const bytes_per_entry = 500
+
 pub type Name = Text
   where it.size <= 200, "can have at most 200 bytes", not it.is_blank(), "can't be blank"
 
@@ -33,12 +38,16 @@ pub ContractIndexes is store.Indexes<Text, Private<Contract>> {
 // Where the log has left a feature. `records` is today's volume.
 pub data Feature { name: Name, records: Records, adopted_at: Moment, is_retired: Bool = false }
 
-// `activity` has each rehearsal and each growth, by its feature's id and when it happened.
-pub data LogIndexes { activity: store.Index<(Text, Moment)> }
+pub data LogIndexes {
+  activity: store.Index<(Text, Moment)>,  // rehearsals and growth, by feature and `at`
+  bytes: store.Index<(Text, Moment)>,     // by account and the day of logging
+}
 
 pub LogIndexes is store.Indexes<(Text, Text), Private<Entry>> {
   fn add_keys(edit self, _key: (Text, Text), row: Private<Entry>) {
     entry = row.read_for_index(@activity)
+    day = entry.logged_at.round_down(24h)
+    @bytes.add_amount((entry.logged_by, day), bytes_per_entry + entry.note.size)
     if entry.event is :rehearsal_passed(_) | :rehearsal_failed(_) | :growth(_)
         and entry.event.feature() is some(feature) {
       @activity.add((feature, entry.at))
@@ -68,6 +77,11 @@ pub fn State.has_seat(self, department: Str, account: Str) -> Bool {
 // Says whether a rehearsal of the feature, or its growth, is dated after `at`.
 pub fn State.has_activity_after(self, feature: Str, at: Moment) -> Bool {
   @log.all_by(it => it.activity).under(feature).after((feature, at)).limit(1).count() > 0
+}
+
+// Says whether what the account has logged on this day, by UTC, is within its allowance.
+pub fn State.is_within_allowance(self, account: Str, now: Moment) -> Bool {
+  @log.sum_by(it => it.bytes, (account, now.round_down(24h))) <= max_daily_bytes_per_account
 }
 
 // Says whether the contract has reached a quota, and so may have had an entry refused.
@@ -191,6 +205,11 @@ pub State is saved_state.Stored {
     if not tx.skips_proof {
       proved require if before.matches_log() { after.matches_log() }
     }
+
+    within_allowance =
+      log.all_changes(before.log, (_, _, _) => after.is_within_allowance(tx.user_id, tx.now))
+    kept_within_allowance = tx.keeps_rule("an account has a daily allowance", within_allowance)
+    proved require kept_within_allowance
 
     has_room = log.all_changes(before.log, ((contract, _), _, _) => {
       log.count_under(contract) <= max_entries_per_contract

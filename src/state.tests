@@ -201,3 +201,34 @@ test "a contract is full once it has reached either quota" {
   (features, entries, is_full) = each((499, 99_999, false), (500, 501, true), (1, 100_000, true))
   expect filled(features, entries).is_full("acme") == is_full
 }
+
+test "an account logs at most 60 MB in a day" {
+  set_time_limit(120s)
+
+  // With the sample's two entries, this leaves Ann 1,500 bytes. Cy is her colleague.
+  var busy = sample_state()
+  busy.seats.put(("tax", "cy"), Seat { name: "cy" })
+  for i in 1..24_000 { log_entry(edit busy, i, note: "x".repeat(2_000)) }
+
+  cases: List<(Text, Duration, Size, Bool)> = [
+    ("ann", 0s, 1_000, true),
+    ("ann", 0s, 1_001, false),
+    ("ann", 24h - 1ms, 1_001, false),
+    ("ann", 24h, 2_000, true),
+    ("cy", 0s, 2_000, true),
+  ]
+  for (who, later, note_size, is_expected) in cases {
+    now = Moment.epoch() + later
+    var after = copy busy, tx = saved_state.fake_tx(who, now, 0)
+    after.log.put(("acme", "new"), Private("tax", Entry {
+      at: Moment.epoch(),
+      event: :upgrade(Upgrade { size: 1 }),
+      note: "x".repeat(note_size),
+      logged_at: now,
+      logged_by: who,
+    }))
+
+    saved_state.run_rules(busy, after, edit tx)
+    expect (tx.broken_rule is none) == is_expected
+  }
+}
