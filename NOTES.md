@@ -29,6 +29,8 @@ SPEC.md is a short brief. These are the answers that the program gives today.
 8. A feature's volume is its adoption plus its logged growth, and it's retired just when its log
    says so. A notice period never changes without an entry in the log.
 9. No entry is dated in the future, and each says when and by whom it was logged.
+10. No account adds more than 60 MB to the logs in a day, by UTC. An entry counts as its note plus
+    500 bytes.
 
 ## Other rules
 - Where times tie, the cautious reading wins: a failure overrides a pass at the same moment, and a
@@ -45,6 +47,8 @@ SPEC.md is a short brief. These are the answers that the program gives today.
 - A new policy or notice period applies at once, to old evidence too.
 - The office can't be a member of a department. An account may be a member of several.
 - Someone outside a department gets 404 for its records. Nothing but a membership is ever deleted.
+- An entry beyond the account's daily allowance gets 429 `daily_allowance`, with a `Retry-After` for
+  midnight UTC. A colleague can still log it.
 - Limits: 1,000 contracts in a department, 10^12 records in a feature, 10^9 seconds in a rehearsal,
   36,500 days in a period, 10^6 for points and an upgrade's size, 200 bytes in a name and 2,000 in a
   note. Retired features count toward a contract's 500.

@@ -32,6 +32,12 @@ pub fn bad_field(field: Str, reason: error.Sentence) -> error.Error {
   error.with_field(error.bad_request(reason), field)
 }
 
+fn over_allowance(now: Moment) -> error.Error {
+  refusal =
+    error.new(429, "This account has logged all that it may today.", code: "daily_allowance")
+  error.with_retry_after(refusal, now.round_down(24h) + 24h - now)
+}
+
 pub fn append(
   edit state: State,
   edit tx: Tx,
@@ -43,6 +49,8 @@ pub fn append(
 ) -> EntryView {
   // A pass that was dated ahead would outlive the policy, and outrank every failure until then.
   claim if succeeds { at <= tx.now }
+
+  claim if succeeds { state.is_within_allowance(tx.user_id, tx.now) }
 
   // The log gains just this entry.
   claim if succeeds {
@@ -65,6 +73,8 @@ pub fn append(
   id = tx.new_id()
   added = Entry { at, event, note, logged_at: tx.now, logged_by: tx.user_id }
   state.log.insert((contract, id), Private(writer.department(), added))
+  if not state.is_within_allowance(tx.user_id, tx.now) { fail over_allowance(tx.now) }
+
   proof new_entry_counts_once((old state).log, state.log, (contract, id), event)
   proof no_row_moves(old state, state, contract, event)
   view_of(id, added)

@@ -36,6 +36,6 @@ fn main() {
     }
   }
 
-  if refusals.has("507") { panic("the flood only ended when the server was full") }
+  if refusals.any(status => status != "429") { panic("the flood didn't end at the allowance") }
   if exec.stop(server, :term, 10s) is not :exited(0) { panic("the server didn't stop cleanly") }
 }

@@ -36,9 +36,10 @@ fn main() {
   (member, contract) = new_contract(office, "ann")
   tasks.each_index(feature_count, max_tasks: 16, i => add_rehearsed_feature(member, contract, i))
 
-  // Upgrades are the slowest entries for a report, since each concerns every step.
+  // Upgrades are the slowest entries for a report, since each concerns every step. Even with these
+  // notes, the whole contract is within one account's daily allowance.
   upgrade_count = entry_count - 3 * feature_count
-  upgrade = days_ago(1).put("size", 1).finish()
+  upgrade = days_ago(1).put("size", 1).put("note", "x".repeat(100)).finish()
   tasks.each_index(upgrade_count, max_tasks: 64, _ => {
     _ = member.post_json<Made>("/contracts/{contract}/upgrades", upgrade)
   })
