@@ -1,4 +1,7 @@
+import json
 import server/saved_state
+import server/scenarios { kill, start, wait }
+import ./scene { dated, growth, new_contract, new_feature, new_team, start_of, with_server }
 import ./entry { Upgrade }
 import ./state { Contract, Seat }
 
@@ -26,4 +29,66 @@ test "an account that has used its allowance is told to wait until midnight" {
 
   tx = saved_state.fake_tx("ann", Moment.epoch() + 24h, 0)
   expect try_to_log(edit state, edit tx, "") is none
+}
+
+test "each route logs just what was sent, even after a restart" with scenarios {
+  with_server(() => {
+    team = new_team("ann")
+    contract = new_contract(team)
+    new = dated(-9).put("name", "mail").put("records", 7).put("note", "note 0").finish()
+    id = team.member.post("{contract}/features", new).text_at("id")
+    (mail, about) = ("{contract}/features/{id}", `"feature":` + json.quote(id))
+
+    // Each has a path, the fields that are sent, and the event that's logged.
+    sent: List<(Text, Text, Text)> = [
+      (
+        "{mail}/rehearsals",
+        `"direction":"import","outcome":"passed","records":5,"seconds":6`,
+        `"rehearsal_passed",` + about + `,"direction":"import","records":5,"seconds":6`,
+      ),
+      (
+        "{mail}/rehearsals",
+        `"direction":"export","outcome":"failed"`,
+        `"rehearsal_failed",` + about + `,"direction":"export"`,
+      ),
+      ("{mail}/growth", `"records":-3`, `"growth",` + about + `,"records":-3`),
+      ("{contract}/upgrades", `"size":4`, `"upgrade","size":4`),
+      ("{mail}/retirement", "", `"retirement",` + about),
+    ]
+    for i, (path, fields, _) in sent {
+      common = dated(i - 8).put("note", "note {i + 1}").finish()
+      body = if fields.is_empty() { common } else { common.replace("}", ",{fields}}") }
+      expect team.member.post(path, body).status() == 201
+    }
+
+    notice = team.member.post("{contract}/notice", `{"notice_days":9,"note":"note 6"}`)
+    expect notice.text_at("at") == notice.text_at("logged_at")
+    kill()
+    start([])
+
+    log = team.office.get("{contract}/log")
+    expect log.int_at("items.size") == 7
+    for i in 0..7 { expect log.text_at("items.{i}.note") == "note {i}" }
+    for i in 0..6 { expect log.text_at("items.{i}.at") == "{start_of(i - 9)}" }
+    for i, (_, _, event) in sent {
+      expect log.json_at("items.{i + 1}.event") == `{"type":` + event + "}"
+    }
+
+    expect team.office.get("{contract}/report").text_at("as_of").starts_with("2027-03-01T09:0")
+  })
+}
+
+test "a key stops a repeat for a day" with scenarios {
+  with_server(() => {
+    team = new_team("ann")
+    contract = new_contract(team)
+    mail = new_feature(team, contract, "mail", 0)
+    member = team.member.with_header("idempotency-key", "once")
+    cases: List<(Duration, Int)> = [(0s, 10), (23h, 10), (2h, 20)]
+    for (pause, volume) in cases {
+      wait(pause)
+      expect member.post("{mail}/growth", growth(-1, 10)).status() == 201
+      expect team.member.get("{contract}/features").int_at("items.0.records") == volume
+    }
+  })
 }
