@@ -7,19 +7,38 @@ SPEC.md is a short brief. These are the answers that the program gives today.
   feature and each unit of an upgrade's size. The oversight office sets the weights and the limit.
   The numbers that apply until it does are our own.
 - **Growth is a percentage of what?** Of the records that the rehearsal moved. So a rehearsal on a
-  small sample counts, but goes stale sooner. Should there be a smallest sample?
+  small sample counts, but goes stale sooner. One record can prove a feature of a million. Should
+  there be a smallest sample?
+- **Should a rehearsal's figures be checked?** They're taken on trust. A pass may claim more records
+  than the feature has, which makes growth count for less, or more seconds than have gone by since
+  it began. Refusing the first would also refuse a rehearsal on made-up data.
 - **Do deletions offset growth?** Yes, or +100 and -40 wouldn't equal +60. So a deletion can make
-  stale evidence current again. It never offsets a new feature or an upgrade.
+  stale evidence current again. It never offsets a new feature or an upgrade. It's checked against
+  today's volume, and not the volume on its date.
 - **How long does leaving take?** The sum of all steps, run one after another and around the clock.
   Working hours, parallel runs and a safety margin aren't counted.
 - **Does "proven" include fitting the notice period?** No. The report gives the two answers apart.
+- **Can stale evidence show that leaving fits?** Yes, however old or drifted it is. The alternative
+  is to say `unknown` until it's repeated.
 - **Can a wrong entry be withdrawn?** No, since a department could then hide a failure. Should the
   office be able to?
+- **Who says that a feature is out of use?** The department alone. It can take a failure out of a
+  report by retiring the feature, and then go on under another name or in a second contract with the
+  same supplier. Only the logs show that. Should the report list retirements, or the office approve
+  them?
+- **How much may be stored?** Our own quotas are below. They slow the growth of the data, but don't
+  keep it within the server's memory, and a full server refuses every department's entries. Anyone
+  may make an account, too. Should there be a total for each department, and accounts by invitation?
+- **What about a full contract?** From its 500th feature or 100,000th entry on, it's never proven,
+  even if nothing was refused. Are those limits high enough?
+- **Who checks the office?** Changes of policy aren't in any log that a department can read, and no
+  route removes an office's account or resets a password.
 
 ## Rules that must always hold
 1. An exit is called proven only when every feature in use has current evidence for both export and
    import.
-2. Once a rehearsal has failed, no earlier success of that step counts, whichever was logged first.
+2. Once a rehearsal has failed, no earlier success of that step counts, whichever was logged first,
+   even if the feature is retired and its name is used again.
 3. Many small changes add up to exactly the same drift as one equal large change.
 4. Evidence that is older, or has drifted further, than the office's policy allows is never current.
 5. We're never told that leaving fits the notice period if, at today's volume, it doesn't.

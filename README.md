@@ -11,7 +11,8 @@ exit is proven, and whether leaving would still fit the contract's notice period
     OFFICE_NAME=office OFFICE_PASSWORD='a long password' tmp/main
 
 That creates the office's account, and serves http://127.0.0.1:8080 (set `HOST` and `PORT` to change
-it). The data is kept in `data/`, or in the folder that `DATA` names. In a second shell:
+it). The data is kept in `data/`, or in the folder that `DATA` names. All of it is held in memory
+too, so keep it under half of `STET_MEMORY`, which by default is the machine's. In a second shell:
 
 ```sh
 api() { token=$1 path=$2; shift 2; curl -s "127.0.0.1:8080$path" -H "Authorization: Bearer $token" "$@"; }
@@ -88,8 +89,8 @@ A step's duration is `seconds × today's records ÷ rehearsed records`, rounded 
 
 `at` is an RFC 3339 time that says when something happened, or when a rehearsal began. Each POST
 under `/contracts` adds a log entry, and may have a `note`. Send an `Idempotency-Key` header, so
-that a retry isn't counted twice. A list has `items` and `next`, and takes `?limit=` and
-`?from=NEXT`.
+that a retry within a day isn't counted twice. A list has `items` and `next`, and takes `?limit=`
+and `?from=NEXT`.
 
 ## What's proved, and what's tested
 
@@ -117,10 +118,14 @@ that a retry isn't counted twice. A list has `items` and `next`, and takes `?lim
   logged. A notice period only changes along with an entry that shows the old one and the new.
 - Only the office changes the policy, departments and members, and only a department's members write
   its records.
+- No account logs an entry that takes its total for the day over the allowance. Adding up that
+  total is only tested.
 
 **Proved of access:** a department's contracts, features and log are opened only for its members and
 the office, and by the rules that check a write. The access check lets members and the office in,
 and gives anyone else the same 404 as for a department or a contract that doesn't exist.
+Keys, counts and indexes aren't covered. The log's indexes have each account's daily total, and when
+each feature was rehearsed or grew.
 
 **Where the proofs stop.** They take the library's word for its store and its sign-in, and say
 nothing of a request that panics. The report's proofs rely on volumes and retirements agreeing with
@@ -134,10 +139,13 @@ the log. That's proved from an empty store onward, and isn't checked again of th
   rehearsal's parsed body to its event is proved.
 - That the report's route uses the present time, and how its figures are written as JSON. Every
   field but `as_of` is compared with a plain model.
+- That a feature which takes a retired one's name can't bring back the passes from before that one's
+  failures and growth. The proofs follow a feature by its id.
+- That one account's flood leaves room for other departments on a 256 MB server, for that day.
 - That the log's order is the order of logging, even across a restart.
 - When a contract counts as full, and that names and dates are refused as NOTES.md says.
 - That entries survive crashes, and aren't counted twice by a retry with the same key.
 - That each route checks access before anything that's private could affect its reply, and that no
   list or count gives away another department's records. Timing isn't tested.
 
-The report on a full contract takes about 0.4 s.
+The report on a full contract takes about half a second.

@@ -23,7 +23,7 @@ import ./reports
 import ./state { database, office_role }
 
 // A department's rows can only be opened through these two, whose claims say for whom, and by
-// the rules, which only say yes or no to a change.
+// the rules, which only say yes or no to a change. What `LogIndexes` keeps of them isn't hidden.
 claim never uses private_rows.read_as except [
   access.viewer_for,
   access.writer_for,
