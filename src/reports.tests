@@ -1,8 +1,8 @@
 import server/scenarios { Reply, day, wait }
 import ./policy { initial_policy }
 import ./scene {
-  Team, dated, failure, growth, log_in, new_contract, new_feature, new_team, pass, upgrade,
-  with_server,
+  Team, dated, failure, growth, large_mail, log_in, new_contract, new_feature, new_team, pass,
+  start_of, upgrade, with_server,
 }
 
 with scenarios
@@ -116,5 +116,43 @@ test "retiring a feature and adopting it again doesn't bring back its old passes
     }
 
     expect not is_proven(team.office.get("{contract}/report"))
+  })
+}
+
+test "a retired feature stays in the report with its failure, even if its name is used again" {
+  with_server(() => {
+    (team, contract, mail) = large_mail()
+    files = new_feature(team, contract, "files", 500, day: -200)
+    expect team.member.post("{files}/rehearsals", failure(-10, "export")).status() == 201
+    for direction in ["export", "import"] {
+      expect team.member.post("{mail}/rehearsals", pass(-20, direction, 1_000_000, 3_600)).status()
+        == 201
+    }
+
+    refused = team.member.post("{files}/retirement", dated(-100).finish())
+    expect refused.status() == 400 and refused.text_at("field") == "at"
+    expect team.office.get("{contract}/log").int_at("items.size") == 5
+    expect team.office.get("{contract}/report").json_at("retired") == "[]"
+
+    retirement = dated(-10).put("note", "moved to paper").finish()
+    expect team.member.post("{files}/retirement", retirement).status() == 201
+    report = team.office.get("{contract}/report")
+    expect is_proven(report) and report.text_at("fit") == "fits"
+    expect report.int_at("steps.size") == 2 and report.int_at("retired.size") == 1
+    expect files == "{contract}/features/{report.text_at("retired.0.feature")}"
+    expect report.text_at("retired.0.name") == "files" and report.int_at("retired.0.records") == 500
+    expect report.text_at("retired.0.retired_at") == "{start_of(-10)}"
+    expect report.text_at("retired.0.note") == "moved to paper"
+    expect report.json_at("retired.0.failed_steps") == `["export"]`
+
+    again = new_feature(team, contract, "files", 500, day: -5)
+    expect team.member.post("{again}/retirement", dated(-4).finish()).status() == 201
+    later = team.office.get("{contract}/report")
+    expect later.int_at("retired.size") == 2
+    expect later.json_at("retired.0") == report.json_at("retired.0")
+    expect again != files and again == "{contract}/features/{later.text_at("retired.1.feature")}"
+    expect later.text_at("retired.1.name") == "files"
+    expect later.json_at("retired.1.failed_steps") == "[]"
+    for step in 0..2 { expect later.int_at("steps.{step}.evidence.drift") == 25 }
   })
 }

@@ -74,3 +74,10 @@ pub fn failure(day: Int, direction: Str) -> Text {
 pub fn growth(day: Int, records: Int) -> Text { dated(day).put("records", records).finish() }
 
 pub fn upgrade(day: Int, size: Int) -> Text { dated(day).put("size", size).finish() }
+
+// A contract with 90 days' notice, and its one feature: a million records since day -200.
+pub fn large_mail() -> (Team, Text, Text) {
+  team = new_team("ann")
+  contract = new_contract(team, notice_days: 90)
+  (team, contract, new_feature(team, contract, "mail", 1_000_000, day: -200))
+}
