@@ -7,7 +7,7 @@ import ./scene {
 }
 
 type Slot = Int where 0 <= it <= 2
-type Day = Int where -5 <= it <= -1
+type Day = Int where -5 <= it <= 0
 type Small = Int where 1 <= it <= 12
 type Delta = Int where -12 <= it <= 12
 type Way = export | import
@@ -25,7 +25,7 @@ data ModelPolicy is json.Json {
 
 type Action =
   | adopt(Small, Day)
-  | retire(Slot)
+  | retire(Slot, Day)
   | grow(Slot, Delta, Day)
   | upgrade(Small, Day)
   | pass(Slot, Way, Small, Small, Day)  // records, and then hours
@@ -46,7 +46,7 @@ const first_policy = ModelPolicy {
   points_per_upgrade_unit: 7,
 }
 
-data ModelFeature { path: Text, name: Text, since: Int, records: Int, is_retired: Bool = false }
+data ModelFeature { path: Text, name: Text, since: Int, records: Int, retired_on: Int? = none }
 data ModelRun { slot: Int, way: Way, day: Int, passed: Bool, records: Int = 0, hours: Int = 0 }
 
 data Model {
@@ -59,7 +59,13 @@ data Model {
 }
 
 fn Model.accepts(self, slot: Int, day: Int) -> Bool {
-  @features.get(slot) is some(feature) and not feature.is_retired and day > feature.since
+  @features.get(slot) is some(feature) and feature.retired_on is none and day > feature.since
+}
+
+fn Model.can_retire(self, slot: Int, day: Int) -> Bool {
+  @accepts(slot, day)
+    and @runs.all(run => run.slot != slot or run.day <= day)
+    and @growth.all(((of, grown_on, _)) => of != slot or grown_on <= day)
 }
 
 data ModelEvidence is json.Json {
@@ -109,10 +115,39 @@ fn Model.judge(self, slot: Int, way: Way) -> Verdict {
   Verdict { reasons, evidence }
 }
 
+data ModelRetired is json.Json {
+  feature: Text,
+  name: Text,
+  records: Int,
+  retired_at: Moment,
+  note: Text,
+  failed_steps: List<Text>,
+}
+
+fn Model.retired(self) -> List<ModelRetired> {
+  var retired = List<ModelRetired>()
+  for slot, feature in @features {
+    day = feature.retired_on else continue
+    failed = Way.all.filter(way => @judge(slot, way).reasons.has("failed"))
+    retired.push(ModelRetired {
+      feature: feature.path.cut_last('/').1 else panic("a path has slashes"),
+      name: feature.name,
+      records: feature.records,
+      retired_at: start_of(day),
+      note: "no more {feature.name}",
+      failed_steps: failed.map(way => "{way.name}"),
+    })
+  }
+
+  retired
+}
+
 fn Model.compare(self, report: Reply) {
+  expect report.json_at("retired") == json.encode(@retired())
+
   var steps = 0, total = 0, all_current = true, all_measured = true
   for slot, feature in @features {
-    if feature.is_retired { continue }
+    if feature.retired_on is not none { continue }
     for way in Way.all {
       Verdict { reasons, failed_at, evidence } = @judge(slot, way)
       step = "steps.{steps}"
@@ -179,11 +214,12 @@ fn run_on_both(actions: [Action]) {
           path = new_feature(team, contract, name, records, since)
           model.features.push(ModelFeature { path, name, since, records })
         }
-        :retire(slot) => if model.accepts(slot, 0) {
-          expect team.member.post("{model.features[slot].path}/retirement", dated(0).finish())
-              .status()
-            == 201
-          model.features[slot].is_retired = true
+        :retire(slot, day) => if slot < model.features.size {
+          is_valid = model.can_retire(slot, day)
+          body = dated(day).put("note", "no more {model.features[slot].name}").finish()
+          reply = team.member.post("{model.features[slot].path}/retirement", body)
+          expect (reply.status() == 201) == is_valid
+          if is_valid { model.features[slot].retired_on = day }
         }
         :grow(slot, records, day) => if slot < model.features.size {
           is_valid = model.accepts(slot, day) and model.features[slot].records + records >= 0
@@ -238,5 +274,26 @@ test "a correction counts, and still does after a restart" with scenarios {
     :fail_step(0, :import, -3),
     :pass(0, :import, 10, 2, -3),
     :crash,
+  ])
+}
+
+test "retired features are listed as they were registered, each with what stood failed"
+    with scenarios {
+  run_on_both([
+    :adopt(5, -5),
+    :adopt(7, -5),
+    :fail_step(2, :import, -3),
+    :fail_step(2, :export, -3),
+    :retire(2, -4),
+    :retire(2, -3),
+    :grow(1, 4, -2),
+    :retire(1, -3),
+    :retire(1, -2),
+    :fail_step(0, :export, -4),
+    :fail_step(0, :import, -4),
+    :pass(0, :export, 10, 1, -1),
+    :crash,
+    :retire(0, -2),
+    :retire(0, -1),
   ])
 }
