@@ -22,10 +22,6 @@ SPEC.md is a short brief. These are the answers that the program gives today.
   is to say `unknown` until it's repeated.
 - **Can a wrong entry be withdrawn?** No, since a department could then hide a failure. Should the
   office be able to?
-- **Who says that a feature is out of use?** The department alone. It can take a failure out of a
-  report by retiring the feature, and then go on under another name or in a second contract with the
-  same supplier. Only the logs show that. Should the report list retirements, or the office approve
-  them?
 - **How much may be stored?** Our own quotas are below. They slow the growth of the data, but don't
   keep it within the server's memory, and a full server refuses every department's entries. Anyone
   may make an account, too. Should there be a total for each department, and accounts by invitation?
@@ -50,6 +46,8 @@ SPEC.md is a short brief. These are the answers that the program gives today.
 9. No entry is dated in the future, and each says when and by whom it was logged.
 10. No account adds more than 60 MB to the logs in a day, by UTC. An entry counts as its note plus
     500 bytes.
+11. Every feature that we ever registered is in the report, either among the steps or among the
+    retired, and never in both. Retiring a feature never hides that a step of it stood failed.
 
 ## Other rules
 - Where times tie, the cautious reading wins: a failure overrides a pass at the same moment, and a
@@ -59,9 +57,11 @@ SPEC.md is a short brief. These are the answers that the program gives today.
   feature's own `at`.
 - Upgrades and new features add drift to every step of their contract. Growth only affects its own
   feature.
-- A retired feature leaves the report and takes no more entries, but its adoption still counts as
-  drift. Its name can be used again, for a new feature that starts without evidence. That one's `at`
-  can't be before any rehearsal or growth that the contract has under the name.
+- The department alone decides what's out of use. A retirement that's dated before a rehearsal or
+  growth of its feature gets 400 for `at`. The same moment is allowed.
+- A retired feature takes no more entries and has no effect on the verdict, except that its adoption
+  still counts as drift. Its name can be used again, for a new feature that starts without evidence.
+  That one's `at` can't be before any rehearsal or growth that the contract has under the name.
 - Two features in use under one contract can't share a name, whatever its case.
 - A new policy or notice period applies at once, to old evidence too.
 - The office can't be a member of a department. An account may be a member of several.

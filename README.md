@@ -62,6 +62,9 @@ A step's duration is `seconds × today's records ÷ rehearsed records`, rounded 
   and each has a duration, and `unknown` if not.
 - `steps`: each with `needs_repeating`, its `reasons` (`never_rehearsed`, `failed`, `too_old`,
   `drifted`), and its `evidence` or `failed_at`.
+- `retired`: each retired feature, in the order that they were registered, with `feature` (its id),
+  `name`, `records` (its last volume), `retired_at`, the retirement's `note`, and `failed_steps`.
+  Those are the directions, export first, that would have the reason `failed` if it were in use.
 - `is_full`: the contract has reached 500 features or 100,000 log entries. A failure or a change may
   then have been refused, so it's never proven and never `fits`. Register it afresh to go on.
 

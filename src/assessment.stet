@@ -7,11 +7,13 @@ import ./policy { Days, Policy }
 
 const seconds_per_day = 86_400
 
-// `features` are those in use, and `changes` are those that concern all of them. `is_full` says
-// that the contract has reached a quota, so a failure or a change may have been refused.
+// `features` are those in use, and `changes` are those that concern all of them. The `retired` ones
+// have no part in the verdict. `is_full` says that the contract has reached a quota, so a failure
+// or a change may have been refused.
 pub data History {
   notice_days: Days,
   features: List<FeatureHistory> = [],
+  retired: List<FeatureHistory> = [],
   changes: List<Change> = [],
   is_full: Bool = false,
 }

@@ -11,15 +11,17 @@ pub type Direction = export | import
 pub data Measurement { records: MovedRecords, seconds: Seconds }
 pub type Outcome = passed(Measurement) | failed
 pub data Rehearsal { at: Moment, direction: Direction, outcome: Outcome }
+pub data Retired { at: Moment, note: Text }
 
-// All that's known of a feature that's in use. `records` is today's volume. The lists are in the
-// order that they were logged, which needn't be the order in which things happened.
+// All that's known of a feature. `records` is its latest volume. The lists are in the order that
+// they were logged, which needn't be the order in which things happened.
 pub data FeatureHistory {
   id: Text,
   name: Text,
   records: Records,
   rehearsals: List<Rehearsal> = [],
   changes: List<Change> = [],
+  retired: Retired? = none,
 }
 
 // What a passed rehearsal is worth today.
@@ -227,6 +229,11 @@ pub fn standing_of(
     :failed => :failed(rehearsal.at)
     :passed(measured) => :passed(weigh(policy, feature, shared, rehearsal.at, measured, now))
   }
+}
+
+// Returns the directions in which the feature stands failed, export first.
+pub fn failed_steps(feature: FeatureHistory) -> List<Direction> {
+  Direction.all.filter(direction => latest(feature.rehearsals, direction)?.outcome is some(:failed))
 }
 
 // Whether an upgrade or a feature's growth is logged in one piece or in many, the step's standing

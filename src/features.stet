@@ -98,6 +98,10 @@ fn retire_feature(
 
   writer = access.contract_writer(state, tx, contract)
   retired = Feature { ..in_use_at(state, writer, contract, feature, new.at), is_retired: true }
+  if state.has_activity_after(feature, new.at) {
+    fail bad_field("at", "can't be before a rehearsal or growth of the feature")
+  }
+
   state.features.put((contract, feature), Private(writer.department(), retired))
   event = Event.retirement(Retirement { feature })
   added = logbook.append(edit state, edit tx, writer, contract, new.at, event, new.note)

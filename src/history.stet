@@ -4,28 +4,37 @@ import ./access { Viewer }
 import ./assessment { History }
 import ./drift { Change }
 import ./entry { Entry }
-import ./evidence { FeatureHistory, Measurement, Rehearsal }
+import ./evidence { FeatureHistory, Measurement, Rehearsal, Retired }
 import ./log_spec {
-  growth_of, is_in_use, log_of, rehearsals_of, Row, row_tells_of_log, shared_changes, volume_of,
-  walk_reads_log,
+  growth_of, is_in_use, is_registered, log_of, rehearsals_of, retirements_of, Row, row_tells_of_log,
+  shared_changes, volume_of, walk_reads_log,
 }
 import ./state { content, State }
 
-// Says that the history has each feature in use once, with all that the log says of it, and nothing
-// else.
+// Says that the history has each feature that was ever registered once, as in use or as retired,
+// with all that the log says of it, and nothing else.
 pub spec fn tells_of(history: History, log: [Entry]) -> Bool {
-  features = history.features
   history.changes == shared_changes(log)
     and (every id: Text {
-      is_in_use(log, id) == any feature in features { feature.id == id }
+      is_in_use(log, id) == any feature in history.features { feature.id == id }
     })
-    and (every i, feature in features {
-      every other in features[..i] { other.id != feature.id }
+    and (every id: Text {
+      (is_registered(log, id) and not is_in_use(log, id))
+        == any feature in history.retired { feature.id == id }
     })
+    and are_as_logged(history.features, log)
+    and are_as_logged(history.retired, log)
+}
+
+spec fn are_as_logged(features: [FeatureHistory], log: [Entry]) -> Bool {
+  (every i, feature in features {
+    every other in features[..i] { other.id != feature.id }
+  })
     and every feature in features {
       feature.records == volume_of(log, feature.id)
         and feature.rehearsals == rehearsals_of(log, feature.id)
         and feature.changes == growth_of(log, feature.id)
+        and feature.retired == retirements_of(log, feature.id).last()
     }
 }
 
@@ -38,38 +47,39 @@ pub fn history_of(state: State, viewer: Viewer, contract: Str) -> History {
       and result.is_full == state.is_full(contract)
   }
 
-  var in_use = features_in_use(state, viewer, contract)
-  shared = file_log(edit in_use, state, viewer, contract)
-  features = in_use.values()
+  var by_id = registered_features(state, viewer, contract)
+  shared = file_log(edit by_id, state, viewer, contract)
+  features = by_id.values()
   spec log = log_of(state, contract)
   prove every id: Text {
     if state.matches_log() {
-      is_in_use(log, id) == in_use.has(id)
-        and if in_use.get(id) is some(feature) { feature.records == volume_of(log, id) }
+      is_registered(log, id) == by_id.has(id)
+        and if by_id.get(id) is some(feature) { feature.records == volume_of(log, id) }
     }
   } by {
     row_tells_of_log(state, contract, id)
   }
 
-  prove every id, feature in in_use { feature.id == id }
-  prove every feature in features { in_use.get(feature.id) == feature }
+  prove every id, feature in by_id { feature.id == id }
+  prove every feature in features { by_id.get(feature.id) == feature }
 
   History {
     notice_days: viewer.open(error.found(state.contracts.get(contract))).notice_days,
-    features,
+    features: features.filter(feature => feature.retired is none),
+    retired: features.filter(feature => feature.retired is not none),
     changes: shared,
     is_full: state.is_full(contract),
   }
 }
 
-// Returns them by id, with nothing of their logs yet.
-fn features_in_use(state: State, viewer: Viewer, contract: Str) -> Map<Text, FeatureHistory> {
+// Returns them by id, in the order that they were registered, with nothing of their logs yet.
+fn registered_features(state: State, viewer: Viewer, contract: Str) -> Map<Text, FeatureHistory> {
   claim every id: Text { result.get(id) == blank_history(state, contract, id) }
 
-  var in_use = Map<Text, FeatureHistory>()
+  var by_id = Map<Text, FeatureHistory>()
   for row in state.features.all().under(contract) {
     invariant every id: Text {
-      in_use.get(id)
+      by_id.get(id)
         == if _rest.rows_left().has((contract, id)) {
           none
         } else {
@@ -78,23 +88,19 @@ fn features_in_use(state: State, viewer: Viewer, contract: Str) -> Map<Text, Fea
     }
 
     (id, feature) = (row.key().1, viewer.open(row.value()))
-    if feature.is_retired { continue }
-    in_use[id] = FeatureHistory { id, name: feature.name, records: feature.records }
+    by_id[id] = FeatureHistory { id, name: feature.name, records: feature.records }
   }
 
-  in_use
+  by_id
 }
 
 spec fn blank_history(state: State, contract: Str, id: Text) -> FeatureHistory? {
   feature = content(try state.features.row((contract, id)))
-  if feature.is_retired {
-    none
-  } else {
-    FeatureHistory { id, name: feature.name, records: feature.records }
-  }
+  FeatureHistory { id, name: feature.name, records: feature.records }
 }
 
-// Says that each feature has gained just its own rehearsals and growth from these entries.
+// Says that each feature has gained just its own rehearsals, growth and retirement from these
+// entries.
 spec fn has_filed(
   was: Map<Text, FeatureHistory>,
   now: Map<Text, FeatureHistory>,
@@ -107,18 +113,19 @@ spec fn has_filed(
         and (after.id, after.name, after.records) == (before.id, before.name, before.records)
         and after.rehearsals == before.rehearsals + rehearsals_of(log, id)
         and after.changes == before.changes + growth_of(log, id)
+        and after.retired == (retirements_of(log, id).last() else before.retired)
     }
   }
 }
 
 // Returns the changes that concern every feature.
 fn file_log(
-  edit in_use: Map<Text, FeatureHistory>,
+  edit by_id: Map<Text, FeatureHistory>,
   state: State,
   viewer: Viewer,
   contract: Str,
 ) -> List<Change> {
-  claim has_filed(old in_use, in_use, log_of(state, contract))
+  claim has_filed(old by_id, by_id, log_of(state, contract))
   claim result == shared_changes(log_of(state, contract))
 
   var shared = List<Change>()
@@ -146,11 +153,11 @@ fn file_log(
     }
 
     invariant log == seen.map(done => content(done.1))
-    invariant has_filed(old in_use, in_use, log)
+    invariant has_filed(old by_id, by_id, log)
     invariant shared == shared_changes(log)
 
     stored = row.value()
-    file_entry(edit in_use, edit shared, viewer.open(stored))
+    file_entry(edit by_id, edit shared, viewer.open(stored))
     spec seen = seen + [(row.key(), stored)]
     spec log = log + [content(stored)]
   }
@@ -159,20 +166,19 @@ fn file_log(
   shared
 }
 
-// A retired feature isn't in `in_use`. Its rehearsals and growth no longer matter, but its adoption
-// changed the system, and still counts.
-fn file_entry(edit in_use: Map<Text, FeatureHistory>, edit shared: List<Change>, logged: Entry) {
-  claim has_filed(old in_use, in_use, [logged])
+// An adoption changed the system, so it still counts once its feature is retired.
+fn file_entry(edit by_id: Map<Text, FeatureHistory>, edit shared: List<Change>, logged: Entry) {
+  claim has_filed(old by_id, by_id, [logged])
   claim shared == old shared + shared_changes([logged])
 
   at = logged.at
   match logged.event {
     :adoption(_) => shared.push(Change { at, kind: :new_feature, amount: 1 })
     :upgrade(upgrade) => shared.push(Change { at, kind: :upgrade, amount: upgrade.size })
-    :growth(growth) => if edit in_use.get(growth.feature) is some(feature) {
+    :growth(growth) => if edit by_id.get(growth.feature) is some(feature) {
       feature.changes.push(Change { at, kind: :growth, amount: growth.records })
     }
-    :rehearsal_passed(pass) => if edit in_use.get(pass.feature) is some(feature) {
+    :rehearsal_passed(pass) => if edit by_id.get(pass.feature) is some(feature) {
       measured = Measurement { records: pass.records, seconds: pass.seconds }
       feature.rehearsals.push(Rehearsal {
         at,
@@ -180,9 +186,12 @@ fn file_entry(edit in_use: Map<Text, FeatureHistory>, edit shared: List<Change>,
         outcome: :passed(measured),
       })
     }
-    :rehearsal_failed(failure) => if edit in_use.get(failure.feature) is some(feature) {
+    :rehearsal_failed(failure) => if edit by_id.get(failure.feature) is some(feature) {
       feature.rehearsals.push(Rehearsal { at, direction: failure.direction, outcome: :failed })
     }
-    :retirement(_) | :notice_change(_) => {}
+    :retirement(retirement) => if edit by_id.get(retirement.feature) is some(feature) {
+      feature.retired = Retired { at, note: logged.note }
+    }
+    :notice_change(_) => {}
   }
 }

@@ -3,7 +3,7 @@
 import server/private_rows { Private }
 import ./drift { Change }
 import ./entry { Entry, Tally }
-import ./evidence { Measurement, Rehearsal }
+import ./evidence { Measurement, Rehearsal, Retired }
 import ./state { content, logged, State }
 
 pub type Row = ((Text, Text), Private<Entry>)
@@ -26,8 +26,20 @@ spec fn retires(entry: Entry, id: Str) -> Bool {
   entry.event is :retirement(retirement) and retirement.feature == id
 }
 
+pub spec fn is_registered(log: [Entry], id: Str) -> Bool {
+  any entry in log { adopts(entry, id) }
+}
+
 pub spec fn is_in_use(log: [Entry], id: Str) -> Bool {
-  (any entry in log { adopts(entry, id) }) and every entry in log { not retires(entry, id) }
+  is_registered(log, id) and every entry in log { not retires(entry, id) }
+}
+
+pub spec fn retirements_of(log: [Entry], id: Str) -> [Retired] {
+  log.flat_map(entry => retirement_in(entry, id))
+}
+
+spec fn retirement_in(entry: Entry, id: Str) -> [Retired] {
+  if retires(entry, id) { [Retired { at: entry.at, note: entry.note }] } else { [] }
 }
 
 // Today's volume: the records that the feature was adopted with, plus all of its growth.
@@ -110,8 +122,8 @@ pub proof fn walk_reads_log(state: State, contract: Str, seen: [Row]) {
 // So a feature's row can be read in place of its log.
 pub proof fn row_tells_of_log(state: State, contract: Text, id: Text) {
   require state.matches_log()
-  claim is_in_use(log_of(state, contract), id)
-    == (state.features.row((contract, id)) is some(row) and not content(row).is_retired)
+  claim is_registered(log_of(state, contract), id)
+    == (state.features.row((contract, id)) is not none)
   claim if state.features.row((contract, id)) is some(row) {
     content(row).records == volume_of(log_of(state, contract), id)
   }
@@ -119,7 +131,6 @@ pub proof fn row_tells_of_log(state: State, contract: Text, id: Text) {
   log = log_of(state, contract)
   tally_adds_up(state, contract, id, :adoptions)
   tally_adds_up(state, contract, id, :records)
-  tally_adds_up(state, contract, id, :retirements)
   tallies_mean(log, id)
   key = (contract, id)
   prove logged(state.log, key.0, key.1, :adoptions)
@@ -133,7 +144,5 @@ proof fn tally_adds_up(state: State, contract: Str, id: Str, tally: Tally) {
 
 proof fn tallies_mean(log: [Entry], id: Str) {
   claim log.sum(entry => entry.event.adds(id, :adoptions)) == log.count(entry => adopts(entry, id))
-  claim log.sum(entry => entry.event.adds(id, :retirements))
-    == log.count(entry => retires(entry, id))
   claim log.sum(entry => entry.event.adds(id, :records)) == volume_of(log, id)
 }

@@ -4,7 +4,7 @@ import server/http { Request, SignedIn }
 import server/verbs { Verbs }
 import ./access { Viewer }
 import ./assessment { assess, AssessedFeature, Fit }
-import ./evidence { Direction, Evidence, Standing }
+import ./evidence { Direction, Evidence, failed_steps, FeatureHistory, Standing }
 import ./history { history_of }
 import ./policy { Policy }
 import ./state { database, State }
@@ -22,6 +22,7 @@ data Report is Json {
   is_full: Bool,
   policy: Policy,
   steps: List<Step>,
+  retired: List<RetiredView>,
 }
 
 type Reason = never_rehearsed | failed | too_old | drifted
@@ -46,6 +47,15 @@ data EvidenceView {
   measured_records: Int,
   measured_seconds: Int,
   scaled_seconds: RawJson,
+}
+
+data RetiredView {
+  feature: Text,
+  name: Text,
+  records: Int,
+  retired_at: Moment,
+  note: Text,
+  failed_steps: List<Direction>,
 }
 
 // The library would put an i128 in quotes, though nearly all of ours are small.
@@ -139,6 +149,18 @@ fn steps_of(features: [AssessedFeature]) -> List<Step> {
   steps
 }
 
+fn retired_view(feature: FeatureHistory) -> RetiredView {
+  retired = feature.retired else panic("the feature has been retired")
+  RetiredView {
+    feature: feature.id,
+    name: feature.name,
+    records: feature.records,
+    retired_at: retired.at,
+    note: retired.note,
+    failed_steps: failed_steps(feature),
+  }
+}
+
 fn report_on(state: State, viewer: Viewer, contract: Str, now: Moment) -> Report {
   // The report is the assessment of the contract's history, under the stored policy.
   claim if history_of(state, viewer, contract) returns past
@@ -166,6 +188,7 @@ fn report_on(state: State, viewer: Viewer, contract: Str, now: Moment) -> Report
     is_full: past.is_full,
     policy: state.policy,
     steps: steps_of(verdict.features),
+    retired: past.retired.map(feature => retired_view(feature)),
   }
 }
 

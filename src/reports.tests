@@ -103,7 +103,8 @@ test "retiring a feature and adopting it again doesn't bring back its old passes
     expect team.member.post("{mail}/{path}", body).status() == 201
     expect not is_proven(team.office.get("{contract}/report"))
 
-    expect team.member.post("{mail}/retirement", dated(each(-200, -1)).finish()).status() == 201
+    expect team.member.post("{mail}/retirement", dated(-200).finish()).status() == 400
+    expect team.member.post("{mail}/retirement", dated(each(-10, -1)).finish()).status() == 201
     again = team.member.post(
       "{contract}/features",
       dated(-150).put("name", "mail").put("records", 1_501).finish(),
