@@ -1,5 +1,8 @@
+import json
 import server/scenarios
-import ./scene { dated, failure, new_contract, new_feature, new_team, pass, with_server }
+import ./scene {
+  dated, failure, large_mail, new_contract, new_feature, new_team, pass, with_server,
+}
 
 with scenarios
 
@@ -53,5 +56,18 @@ test "a rehearsal needs a feature that's in use under that contract" {
 
     expect team.member.post("{mail}/retirement", dated(-2).finish()).status() == 201
     expect team.member.post("{mail}/rehearsals", body).status() == 409
+  })
+}
+
+test "a pass is refused until it can have ended" {
+  with_server(() => {
+    (team, contract, mail) = large_mail()
+    began = "{Clock.now() - 1h}"
+    took = json.object().put("at", began).put("direction", "export").put("outcome", "passed")
+    body = took.put("records", 1_000_000).put("seconds", 7_200).finish()
+    refused = team.member.post("{mail}/rehearsals", body)
+    expect refused.status() == 400 and refused.text_at("field") == "seconds"
+    expect team.member.get("{contract}/log").int_at("items.size") == 1
+    expect team.member.post("{mail}/rehearsals", body.replace("7200", "3000")).status() == 201
   })
 }
