@@ -43,7 +43,8 @@ SPEC.md is a short brief. These are the answers that the program gives today.
    the office sets the policy.
 8. A feature's volume is its adoption plus its logged growth, and it's retired just when its log
    says so. A notice period never changes without an entry in the log.
-9. No entry is dated in the future, and each says when and by whom it was logged.
+9. No entry is dated in the future, no pass is logged before it can have ended, and each entry says
+   when and by whom it was logged.
 10. No account adds more than 60 MB to the logs in a day, by UTC. An entry counts as its note plus
     500 bytes.
 11. Every feature that we ever registered is in the report, either among the steps or among the

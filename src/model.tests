@@ -189,7 +189,8 @@ fn Model.rehearse(edit self, member: TestClient, run: ModelRun) {
     failure(run.day, run.way.name)
   }
 
-  is_valid = @accepts(run.slot, run.day)
+  has_ended = 24 * run.day + run.hours <= 9  // It's just after 09:00 on day 0.
+  is_valid = @accepts(run.slot, run.day) and has_ended
   expect (member.post("{feature.path}/rehearsals", body).status() == 201) == is_valid
   if is_valid { @runs.push(run) }
 }

@@ -193,6 +193,16 @@ pub State is saved_state.Stored {
     )
     proved require kept_is_dated_right
 
+    // A rehearsal that's still running may yet fail.
+    has_ended = log.all_changes(before.log, (_, _, row) => {
+      added = opened(row else return true)
+      :rehearsal_passed(pass) = added.event else return true
+      tx.now - added.at >= 1s * pass.seconds
+    })
+
+    kept_has_ended = tx.keeps_rule("a pass has ended when it's logged", has_ended)
+    proved require kept_has_ended
+
     kept_notice = tx.keeps_rule("a notice period follows its log", after.notices_follow_log(before))
     proved require kept_notice
 

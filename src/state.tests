@@ -1,6 +1,6 @@
 // These tests break each rule in `State.rules` on purpose. The routes never do, so nothing else
 // would notice if a rule were weakened or removed.
-import ./entry { Adoption, Failure, Growth, NoticeChange, Retirement, Upgrade }
+import ./entry { Adoption, Failure, Growth, NoticeChange, Pass, Retirement, Upgrade }
 
 fn contract_of(department: Str) -> Private<Contract> {
   Private(department, Contract { supplier: "Acme", notice_days: 30 })
@@ -159,6 +159,20 @@ test "an entry is in the past, and says when and by whom it was logged" {
 
   allowed = is_allowed("ann", state => state.log.put(("acme", "new"), Private("tax", added)))
   expect allowed == (at <= 0 and logged_at == 0 and logged_by == "ann")
+}
+
+test "a pass has ended when it's logged" {
+  since_it_began = each(0s, 60s - 1us, 60s, 61s)
+  added = Entry {
+    at: Moment.epoch() - since_it_began,
+    event: :rehearsal_passed(Pass { feature: "0", direction: :export, records: 10, seconds: 60 }),
+    note: "",
+    logged_at: Moment.epoch(),
+    logged_by: "ann",
+  }
+
+  allowed = is_allowed("ann", state => state.log.put(("acme", "new"), Private("tax", added)))
+  expect allowed == (since_it_began >= 60s)
 }
 
 test "a notice period changes only along with an entry that shows both periods" {
