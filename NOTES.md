@@ -56,6 +56,8 @@ SPEC.md is a short brief. These are the answers that the program gives today.
 - Of two passes at the same moment, the one logged later counts, so a measurement can be corrected.
 - `at` can't be before 1970. For a rehearsal, growth or a retirement, it has to be after the
   feature's own `at`.
+- A pass whose `at` plus `seconds` is after the present gets 400 for `seconds`, unless anything else
+  refuses it. Neither this nor the rule on a retirement's date is applied to what's already stored.
 - Upgrades and new features add drift to every step of their contract. Growth only affects its own
   feature.
 - The department alone decides what's out of use. A retirement that's dated before a rehearsal or

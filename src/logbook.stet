@@ -8,7 +8,9 @@ import server/verbs { Verbs }
 import ./access { Viewer }
 import ./entry { Entry, Event, Note }
 import ./paging { Page, Wanted }
-import ./state { content, counts_once, database, new_entry_counts_once, no_row_moves, State }
+import ./state {
+  content, counts_once, database, new_entry_counts_once, no_row_moves, over_quota, State,
+}
 
 pub fn add_routes(edit router: http.Router<Text>) {
   router.read("GET /contracts/:contract/log", list)
@@ -49,6 +51,7 @@ pub fn append(
 ) -> EntryView {
   // A pass that was dated ahead would outlive the policy, and outrank every failure until then.
   claim if succeeds { at <= tx.now }
+  claim if succeeds and event is :rehearsal_passed(pass) { tx.now - at >= 1s * pass.seconds }
 
   claim if succeeds { state.is_within_allowance(tx.user_id, tx.now) }
 
@@ -74,6 +77,12 @@ pub fn append(
   added = Entry { at, event, note, logged_at: tx.now, logged_by: tx.user_id }
   state.log.insert((contract, id), Private(writer.department(), added))
   if not state.is_within_allowance(tx.user_id, tx.now) { fail over_allowance(tx.now) }
+  if not state.is_within_quotas(contract) { fail error.conflict("{over_quota}") }
+
+  // Every other refusal comes before this one.
+  if event is :rehearsal_passed(pass) and at + 1s * pass.seconds > tx.now {
+    fail bad_field("seconds", "can't end in the future")
+  }
 
   proof new_entry_counts_once((old state).log, state.log, (contract, id), event)
   proof no_row_moves(old state, state, contract, event)

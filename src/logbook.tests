@@ -2,7 +2,7 @@ import json
 import server/saved_state
 import server/scenarios { kill, start, wait }
 import ./scene { dated, growth, new_contract, new_feature, new_team, start_of, with_server }
-import ./entry { Upgrade }
+import ./entry { Pass, Upgrade }
 import ./state { Contract, Seat }
 
 fn try_to_log(edit state: State, edit tx: Tx, note: Note) -> error.Error? {
@@ -12,12 +12,53 @@ fn try_to_log(edit state: State, edit tx: Tx, note: Note) -> error.Error? {
   none
 }
 
-test "an account that has used its allowance is told to wait until midnight" {
-  set_time_limit(120s)
+// The pass begins with 1970, and takes an hour.
+fn try_to_log_pass(edit state: State, edit tx: Tx) -> error.Error? {
+  writer = access.contract_writer(state, tx, "acme")
+  pass = Pass { feature: "mail", direction: :export, records: 1, seconds: 3_600 }
+  _ = append(
+    edit state,
+    edit tx,
+    writer,
+    "acme",
+    Moment.epoch(),
+    :rehearsal_passed(pass),
+    "",
+  ) catch e {
+    return e
+  }
+
+  none
+}
+
+fn anns_contract() -> State {
   var state = State {}
   state.seats.put(("tax", "ann"), Seat { name: "ann" })
   state.contracts.put("acme", Private("tax", Contract { supplier: "Acme", notice_days: 30 }))
+  state
+}
 
+test "a pass may end at this very moment" {
+  since_it_began = each(1h - 1us, 1h)
+  var state = anns_contract(), tx = saved_state.fake_tx("ann", Moment.epoch() + since_it_began, 0)
+  expect try_to_log_pass(edit state, edit tx)?.status
+    == if since_it_began < 1h { some(400) } else { none }
+}
+
+test "the allowance and the quota refuse a pass before its end does" {
+  set_time_limit(120s)
+  (entries, note_size, status) = each((24_000, 2_000, 429), (100_000, 0, 409))
+  var state = anns_contract(), tx = saved_state.fake_tx("ann", Moment.epoch(), 0)
+  for _ in 0..entries {
+    expect try_to_log(edit state, edit tx, "x".repeat(note_size)) is none
+  }
+
+  expect try_to_log_pass(edit state, edit tx)?.status == status
+}
+
+test "an account that has used its allowance is told to wait until midnight" {
+  set_time_limit(120s)
+  var state = anns_contract()
   var tx = saved_state.fake_tx("ann", Moment.epoch() + 23h, 0)
   for _ in 0..24_000 {
     expect try_to_log(edit state, edit tx, "x".repeat(2_000)) is none

@@ -34,6 +34,8 @@ test "a rehearsal that makes no sense is refused, and the reply says where" {
       ("direction", pass(-1, "sideways", 1_000, 60)),
       ("records", pass(-1, "export", 0, 60)),
       ("seconds", pass(-1, "export", 1_000, 0)),
+      ("seconds", pass(-1, "export", 1_000, 1_000_000_000)),
+      ("at", pass(-1_000, "export", 1_000, 1_000_000_000)),
       ("records", failure(-1, "export").replace("failed", "passed")),
       ("records", pass(-1, "export", 1_000, 60).replace("passed", "failed")),
     ]
@@ -56,6 +58,7 @@ test "a rehearsal needs a feature that's in use under that contract" {
 
     expect team.member.post("{mail}/retirement", dated(-2).finish()).status() == 201
     expect team.member.post("{mail}/rehearsals", body).status() == 409
+    expect team.member.post("{mail}/rehearsals", pass(0, "export", 1_000, 86_400)).status() == 409
   })
 }
 

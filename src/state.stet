@@ -14,6 +14,7 @@ pub const office_role = 1
 const max_contracts_per_department = 1_000
 const max_features_per_contract = 500
 const max_entries_per_contract = 100_000
+pub const over_quota: Literal = "The contract has too many features or log entries."
 
 // All departments share the server's memory. An entry counts as its note and about what the rest of
 // it takes there, so one account can log a whole contract afresh in a day, with short notes.
@@ -82,6 +83,11 @@ pub fn State.has_activity_after(self, feature: Str, at: Moment) -> Bool {
 // Says whether what the account has logged on this day, by UTC, is within its allowance.
 pub fn State.is_within_allowance(self, account: Str, now: Moment) -> Bool {
   @log.sum_by(it => it.bytes, (account, now.round_down(24h))) <= max_daily_bytes_per_account
+}
+
+pub fn State.is_within_quotas(self, contract: Str) -> Bool {
+  @log.count_under(contract) <= max_entries_per_contract
+    and @features.count_under(contract) <= max_features_per_contract
 }
 
 // Says whether the contract has reached a quota, and so may have had an entry refused.
@@ -221,15 +227,8 @@ pub State is saved_state.Stored {
     kept_within_allowance = tx.keeps_rule("an account has a daily allowance", within_allowance)
     proved require kept_within_allowance
 
-    has_room = log.all_changes(before.log, ((contract, _), _, _) => {
-      log.count_under(contract) <= max_entries_per_contract
-        and features.count_under(contract) <= max_features_per_contract
-    })
-
-    tx.guard_rule(
-      "a contract has a quota of features and entries",
-      has_room,
-      message: "The contract has too many features or log entries.",
-    )
+    has_room =
+      log.all_changes(before.log, ((contract, _), _, _) => after.is_within_quotas(contract))
+    tx.guard_rule("a contract has a quota of features and entries", has_room, message: over_quota)
   }
 }
