@@ -14,6 +14,7 @@ type Way = export | import
 type Days = Int where 1 <= it <= 6
 type Weight = Int where 0 <= it <= 30
 type Limit = Int where 0 <= it <= 120
+type Share = Int where 0 <= it <= 100
 
 data ModelPolicy is json.Json {
   max_age_days: Days,
@@ -21,6 +22,7 @@ data ModelPolicy is json.Json {
   points_per_growth_percent: Weight,
   points_per_new_feature: Weight,
   points_per_upgrade_unit: Weight,
+  min_sample_percent: Share,
 }
 
 type Action =
@@ -37,16 +39,25 @@ type Action =
 
 type Actions = List<Action> where it.size <= 20
 
-// This accepts evidence from day -4 on, with up to 60 points.
+// This accepts evidence from day -4 on, with up to 60 points, on half of the records.
 const first_policy = ModelPolicy {
   max_age_days: 5,
   max_drift: 60,
   points_per_growth_percent: 1,
   points_per_new_feature: 20,
   points_per_upgrade_unit: 7,
+  min_sample_percent: 50,
 }
 
-data ModelFeature { path: Text, name: Text, since: Int, records: Int, retired_on: Int? = none }
+data ModelFeature {
+  path: Text,
+  name: Text,
+  since: Int,
+  adopted_with: Int,
+  records: Int,
+  retired_on: Int? = none,
+}
+
 data ModelRun { slot: Int, way: Way, day: Int, passed: Bool, records: Int = 0, hours: Int = 0 }
 
 data Model {
@@ -80,12 +91,39 @@ data ModelEvidence is json.Json {
 // What the report should say of a step.
 data Verdict { reasons: List<Text>, failed_at: Moment? = none, evidence: ModelEvidence? = none }
 
-fn Model.judge(self, slot: Int, way: Way) -> Verdict {
-  runs = @runs.filter(run => run.slot == slot and run.way == way)
+fn Model.is_too_small(self, run: ModelRun) -> Bool {
+  grown =
+    @growth.sum(((of, day, records)) => if of == run.slot and day < run.day { records } else { 0 })
+  volume = @features[run.slot].adopted_with + grown
+  run.passed and 100 * run.records < @policy.min_sample_percent * volume
+}
 
-  // The sort is stable, so of two passes on one day, this is the one that was logged later.
-  last = runs.sorted_by(run => (run.day, not run.passed)).last()
-    else return Verdict { reasons: ["never_rehearsed"] }
+fn Model.judge(self, slot: Int, way: Way) -> Verdict {
+  var runs = List<ModelRun>()
+  for run in @runs {
+    if run.slot != slot or run.way != way { continue }
+    if run.passed {
+      runs.retain(earlier => not earlier.passed or earlier.day != run.day)
+    }
+
+    runs.push(run)
+  }
+
+  runs.sort_by(run => (run.day, not run.passed))
+  latest = runs.last() else return Verdict { reasons: ["never_rehearsed"] }
+  last = runs.last_where(run => not @is_too_small(run))
+    else return Verdict { reasons: ["small_sample"] }
+
+  var verdict = @judge_by(last)
+  if @is_too_small(latest) and not verdict.reasons.is_empty() {
+    verdict.reasons.push("small_sample")
+  }
+
+  verdict
+}
+
+fn Model.judge_by(self, last: ModelRun) -> Verdict {
+  slot = last.slot
   if not last.passed {
     return Verdict { reasons: ["failed"], failed_at: start_of(last.day) }
   }
@@ -204,6 +242,7 @@ fn run_on_both(actions: [Action]) {
       path: new_feature(team, contract, "first", 10, day: -9),
       name: "first",
       since: -9,
+      adopted_with: 10,
       records: 10,
     }
 
@@ -213,7 +252,7 @@ fn run_on_both(actions: [Action]) {
         :adopt(records, since) => {
           name = "feature {i}"
           path = new_feature(team, contract, name, records, since)
-          model.features.push(ModelFeature { path, name, since, records })
+          model.features.push(ModelFeature { path, name, since, adopted_with: records, records })
         }
         :retire(slot, day) => if slot < model.features.size {
           is_valid = model.can_retire(slot, day)
@@ -296,5 +335,21 @@ test "retired features are listed as they were registered, each with what stood 
     :crash,
     :retire(0, -2),
     :retire(0, -1),
+  ])
+}
+
+test "a small sample is judged by the volume on its day, whatever is logged later" with scenarios {
+  run_on_both([
+    :pass_both(0, 10, 1, -5),
+    :pass_both(0, 5, 2, -3),
+    :grow(0, 1, -3),
+    :grow(0, 1, -4),
+    :fail_step(0, :import, -3),
+    :pass(0, :import, 1, 1, -2),
+    :grow(0, -12, -4),
+    :grow(0, 12, -4),
+    :pass(0, :export, 12, 1, -3),
+    :pass(0, :export, 1, 1, -3),
+    :retire(0, 0),
   ])
 }
