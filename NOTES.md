@@ -6,9 +6,6 @@ SPEC.md is a short brief. These are the answers that the program gives today.
 - **What is drift?** Points for the changes since a rehearsal: for each percent of growth, each new
   feature and each unit of an upgrade's size. The oversight office sets the weights and the limit.
   The numbers that apply until it does are our own.
-- **Growth is a percentage of what?** Of the records that the rehearsal moved. So a rehearsal on a
-  small sample counts, but goes stale sooner. One record can prove a feature of a million. Should
-  there be a smallest sample?
 - **Should a rehearsal's figures be checked?** They're taken on trust. A pass may claim more records
   than the feature has, which makes growth count for less, or more seconds than have gone by since
   it began. Refusing the first would also refuse a rehearsal on made-up data.
@@ -49,11 +46,14 @@ SPEC.md is a short brief. These are the answers that the program gives today.
     500 bytes.
 11. Every feature that we ever registered is in the report, either among the steps or among the
     retired, and never in both. Retiring a feature never hides that a step of it stood failed.
+12. A pass on too small a sample is never a step's evidence, so neither "proven" nor `fits` ever
+    rests on one.
 
 ## Other rules
 - Where times tie, the cautious reading wins: a failure overrides a pass at the same moment, and a
   change at the moment of a rehearsal counts as drift.
 - Of two passes at the same moment, the one logged later counts, so a measurement can be corrected.
+  The first stays corrected even if the second is too small.
 - `at` can't be before 1970. For a rehearsal, growth or a retirement, it has to be after the
   feature's own `at`.
 - A pass whose `at` plus `seconds` is after the present gets 400 for `seconds`, unless anything else

@@ -41,8 +41,13 @@ since the import has never been rehearsed.
 
 ## How it decides
 
-Each feature in use has two *steps*, export and import. A step's latest rehearsal decides. If that
-passed, it's *current* while it's at most `max_age_days` old and its drift is at most `max_drift`.
+Each feature in use has two *steps*, export and import. A pass is *too small* if it moved less than
+`min_sample_percent` of the feature's volume when it began, which is the adoption plus all growth
+that's dated strictly before it. Such a pass is logged, but it's no evidence: it gives no duration,
+doesn't end a failure and doesn't displace an earlier pass.
+
+Of a step's other rehearsals, the latest decides. If that passed, it's *current* while it's at most
+`max_age_days` old and its drift is at most `max_drift`.
 *Drift* is the sum of these points, for all that has changed since the rehearsal, rounded up once:
 
 | Policy field | At first | Counts |
@@ -52,16 +57,18 @@ passed, it's *current* while it's at most `max_age_days` old and its drift is at
 | `points_per_upgrade_unit` | 10 | The `size` of each upgrade, on a scale that the office agrees with departments |
 | `max_drift` | 100 | |
 | `max_age_days` | 365 | |
+| `min_sample_percent` | 10 | |
 
 A step's duration is `seconds × today's records ÷ rehearsed records`, rounded up. The report has:
 
 - `is_proven`: there's at least one feature in use, and every step is current.
-- `exit_seconds`: the sum of the durations, stale ones included. A step that has failed or was never
-  rehearsed has none.
+- `exit_seconds`: the sum of the durations, stale ones included. A step that has failed, or has no
+  pass that counts, has none.
 - `fit`: `too_slow` if that's more than `notice_seconds`. Otherwise it's `fits` if there are steps
   and each has a duration, and `unknown` if not.
 - `steps`: each with `needs_repeating`, its `reasons` (`never_rehearsed`, `failed`, `too_old`,
-  `drifted`), and its `evidence` or `failed_at`.
+  `drifted`, `small_sample`), and its `evidence` or `failed_at`. A step that needs repeating has
+  `small_sample` last, and not `never_rehearsed`, if its latest rehearsal is a pass that's too small.
 - `retired`: each retired feature, in the order that they were registered, with `feature` (its id),
   `name`, `records` (its last volume), `retired_at`, the retirement's `note`, and `failed_steps`.
   Those are the directions, export first, that would have the reason `failed` if it were in use.
@@ -76,7 +83,7 @@ A step's duration is `seconds × today's records ÷ rehearsed records`, rounded 
 | `GET /healthz` | anyone | |
 | `POST /password` | signed in | `password`, `new_password` |
 | `POST /logout`, `GET /policy`, `GET /departments` | signed in | |
-| `PUT /policy` | office | all five fields |
+| `PUT /policy` | office | all six fields, but `min_sample_percent` keeps its value if it's left out |
 | `POST /departments` | office | `name` |
 | `GET /departments/:id/members` | office | |
 | `PUT`, `DELETE /departments/:id/members/:account` | office | |

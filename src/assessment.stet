@@ -1,7 +1,8 @@
 // The verdict on a whole contract: whether its exit is proven, and would fit the notice period.
 import ./drift { Change }
 import ./evidence {
-  FeatureHistory, Records, Standing, has_current_evidence, is_standing_right, standing_of,
+  Direction, FeatureHistory, Records, Standing, has_current_evidence, is_standing_right,
+  small_samples, standing_of,
 }
 import ./policy { Days, Policy }
 
@@ -24,6 +25,7 @@ pub data AssessedFeature {
   records: Records,
   export: Standing,
   import: Standing,
+  small_samples: List<Direction>,
 }
 
 pub type Fit = fits | too_slow | unknown
@@ -50,6 +52,7 @@ fn assess_feature(
     records: feature.records,
     export: standing_of(policy, feature, shared, :export, now),
     import: standing_of(policy, feature, shared, :import, now),
+    small_samples: small_samples(policy, feature),
   }
 }
 
@@ -83,6 +86,7 @@ pub fn assess(policy: Policy, history: History, now: Moment) -> Assessment {
       and result.features[i].records == feature.records
       and result.features[i].export == standing_of(policy, feature, history.changes, :export, now)
       and result.features[i].import == standing_of(policy, feature, history.changes, :import, now)
+      and result.features[i].small_samples == small_samples(policy, feature)
   }
 
   claim every i, feature in history.features {

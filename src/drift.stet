@@ -18,7 +18,7 @@ pub data Change { at: Moment, kind: Kind, amount: Amount } where kind is :growth
 pub data Baseline { at: Moment, records: MovedRecords }
 
 // A change at the very moment of the rehearsal may not have been part of it, so it counts.
-spec fn amount_since(changes: [Change], kind: Kind, since: Moment) -> Int {
+pub spec fn amount_since(changes: [Change], kind: Kind, since: Moment) -> Int {
   changes.sum(change => if change.kind == kind and change.at >= since { change.amount } else { 0 })
 }
 

@@ -4,6 +4,7 @@ import ./drift {
   order_is_ignored, pieces_drift_alike,
 }
 import ./policy { Policy }
+import ./volumes { volume_before, Volumes }
 
 pub type Records = Int where 0 <= it <= max_records
 pub type Seconds = Int where 1 <= it <= 1_000_000_000
@@ -35,14 +36,15 @@ pub data Evidence {
   scaled_seconds: i128,
 }
 
-pub type Standing = never_rehearsed | failed(Moment) | passed(Evidence)
+// A step is undecided if none of its rehearsals counts.
+pub type Standing = undecided | failed(Moment) | passed(Evidence)
 
 pub fn Standing.is_current(self) -> Bool {
   self is :passed(evidence) and not evidence.is_too_old and not evidence.has_drifted
 }
 
-// Says that the rehearsal at this index decides its step. None happened later. At the same moment,
-// a failure overrides any pass, and a pass only overrides the passes that were logged before it.
+// Says that the rehearsal at this index is its step's latest. At the same moment, a failure
+// overrides any pass, and a pass only overrides the passes that were logged before it.
 pub spec fn is_last_word(rehearsals: [Rehearsal], index: Int) -> Bool {
   rehearsal = rehearsals.get(index) else return false
   every i, other in rehearsals {
@@ -89,6 +91,69 @@ fn latest(rehearsals: [Rehearsal], direction: Direction) -> Rehearsal? {
   }
 
   found
+}
+
+pub spec fn is_small_sample(policy: Policy, feature: FeatureHistory, rehearsal: Rehearsal) -> Bool {
+  rehearsal.outcome is :passed(measured)
+    and 100 * measured.records
+      < policy.min_sample_percent * volume_before(feature.records, feature.changes, rehearsal.at)
+}
+
+fn Rehearsal.is_too_small(self, policy: Policy, volumes: Volumes) -> Bool {
+  @outcome is :passed(measured)
+    and 100 * i128(measured.records) < policy.min_sample_percent * volumes.before(@at)
+}
+
+// Says that a pass of the same step, at the same moment, was logged after the one at this index.
+spec fn is_corrected(rehearsals: [Rehearsal], index: Int) -> Bool {
+  rehearsal = rehearsals.get(index) else return false
+  any i, other in rehearsals {
+    i > index
+      and other.outcome is :passed(_)
+      and other.direction == rehearsal.direction
+      and other.at == rehearsal.at
+  }
+}
+
+// Every failure counts. A pass does unless it's too small or has been corrected, even by one that's
+// too small.
+pub spec fn counts(policy: Policy, feature: FeatureHistory, index: Int) -> Bool {
+  rehearsal = feature.rehearsals.get(index) else return false
+  rehearsal.outcome is :failed
+    or not (is_small_sample(policy, feature, rehearsal) or is_corrected(feature.rehearsals, index))
+}
+
+// Says that the rehearsal at this index decides its step: it's the latest of those that count, and
+// at the same moment a failure overrides a pass.
+pub spec fn decides(policy: Policy, feature: FeatureHistory, index: Int) -> Bool {
+  rehearsal = feature.rehearsals.get(index) else return false
+  counts(policy, feature, index) and every i, other in feature.rehearsals {
+    if other.direction == rehearsal.direction and counts(policy, feature, i) {
+      other.at < rehearsal.at
+        or (other.at == rehearsal.at and (rehearsal.outcome is :failed or i == index))
+    }
+  }
+}
+
+// Returns the step's rehearsals that count, the last logged first.
+fn counted(policy: Policy, feature: FeatureHistory, direction: Direction) -> List<Rehearsal> {
+  volumes = Volumes(feature.records, feature.changes)
+  var kept = List<Rehearsal>(), passed_at = Set<Moment>()
+  for rehearsal in reverse feature.rehearsals {
+    if rehearsal.direction != direction { continue }
+    if rehearsal.outcome is :passed(_) {
+      has_correction = not passed_at.add(rehearsal.at)
+      if has_correction or rehearsal.is_too_small(policy, volumes) { continue }
+    }
+
+    kept.push(rehearsal)
+  }
+
+  kept
+}
+
+fn deciding(policy: Policy, feature: FeatureHistory, direction: Direction) -> Rehearsal? {
+  latest(counted(policy, feature, direction), direction)
 }
 
 // Returns how long `records` would take at the measured rate. It's rounded up to a whole second.
@@ -162,7 +227,7 @@ pub spec fn has_current_evidence(
   any i, rehearsal in feature.rehearsals {
     rehearsal.direction == direction
       and rehearsal.outcome is :passed(measured)
-      and is_last_word(feature.rehearsals, i)
+      and decides(policy, feature, i)
       and is_within_age(policy, rehearsal.at, now)
       and is_within_drift(
         policy,
@@ -172,7 +237,7 @@ pub spec fn has_current_evidence(
   }
 }
 
-// Says that `standing` is what the step's last word gives, in every figure.
+// Says that `standing` is what the step's deciding rehearsal gives, in every figure.
 pub spec fn is_standing_right(
   standing: Standing,
   policy: Policy,
@@ -181,20 +246,20 @@ pub spec fn is_standing_right(
   direction: Direction,
   now: Moment,
 ) -> Bool {
-  if standing is :never_rehearsed {
-    return every rehearsal in feature.rehearsals { rehearsal.direction != direction }
+  if standing is :undecided {
+    return every i, rehearsal in feature.rehearsals {
+      rehearsal.direction != direction or not counts(policy, feature, i)
+    }
   }
 
   any i, rehearsal in feature.rehearsals {
-    rehearsal.direction == direction
-      and is_last_word(feature.rehearsals, i)
-      and match rehearsal.outcome {
-        :failed => standing == :failed(rehearsal.at)
-        :passed(measured) => standing is :passed(evidence)
-          and evidence.rehearsed_at == rehearsal.at
-          and evidence.measured == measured
-          and is_weighed_right(evidence, policy, feature, shared, now)
-      }
+    rehearsal.direction == direction and decides(policy, feature, i) and match rehearsal.outcome {
+      :failed => standing == :failed(rehearsal.at)
+      :passed(measured) => standing is :passed(evidence)
+        and evidence.rehearsed_at == rehearsal.at
+        and evidence.measured == measured
+        and is_weighed_right(evidence, policy, feature, shared, now)
+    }
   }
 }
 
@@ -224,7 +289,7 @@ pub fn standing_of(
     result.is_current() == (now <= evidence.expires_at and evidence.drift <= policy.max_drift)
   }
 
-  rehearsal = latest(feature.rehearsals, direction) else return :never_rehearsed
+  rehearsal = deciding(policy, feature, direction) else return :undecided
   match rehearsal.outcome {
     :failed => :failed(rehearsal.at)
     :passed(measured) => :passed(weigh(policy, feature, shared, rehearsal.at, measured, now))
@@ -232,8 +297,17 @@ pub fn standing_of(
 }
 
 // Returns the directions in which the feature stands failed, export first.
-pub fn failed_steps(feature: FeatureHistory) -> List<Direction> {
-  Direction.all.filter(direction => latest(feature.rehearsals, direction)?.outcome is some(:failed))
+pub fn failed_steps(policy: Policy, feature: FeatureHistory) -> List<Direction> {
+  Direction.all.filter(direction => deciding(policy, feature, direction)?.outcome is some(:failed))
+}
+
+// Returns the directions whose latest rehearsal is a pass that's too small.
+pub fn small_samples(policy: Policy, feature: FeatureHistory) -> List<Direction> {
+  volumes = Volumes(feature.records, feature.changes)
+  Direction.all.filter(direction => {
+    latest(feature.rehearsals, direction) is some(rehearsal)
+      and rehearsal.is_too_small(policy, volumes)
+  })
 }
 
 // Whether an upgrade or a feature's growth is logged in one piece or in many, the step's standing
@@ -264,7 +338,7 @@ pub proof fn pieces_give_the_same_standing(
   claim standing_of(policy, split, split_shared, direction, now)
     == standing_of(policy, whole, whole_shared, direction, now)
 
-  if latest(whole.rehearsals, direction) is some(Rehearsal { at, outcome: :passed(measured), .. }) {
+  if deciding(policy, whole, direction) is some(Rehearsal { at, outcome: :passed(measured), .. }) {
     baseline = Baseline { at, records: measured.records }
     order_is_ignored(policy, baseline, whole.changes + whole_shared, others + [large])
     order_is_ignored(policy, baseline, split.changes + split_shared, others + small)

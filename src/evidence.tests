@@ -17,8 +17,8 @@ fn export_of(rehearsals: [Rehearsal], now: Moment = day(10), shared: [Change] = 
 }
 
 test "a step has no evidence until it has been rehearsed itself" {
-  expect export_of([]) is :never_rehearsed
-  expect export_of([Rehearsal { ..pass(1), direction: :import }]) is :never_rehearsed
+  expect export_of([]) is :undecided
+  expect export_of([Rehearsal { ..pass(1), direction: :import }]) is :undecided
   expect export_of([pass(1), Rehearsal { ..failure(2), direction: :import }]).is_current()
 }
 

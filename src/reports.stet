@@ -25,7 +25,7 @@ data Report is Json {
   retired: List<RetiredView>,
 }
 
-type Reason = never_rehearsed | failed | too_old | drifted
+type Reason = never_rehearsed | failed | too_old | drifted | small_sample
 
 data Step {
   feature: Text,
@@ -63,19 +63,21 @@ fn number(value: i128) -> RawJson {
   RawJson.read_json("{value}") else panic("an integer is JSON")
 }
 
-fn reasons_to_repeat(standing: Standing) -> List<Reason> {
+fn reasons_to_repeat(standing: Standing, is_latest_small: Bool) -> List<Reason> {
   claim result.is_empty() == standing.is_current()
 
+  var reasons = List<Reason>()
   match standing {
-    :never_rehearsed => [:never_rehearsed]
-    :failed(_) => [:failed]
+    :undecided => if not is_latest_small { reasons.push(:never_rehearsed) }
+    :failed(_) => reasons.push(:failed)
     :passed(evidence) => {
-      var reasons = List<Reason>()
       if evidence.is_too_old { reasons.push(:too_old) }
       if evidence.has_drifted { reasons.push(:drifted) }
-      reasons
     }
   }
+
+  if is_latest_small and not standing.is_current() { reasons.push(:small_sample) }
+  reasons
 }
 
 fn view_of(evidence: Evidence) -> EvidenceView {
@@ -90,13 +92,21 @@ fn view_of(evidence: Evidence) -> EvidenceView {
 }
 
 // Says that the step shows this standing, and no other.
-spec fn shows(step: Step, standing: Standing) -> Bool {
+spec fn shows(step: Step, standing: Standing, is_latest_small: Bool) -> Bool {
   step.needs_repeating == not standing.is_current() and match standing {
-    :never_rehearsed =>
-      step.reasons == [:never_rehearsed] and step.failed_at is none and step.evidence is none
-    :failed(at) => step.reasons == [:failed] and step.failed_at == at and step.evidence is none
+    :undecided => step.reasons
+        == (if is_latest_small { [:small_sample] } else { [:never_rehearsed] })
+      and step.failed_at is none
+      and step.evidence is none
+    :failed(at) => step.reasons
+        == (if is_latest_small { [:failed, :small_sample] } else { [:failed] })
+      and step.failed_at == at
+      and step.evidence is none
     :passed(evidence) => step.failed_at is none
-      and (every reason in step.reasons { reason is :too_old | :drifted })
+      and (every i, reason in step.reasons {
+        reason is :too_old | :drifted or (reason is :small_sample and i == step.reasons.size - 1)
+      })
+      and step.reasons.has(:small_sample) == (is_latest_small and step.needs_repeating)
       and step.reasons.has(:too_old) == evidence.is_too_old
       and step.reasons.has(:drifted) == evidence.has_drifted
       and step.evidence is some(view)
@@ -111,7 +121,11 @@ spec fn shows(step: Step, standing: Standing) -> Bool {
 spec fn is_step_of(step: Step, feature: AssessedFeature, direction: Direction) -> Bool {
   (step.feature, step.name, step.direction) == (feature.id, feature.name, direction)
     and step.records == feature.records
-    and shows(step, if direction is :export { feature.export } else { feature.import })
+    and shows(
+      step,
+      if direction is :export { feature.export } else { feature.import },
+      feature.small_samples.has(direction),
+    )
 }
 
 fn step_of(feature: AssessedFeature, direction: Direction) -> Step {
@@ -128,7 +142,7 @@ fn step_of(feature: AssessedFeature, direction: Direction) -> Step {
     direction,
     records: feature.records,
     needs_repeating: not standing.is_current(),
-    reasons: reasons_to_repeat(standing),
+    reasons: reasons_to_repeat(standing, feature.small_samples.has(direction)),
     failed_at: if standing is :failed(at) { some(at) } else { none },
     evidence: if standing is :passed(evidence) { some(view_of(evidence)) } else { none },
   }
@@ -149,7 +163,7 @@ fn steps_of(features: [AssessedFeature]) -> List<Step> {
   steps
 }
 
-fn retired_view(feature: FeatureHistory) -> RetiredView {
+fn retired_view(policy: Policy, feature: FeatureHistory) -> RetiredView {
   retired = feature.retired else panic("the feature has been retired")
   RetiredView {
     feature: feature.id,
@@ -157,7 +171,7 @@ fn retired_view(feature: FeatureHistory) -> RetiredView {
     records: feature.records,
     retired_at: retired.at,
     note: retired.note,
-    failed_steps: failed_steps(feature),
+    failed_steps: failed_steps(policy, feature),
   }
 }
 
@@ -188,7 +202,7 @@ fn report_on(state: State, viewer: Viewer, contract: Str, now: Moment) -> Report
     is_full: past.is_full,
     policy: state.policy,
     steps: steps_of(verdict.features),
-    retired: past.retired.map(feature => retired_view(feature)),
+    retired: past.retired.map(feature => retired_view(state.policy, feature)),
   }
 }
 

@@ -90,6 +90,8 @@ test "a duration that's too large for 64 bits is still exact" {
   with_server(() => {
     team = new_team("ann")
     contract = new_contract(team)
+    any_sample = json.encode(Policy { ..initial_policy, min_sample_percent: 0 })
+    expect team.office.put("/policy", any_sample).status() == 200
     mail = new_feature(team, contract, "mail", 1_000_000_000_000, day: -13_000)
     _ = team.member.post("{mail}/rehearsals", pass(-12_000, "export", 1, 1_000_000_000))
     expect team.member.get("{contract}/report").contains(`"exit_seconds":1000000000000000000000,`)
