@@ -112,7 +112,7 @@ pub proof fn pieces_drift_alike(
   all_of_one_kind(small, large, :upgrade, baseline.at)
 }
 
-proof fn all_of_one_kind(small: [Change], large: Change, kind: Kind, since: Moment) {
+pub proof fn all_of_one_kind(small: [Change], large: Change, kind: Kind, since: Moment) {
   require every change in small {
     change.kind == large.kind and (change.at >= since) == (large.at >= since)
   }

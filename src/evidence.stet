@@ -1,10 +1,10 @@
 // The evidence for one step of an exit, which is the export or the import of one feature's data.
 import ./drift {
-  Baseline, Change, MovedRecords, divide_up, drift_since, exact_drift, max_records,
-  order_is_ignored, pieces_drift_alike,
+  all_of_one_kind, amount_since, Baseline, Change, MovedRecords, divide_up, drift_since,
+  exact_drift, max_records, order_is_ignored, pieces_drift_alike,
 }
 import ./policy { Policy }
-import ./volumes { volume_before, Volumes }
+import ./volumes { any_order, volume_before, Volumes }
 
 pub type Records = Int where 0 <= it <= max_records
 pub type Seconds = Int where 1 <= it <= 1_000_000_000
@@ -100,6 +100,10 @@ pub spec fn is_small_sample(policy: Policy, feature: FeatureHistory, rehearsal: 
 }
 
 fn Rehearsal.is_too_small(self, policy: Policy, volumes: Volumes) -> Bool {
+  claim result
+    == (@outcome is :passed(measured)
+      and 100 * measured.records < policy.min_sample_percent * volumes.exact(@at))
+
   @outcome is :passed(measured)
     and 100 * i128(measured.records) < policy.min_sample_percent * volumes.before(@at)
 }
@@ -135,11 +139,43 @@ pub spec fn decides(policy: Policy, feature: FeatureHistory, index: Int) -> Bool
   }
 }
 
+// Says that `kept` has just the step's rehearsals that count, of those from index `from` on.
+spec fn are_counted_from(
+  kept: [Rehearsal],
+  policy: Policy,
+  feature: FeatureHistory,
+  direction: Direction,
+  from: Int,
+) -> Bool {
+  (every one in kept {
+    one.direction == direction and any i, rehearsal in feature.rehearsals {
+      i >= from and rehearsal == one and counts(policy, feature, i)
+    }
+  })
+    and every i, rehearsal in feature.rehearsals {
+      if i >= from and rehearsal.direction == direction and counts(policy, feature, i) {
+        kept.has(rehearsal)
+      }
+    }
+}
+
 // Returns the step's rehearsals that count, the last logged first.
 fn counted(policy: Policy, feature: FeatureHistory, direction: Direction) -> List<Rehearsal> {
+  claim are_counted_from(result, policy, feature, direction, 0)
+
   volumes = Volumes(feature.records, feature.changes)
   var kept = List<Rehearsal>(), passed_at = Set<Moment>()
-  for rehearsal in reverse feature.rehearsals {
+  for index, rehearsal in reverse feature.rehearsals {
+    invariant are_counted_from(kept, policy, feature, direction, index)
+    invariant every at: Moment {
+      passed_at.has(at) == any i, other in feature.rehearsals {
+        i >= index
+          and other.outcome is :passed(_)
+          and other.direction == direction
+          and other.at == at
+      }
+    }
+
     if rehearsal.direction != direction { continue }
     if rehearsal.outcome is :passed(_) {
       has_correction = not passed_at.add(rehearsal.at)
@@ -153,6 +189,21 @@ fn counted(policy: Policy, feature: FeatureHistory, direction: Direction) -> Lis
 }
 
 fn deciding(policy: Policy, feature: FeatureHistory, direction: Direction) -> Rehearsal? {
+  claim (result is none) == every i, rehearsal in feature.rehearsals {
+    rehearsal.direction != direction or not counts(policy, feature, i)
+  }
+
+  claim if result is some(found) {
+    found.direction == direction and any i, rehearsal in feature.rehearsals {
+      rehearsal == found and decides(policy, feature, i)
+    }
+  }
+
+  // The rule leaves no choice.
+  claim every i, rehearsal in feature.rehearsals {
+    if rehearsal.direction == direction and decides(policy, feature, i) { result == rehearsal }
+  }
+
   latest(counted(policy, feature, direction), direction)
 }
 
@@ -282,7 +333,15 @@ pub fn standing_of(
     }
   }
 
+  // Nor does one on too small a sample.
+  claim if result is :passed(evidence) {
+    100 * evidence.measured.records
+      >= policy.min_sample_percent
+        * volume_before(feature.records, feature.changes, evidence.rehearsed_at)
+  }
+
   claim is_standing_right(result, policy, feature, shared, direction, now)
+  claim (result is :failed(_)) == stands_failed(policy, feature, direction)
 
   // Someone who plans by the figures isn't surprised by the verdict.
   claim if result is :passed(evidence) {
@@ -296,18 +355,55 @@ pub fn standing_of(
   }
 }
 
+pub spec fn stands_failed(policy: Policy, feature: FeatureHistory, direction: Direction) -> Bool {
+  any i, rehearsal in feature.rehearsals {
+    rehearsal.direction == direction
+      and rehearsal.outcome is :failed
+      and decides(policy, feature, i)
+  }
+}
+
 // Returns the directions in which the feature stands failed, export first.
 pub fn failed_steps(policy: Policy, feature: FeatureHistory) -> List<Direction> {
+  claim every direction: Direction {
+    result.has(direction) == stands_failed(policy, feature, direction)
+  }
+
   Direction.all.filter(direction => deciding(policy, feature, direction)?.outcome is some(:failed))
 }
 
 // Returns the directions whose latest rehearsal is a pass that's too small.
 pub fn small_samples(policy: Policy, feature: FeatureHistory) -> List<Direction> {
+  claim every direction: Direction {
+    result.has(direction) == any i, rehearsal in feature.rehearsals {
+      rehearsal.direction == direction
+        and is_last_word(feature.rehearsals, i)
+        and is_small_sample(policy, feature, rehearsal)
+    }
+  }
+
   volumes = Volumes(feature.records, feature.changes)
   Direction.all.filter(direction => {
     latest(feature.rehearsals, direction) is some(rehearsal)
       and rehearsal.is_too_small(policy, volumes)
   })
+}
+
+proof fn same_volumes_decide_alike(
+  policy: Policy,
+  a: FeatureHistory,
+  b: FeatureHistory,
+  direction: Direction,
+) {
+  require a.rehearsals == b.rehearsals and a.records == b.records
+  require every rehearsal in a.rehearsals {
+    amount_since(a.changes, :growth, rehearsal.at) == amount_since(b.changes, :growth, rehearsal.at)
+  }
+
+  claim deciding(policy, a, direction) == deciding(policy, b, direction)
+
+  prove every i in 0..a.rehearsals.size { counts(policy, a, i) == counts(policy, b, i) }
+  prove every i in 0..a.rehearsals.size { decides(policy, a, i) == decides(policy, b, i) }
 }
 
 // Whether an upgrade or a feature's growth is logged in one piece or in many, the step's standing
@@ -328,6 +424,7 @@ pub proof fn pieces_give_the_same_standing(
   require split.rehearsals == whole.rehearsals and split.records == whole.records
   require is_permutation(whole.changes + whole_shared, others + [large])
   require is_permutation(split.changes + split_shared, others + small)
+  require every change in whole_shared + split_shared { change.kind is not :growth }
   require small.sum(change => change.amount) == large.amount
   require every change in small {
     change.kind == large.kind and every rehearsal in whole.rehearsals {
@@ -338,6 +435,18 @@ pub proof fn pieces_give_the_same_standing(
   claim standing_of(policy, split, split_shared, direction, now)
     == standing_of(policy, whole, whole_shared, direction, now)
 
+  prove every rehearsal in whole.rehearsals {
+    amount_since(split.changes, :growth, rehearsal.at)
+      == amount_since(whole.changes, :growth, rehearsal.at)
+  } by {
+    any_order(whole.changes + whole_shared, others + [large], rehearsal.at)
+    any_order(split.changes + split_shared, others + small, rehearsal.at)
+    all_of_one_kind(small, large, :growth, rehearsal.at)
+    prove amount_since(whole_shared, :growth, rehearsal.at) == 0
+    prove amount_since(split_shared, :growth, rehearsal.at) == 0
+  }
+
+  same_volumes_decide_alike(policy, whole, split, direction)
   if deciding(policy, whole, direction) is some(Rehearsal { at, outcome: :passed(measured), .. }) {
     baseline = Baseline { at, records: measured.records }
     order_is_ignored(policy, baseline, whole.changes + whole_shared, others + [large])

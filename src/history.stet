@@ -6,8 +6,8 @@ import ./drift { Change }
 import ./entry { Entry }
 import ./evidence { FeatureHistory, Measurement, Rehearsal, Retired }
 import ./log_spec {
-  growth_of, is_in_use, is_registered, log_of, rehearsals_of, retirements_of, Row, row_tells_of_log,
-  shared_changes, volume_of, walk_reads_log,
+  growth_of, is_in_use, is_registered, log_of, rehearsals_of, retirement_ends_use, retirements_of,
+  Row, row_tells_of_log, shared_changes, volume_of, walk_reads_log,
 }
 import ./state { content, State }
 
@@ -60,13 +60,25 @@ pub fn history_of(state: State, viewer: Viewer, contract: Str) -> History {
     row_tells_of_log(state, contract, id)
   }
 
+  prove every id: Text {
+    is_in_use(log, id) == (is_registered(log, id) and retirements_of(log, id).is_empty())
+  } by {
+    retirement_ends_use(log, id)
+  }
+
   prove every id, feature in by_id { feature.id == id }
   prove every feature in features { by_id.get(feature.id) == feature }
 
+  prove if state.matches_log() { are_as_logged(features, log) }
+
+  in_use = features.filter(feature => feature.retired is none)
+  retired = features.filter(feature => feature.retired is not none)
+  prove if state.matches_log() { are_as_logged(in_use, log) }
+  prove if state.matches_log() { are_as_logged(retired, log) }
   History {
     notice_days: viewer.open(error.found(state.contracts.get(contract))).notice_days,
-    features: features.filter(feature => feature.retired is none),
-    retired: features.filter(feature => feature.retired is not none),
+    features: in_use,
+    retired,
     changes: shared,
     is_full: state.is_full(contract),
   }

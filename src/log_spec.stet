@@ -42,6 +42,10 @@ spec fn retirement_in(entry: Entry, id: Str) -> [Retired] {
   if retires(entry, id) { [Retired { at: entry.at, note: entry.note }] } else { [] }
 }
 
+pub proof fn retirement_ends_use(log: [Entry], id: Str) {
+  claim is_in_use(log, id) == (is_registered(log, id) and retirements_of(log, id).is_empty())
+}
+
 // Today's volume: the records that the feature was adopted with, plus all of its growth.
 pub spec fn volume_of(log: [Entry], id: Str) -> Int {
   log.sum(entry => match entry.event {
