@@ -5,11 +5,14 @@ import ./assessment { assess, known_seconds }
 import ./drift { Baseline }
 import ./entry { Entry }
 import ./evidence {
-  Direction, FeatureHistory, is_standing_right, is_within_age, is_within_drift, Measurement,
-  Rehearsal, Standing,
+  decides, Direction, is_small_sample, FeatureHistory, is_standing_right, is_within_age,
+  is_within_drift, Measurement, Rehearsal, Standing, stands_failed,
 }
-import ./history { history_of }
-import ./log_spec { growth_of, is_in_use, log_of, rehearsals_of, shared_changes, volume_of }
+import ./history { history_of, is_as_logged }
+import ./log_spec {
+  counting_back_agrees, growth_of, is_in_use, is_registered, log_of, rehearsals_of, shared_changes,
+  volume_of, volume_when,
+}
 import ./policy { Policy }
 import ./state { content, State }
 
@@ -43,8 +46,8 @@ pub proof fn proven_exit_was_rehearsed(
   }
 }
 
-// Leaving is never said to fit unless each feature in use has passes that no failure has
-// overridden, and moving all the records that the log gives it, at their rates, ends within the
+// Leaving is never said to fit unless each feature in use has large enough passes that no failure
+// has overridden, and moving all the records that the log gives it, at their rates, ends within the
 // contract's notice period.
 pub proof fn fitting_exit_is_in_time(state: State, viewer: Viewer, contract: Str, now: Moment) {
   require state.matches_log()
@@ -57,8 +60,8 @@ pub proof fn fitting_exit_is_in_time(state: State, viewer: Viewer, contract: Str
       is_in_use(log, id) == any feature in verdict.features { feature.id == id }
     })
       and (every feature in verdict.features {
-        rests_on_log(feature.export, log, feature.id, :export)
-          and rests_on_log(feature.import, log, feature.id, :import)
+        rests_on_log(feature.export, state.policy, log, feature.id, :export)
+          and rests_on_log(feature.import, state.policy, log, feature.id, :import)
       })
       and state.contracts.row(contract) is some(terms)
       and verdict.features.sum(feature => {
@@ -71,8 +74,8 @@ pub proof fn fitting_exit_is_in_time(state: State, viewer: Viewer, contract: Str
       and assess(state.policy, past, now) returns verdict
       and verdict.fit is :fits {
     prove every i, feature in verdict.features {
-      rests_on_log(feature.export, log, feature.id, :export)
-        and rests_on_log(feature.import, log, feature.id, :import)
+      rests_on_log(feature.export, state.policy, log, feature.id, :export)
+        and rests_on_log(feature.import, state.policy, log, feature.id, :import)
         and known_seconds(feature.export) == seconds_for(feature.export, volume_of(log, feature.id))
         and known_seconds(feature.import) == seconds_for(feature.import, volume_of(log, feature.id))
     } by {
@@ -80,6 +83,123 @@ pub proof fn fitting_exit_is_in_time(state: State, viewer: Viewer, contract: Str
       standing_is_logged(feature.import, state.policy, past.features[i], log, :import, now)
     }
   }
+}
+
+// Whatever the verdict, a step's evidence is a logged pass that's large enough.
+pub proof fn no_evidence_is_too_small(state: State, viewer: Viewer, contract: Str, now: Moment) {
+  require state.matches_log()
+
+  spec log = log_of(state, contract)
+  claim if history_of(state, viewer, contract) returns past
+      and assess(state.policy, past, now) returns verdict {
+    every feature in verdict.features {
+      (feature.export is not :passed(_)
+          or rests_on_log(feature.export, state.policy, log, feature.id, :export))
+        and (feature.import is not :passed(_)
+          or rests_on_log(feature.import, state.policy, log, feature.id, :import))
+    }
+  }
+
+  if history_of(state, viewer, contract) returns past
+      and assess(state.policy, past, now) returns verdict {
+    prove every i, feature in verdict.features {
+      (feature.export is not :passed(_)
+          or rests_on_log(feature.export, state.policy, log, feature.id, :export))
+        and (feature.import is not :passed(_)
+          or rests_on_log(feature.import, state.policy, log, feature.id, :import))
+    } by {
+      standing_is_logged(feature.export, state.policy, past.features[i], log, :export, now)
+      standing_is_logged(feature.import, state.policy, past.features[i], log, :import, now)
+    }
+  }
+}
+
+// If a step failed at `at`, and no large enough pass has followed, then retiring the feature leaves
+// that step among its failed ones, whatever date the retirement has.
+pub proof fn retirement_hides_no_failure(
+  state: State,
+  viewer: Viewer,
+  contract: Str,
+  id: Text,
+  direction: Direction,
+  at: Moment,
+) {
+  spec log = log_of(state, contract)
+
+  require state.matches_log(), is_registered(log, id), not is_in_use(log, id)
+  require has_open_failure(state.policy, log, id, direction, at)
+
+  claim if history_of(state, viewer, contract) returns past {
+    any feature in past.retired {
+      feature.id == id and stands_failed(state.policy, feature, direction)
+    }
+  }
+
+  if history_of(state, viewer, contract) returns past {
+    prove every feature in past.retired {
+      if feature.id == id { stands_failed(state.policy, feature, direction) }
+    } by {
+      if feature.id == id {
+        open_failure_stands(state.policy, feature, log, direction, at)
+      }
+    }
+  }
+}
+
+spec fn has_open_failure(
+  policy: Policy,
+  log: [Entry],
+  id: Str,
+  direction: Direction,
+  at: Moment,
+) -> Bool {
+  (any entry in log {
+    entry.at == at
+      and entry.event is :rehearsal_failed(failure)
+      and failure.feature == id
+      and failure.direction == direction
+  })
+    and every entry in log {
+      if entry.event is :rehearsal_passed(pass)
+          and pass.feature == id
+          and pass.direction == direction {
+        entry.at <= at or not is_large_enough(policy, log, id, entry.at, pass.records)
+      }
+    }
+}
+
+proof fn open_failure_stands(
+  policy: Policy,
+  feature: FeatureHistory,
+  log: [Entry],
+  direction: Direction,
+  at: Moment,
+) {
+  require is_as_logged(feature, log), has_open_failure(policy, log, feature.id, direction, at)
+  claim stands_failed(policy, feature, direction)
+
+  rehearsals_are_logged(log, feature.id)
+  prove every rehearsal in feature.rehearsals {
+    is_small_sample(policy, feature, rehearsal)
+      == (rehearsal.outcome is :passed(measured)
+        and not is_large_enough(policy, log, feature.id, rehearsal.at, measured.records))
+  } by {
+    counting_back_agrees(log, feature.id, rehearsal.at)
+  }
+
+  failures = feature.rehearsals.filter(
+    rehearsal => rehearsal.direction == direction and rehearsal.outcome is :failed
+  )
+  prove failures.has(Rehearsal { at, direction, outcome: :failed })
+  if failures.max_by(failure => failure.at) is some(last) {
+    prove every i, rehearsal in feature.rehearsals {
+      if rehearsal == last { decides(policy, feature, i) }
+    }
+  }
+}
+
+spec fn is_large_enough(policy: Policy, log: [Entry], id: Str, at: Moment, records: Int) -> Bool {
+  100 * records >= policy.min_sample_percent * volume_when(log, id, at)
 }
 
 // Says that the log has no failure of the step at `at` or later, in whatever order it was logged.
@@ -106,6 +226,7 @@ spec fn has_accepted_pass(
       and pass.feature == id
       and pass.direction == direction
       and has_not_failed_since(log, id, direction, entry.at)
+      and is_large_enough(policy, log, id, entry.at, pass.records)
       and is_within_age(policy, entry.at, now)
       and is_within_drift(
         policy,
@@ -115,13 +236,22 @@ spec fn has_accepted_pass(
   }
 }
 
-// Says that the standing's measurement is that of a logged pass, which no failure has overridden.
-spec fn rests_on_log(standing: Standing, log: [Entry], id: Str, direction: Direction) -> Bool {
+// Says that the standing's measurement is that of a logged pass, which is large enough and which no
+// failure has overridden.
+spec fn rests_on_log(
+  standing: Standing,
+  policy: Policy,
+  log: [Entry],
+  id: Str,
+  direction: Direction,
+) -> Bool {
   opaque
   :passed(evidence) = standing else return false
-  has_not_failed_since(log, id, direction, evidence.rehearsed_at) and any entry in log {
-    entry.at == evidence.rehearsed_at and is_pass(entry, id, direction, evidence.measured)
-  }
+  is_large_enough(policy, log, id, evidence.rehearsed_at, evidence.measured.records)
+    and has_not_failed_since(log, id, direction, evidence.rehearsed_at)
+    and any entry in log {
+      entry.at == evidence.rehearsed_at and is_pass(entry, id, direction, evidence.measured)
+    }
 }
 
 spec fn is_pass(entry: Entry, id: Str, direction: Direction, measured: Measurement) -> Bool {
@@ -145,14 +275,14 @@ proof fn standing_is_logged(
   direction: Direction,
   now: Moment,
 ) {
-  require feature.rehearsals == rehearsals_of(log, feature.id),
-    feature.changes == growth_of(log, feature.id)
+  require is_as_logged(feature, log)
   require is_standing_right(standing, policy, feature, shared_changes(log), direction, now)
-  claim if standing is :passed(_) { rests_on_log(standing, log, feature.id, direction) }
+  claim if standing is :passed(_) { rests_on_log(standing, policy, log, feature.id, direction) }
   claim if standing.is_current() { has_accepted_pass(policy, log, feature.id, direction, now) }
   claim known_seconds(standing) == seconds_for(standing, feature.records)
 
   rehearsals_are_logged(log, feature.id)
+  if standing is :passed(evidence) { counting_back_agrees(log, feature.id, evidence.rehearsed_at) }
 }
 
 proof fn rehearsals_are_logged(log: [Entry], id: Str) {

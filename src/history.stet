@@ -29,13 +29,14 @@ pub spec fn tells_of(history: History, log: [Entry]) -> Bool {
 spec fn are_as_logged(features: [FeatureHistory], log: [Entry]) -> Bool {
   (every i, feature in features {
     every other in features[..i] { other.id != feature.id }
-  })
-    and every feature in features {
-      feature.records == volume_of(log, feature.id)
-        and feature.rehearsals == rehearsals_of(log, feature.id)
-        and feature.changes == growth_of(log, feature.id)
-        and feature.retired == retirements_of(log, feature.id).last()
-    }
+  }) and every feature in features { is_as_logged(feature, log) }
+}
+
+pub spec fn is_as_logged(feature: FeatureHistory, log: [Entry]) -> Bool {
+  feature.records == volume_of(log, feature.id)
+    and feature.rehearsals == rehearsals_of(log, feature.id)
+    and feature.changes == growth_of(log, feature.id)
+    and feature.retired == retirements_of(log, feature.id).last()
 }
 
 pub fn history_of(state: State, viewer: Viewer, contract: Str) -> History {

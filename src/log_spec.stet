@@ -4,6 +4,7 @@ import server/private_rows { Private }
 import ./drift { Change }
 import ./entry { Entry, Tally }
 import ./evidence { Measurement, Rehearsal, Retired }
+import ./volumes { volume_before }
 import ./state { content, logged, State }
 
 pub type Row = ((Text, Text), Private<Entry>)
@@ -53,6 +54,27 @@ pub spec fn volume_of(log: [Entry], id: Str) -> Int {
     :growth(growth) if growth.feature == id => growth.records
     else => 0
   })
+}
+
+// The volume when something began at `at`: the adoption, plus the growth that's dated before then.
+pub spec fn volume_when(log: [Entry], id: Str, at: Moment) -> Int {
+  log.sum(entry => match entry.event {
+    :adoption(adoption) if adoption.feature == id => adoption.records
+    :growth(growth) if growth.feature == id and entry.at < at => growth.records
+    else => 0
+  })
+}
+
+// Counting back from today's volume gives the same.
+pub proof fn counting_back_agrees(log: [Entry], id: Str, at: Moment) {
+  claim volume_before(volume_of(log, id), growth_of(log, id), at) == volume_when(log, id, at)
+
+  if log.last() is some(last) {
+    earlier = log[..log.size - 1]
+    counting_back_agrees(earlier, id, at)
+    prove log == earlier + [last]
+    prove growth_of(log, id) == growth_of(earlier, id) + growth_in(last, id)
+  }
 }
 
 // Every adoption and every upgrade, whichever features are still in use.

@@ -4,7 +4,7 @@ import server/http { Request, SignedIn }
 import server/verbs { Verbs }
 import ./access { Viewer }
 import ./assessment { assess, AssessedFeature, Fit }
-import ./evidence { Direction, Evidence, failed_steps, FeatureHistory, Standing }
+import ./evidence { Direction, Evidence, failed_steps, FeatureHistory, Standing, stands_failed }
 import ./history { history_of }
 import ./policy { Policy }
 import ./state { database, State }
@@ -163,7 +163,19 @@ fn steps_of(features: [AssessedFeature]) -> List<Step> {
   steps
 }
 
+spec fn shows_retired(view: RetiredView, policy: Policy, feature: FeatureHistory) -> Bool {
+  (view.feature, view.name) == (feature.id, feature.name)
+    and view.records == feature.records
+    and feature.retired is some(retired)
+    and (view.retired_at, view.note) == (retired.at, retired.note)
+    and every direction: Direction {
+      view.failed_steps.has(direction) == stands_failed(policy, feature, direction)
+    }
+}
+
 fn retired_view(policy: Policy, feature: FeatureHistory) -> RetiredView {
+  claim shows_retired(result, policy, feature)
+
   retired = feature.retired else panic("the feature has been retired")
   RetiredView {
     feature: feature.id,
@@ -184,6 +196,10 @@ fn report_on(state: State, viewer: Viewer, contract: Str, now: Moment) -> Report
       and (result.is_proven, result.fit) == (verdict.is_proven, verdict.fit)
       and identical(result.exit_seconds, number(verdict.exit_seconds))
       and result.notice_seconds == verdict.notice_seconds
+      and result.retired.size == past.retired.size
+      and (every i, feature in past.retired {
+        shows_retired(result.retired[i], state.policy, feature)
+      })
       and result.steps.size == 2 * verdict.features.size
       and every i, feature in verdict.features {
         is_step_of(result.steps[2 * i], feature, :export)
