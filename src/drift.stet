@@ -121,6 +121,11 @@ pub proof fn all_of_one_kind(small: [Change], large: Change, kind: Kind, since: 
     == if kind == large.kind and large.at >= since { small.sum(change => change.amount) } else { 0 }
 }
 
+pub proof fn growth_in_any_order(a: [Change], b: [Change], at: Moment) {
+  require is_permutation(a, b)
+  claim amount_since(a, :growth, at) == amount_since(b, :growth, at)
+}
+
 // It doesn't matter in which order changes were logged.
 pub proof fn order_is_ignored(policy: Policy, baseline: Baseline, a: [Change], b: [Change]) {
   require is_permutation(a, b)

@@ -1,10 +1,10 @@
 // The evidence for one step of an exit, which is the export or the import of one feature's data.
 import ./drift {
   all_of_one_kind, amount_since, Baseline, Change, MovedRecords, divide_up, drift_since,
-  exact_drift, max_records, order_is_ignored, pieces_drift_alike,
+  exact_drift, growth_in_any_order, max_records, order_is_ignored, pieces_drift_alike,
 }
 import ./policy { Policy }
-import ./volumes { any_order, volume_before, Volumes }
+import ./volumes { volume_before, Volumes }
 
 pub type Records = Int where 0 <= it <= max_records
 pub type Seconds = Int where 1 <= it <= 1_000_000_000
@@ -401,9 +401,6 @@ proof fn same_volumes_decide_alike(
   }
 
   claim deciding(policy, a, direction) == deciding(policy, b, direction)
-
-  prove every i in 0..a.rehearsals.size { counts(policy, a, i) == counts(policy, b, i) }
-  prove every i in 0..a.rehearsals.size { decides(policy, a, i) == decides(policy, b, i) }
 }
 
 // Whether an upgrade or a feature's growth is logged in one piece or in many, the step's standing
@@ -439,9 +436,11 @@ pub proof fn pieces_give_the_same_standing(
     amount_since(split.changes, :growth, rehearsal.at)
       == amount_since(whole.changes, :growth, rehearsal.at)
   } by {
-    any_order(whole.changes + whole_shared, others + [large], rehearsal.at)
-    any_order(split.changes + split_shared, others + small, rehearsal.at)
+    growth_in_any_order(whole.changes + whole_shared, others + [large], rehearsal.at)
+    growth_in_any_order(split.changes + split_shared, others + small, rehearsal.at)
     all_of_one_kind(small, large, :growth, rehearsal.at)
+
+    // All of the growth is the feature's own.
     prove amount_since(whole_shared, :growth, rehearsal.at) == 0
     prove amount_since(split_shared, :growth, rehearsal.at) == 0
   }

@@ -145,6 +145,7 @@ fn file_log(
   spec var seen: [Row] = []
   spec var log: [Entry] = []
   for row in state.log.all().under(contract) {
+    // The walk meets the rows in the order of their keys.
     invariant every i in 0..seen.size {
       every j in 0..i { seen[j].0 < seen[i].0 }
     }

@@ -72,8 +72,6 @@ pub proof fn counting_back_agrees(log: [Entry], id: Str, at: Moment) {
   if log.last() is some(last) {
     earlier = log[..log.size - 1]
     counting_back_agrees(earlier, id, at)
-    prove log == earlier + [last]
-    prove growth_of(log, id) == growth_of(earlier, id) + growth_in(last, id)
   }
 }
 
@@ -141,7 +139,6 @@ pub proof fn walk_reads_log(state: State, contract: Str, seen: [Row]) {
 
   rows = rows_of(state, contract)
   prove state.log.entries().strictly_sorted((a, b) => a.0 < b.0)
-  prove rows.strictly_sorted((a, b) => a.0 < b.0)
   same_members_sorted(seen, rows, (a, b) => a.0 < b.0)
 }
 

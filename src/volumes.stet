@@ -30,25 +30,12 @@ pub fn Volumes.new(records: Int, changes: [Change]) -> Volumes {
   var volume = i128(records), volumes: List<i128> = [i128(records)]
   for done, change in latest_first {
     invariant volume == records - total_growth(latest_first[..done])
-    invariant volumes.size == done + 1
-    invariant every i, earlier in volumes { earlier == records - total_growth(latest_first[..i]) }
 
     if change.kind is :growth { volume -= change.amount }
     volumes.push(volume)
   }
 
-  prove every at: Moment {
-    amount_since(latest_first, :growth, at) == amount_since(changes, :growth, at)
-  } by {
-    any_order(latest_first, changes, at)
-  }
-
   Volumes { today: records, latest_first, volumes }
-}
-
-pub proof fn any_order(a: [Change], b: [Change], at: Moment) {
-  require is_permutation(a, b)
-  claim amount_since(a, :growth, at) == amount_since(b, :growth, at)
 }
 
 pub fn Volumes.before(self, at: Moment) -> i128 {
@@ -63,8 +50,4 @@ proof fn split_at(changes: [Change], since: Int, at: Moment) {
   require 0 <= since <= changes.size
   require every i, change in changes { (change.at >= at) == (i < since) }
   claim amount_since(changes, :growth, at) == total_growth(changes[..since])
-
-  prove changes == changes[..since] + changes[since..]
-  prove amount_since(changes[since..], :growth, at) == 0
-  prove amount_since(changes[..since], :growth, at) == total_growth(changes[..since])
 }
