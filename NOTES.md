@@ -1,31 +1,7 @@
 # Notes
 
 ## Open questions about the spec
-SPEC.md is a short brief. These are the answers that the program gives today.
-
-- **What is drift?** Points for the changes since a rehearsal: for each percent of growth, each new
-  feature and each unit of an upgrade's size. The oversight office sets the weights and the limit.
-  The numbers that apply until it does are our own.
-- **Should a rehearsal's figures be checked?** They're taken on trust. A pass may claim more records
-  than the feature has, which makes growth count for less, or more seconds than have gone by since
-  it began. Refusing the first would also refuse a rehearsal on made-up data.
-- **Do deletions offset growth?** Yes, or +100 and -40 wouldn't equal +60. So a deletion can make
-  stale evidence current again. It never offsets a new feature or an upgrade. It's checked against
-  today's volume, and not the volume on its date.
-- **How long does leaving take?** The sum of all steps, run one after another and around the clock.
-  Working hours, parallel runs and a safety margin aren't counted.
-- **Does "proven" include fitting the notice period?** No. The report gives the two answers apart.
-- **Can stale evidence show that leaving fits?** Yes, however old or drifted it is. The alternative
-  is to say `unknown` until it's repeated.
-- **Can a wrong entry be withdrawn?** No, since a department could then hide a failure. Should the
-  office be able to?
-- **How much may be stored?** Our own quotas are below. They slow the growth of the data, but don't
-  keep it within the server's memory, and a full server refuses every department's entries. Anyone
-  may make an account, too. Should there be a total for each department, and accounts by invitation?
-- **What about a full contract?** From its 500th feature or 100,000th entry on, it's never proven,
-  even if nothing was refused. Are those limits high enough?
-- **Who checks the office?** Changes of policy aren't in any log that a department can read, and no
-  route removes an office's account or resets a password.
+None.
 
 ## Rules that must always hold
 1. An exit is called proven only when every feature in use has current evidence for both export and
@@ -50,6 +26,18 @@ SPEC.md is a short brief. These are the answers that the program gives today.
     rests on one.
 
 ## Other rules
+- Drift is points for the changes since a rehearsal, by README.md's formula. The office sets the
+  weights and the limit, and the first policy applies until it does.
+- A pass's `records` are taken on trust. It may claim more than the feature has, which makes growth
+  count for less.
+- Deletions offset growth, so one can make stale evidence current again, or a small sample large
+  enough if it's dated before the pass. A deletion never offsets a new feature or an upgrade. It's
+  checked against today's volume, and not the volume on its date.
+- Leaving takes the sum of all steps, run one after another and around the clock. Working hours,
+  parallel runs and a safety margin aren't counted.
+- "Proven" doesn't include fitting the notice period. The report gives the two answers apart.
+- Stale evidence can show that leaving fits, however old or drifted it is.
+- No entry can be withdrawn, even by the office.
 - Where times tie, the cautious reading wins: a failure overrides a pass at the same moment, and a
   change at the moment of a rehearsal counts as drift.
 - Of two passes at the same moment, the one logged later counts, so a measurement can be corrected.
@@ -71,6 +59,11 @@ SPEC.md is a short brief. These are the answers that the program gives today.
 - Someone outside a department gets 404 for its records. Nothing but a membership is ever deleted.
 - An entry beyond the account's daily allowance gets 429 `daily_allowance`, with a `Retry-After` for
   midnight UTC. A colleague can still log it.
+- Anyone may make an account, and there's no total for what a department stores.
+- From its 500th feature or 100,000th entry on, a contract is never proven, even if nothing was
+  refused.
+- No history of policies is kept for departments to read, and no route removes an office's account
+  or resets a password.
 - Limits: 1,000 contracts in a department, 10^12 records in a feature, 10^9 seconds in a rehearsal,
   36,500 days in a period, 10^6 for points and an upgrade's size, 200 bytes in a name and 2,000 in a
   note. Retired features count toward a contract's 500.
