@@ -12,7 +12,10 @@ exit is proven, and whether leaving would still fit the contract's notice period
 
 That creates the office's account, and serves http://127.0.0.1:8080 (set `HOST` and `PORT` to change
 it). The data is kept in `data/`, or in the folder that `DATA` names. All of it is held in memory
-too, so keep it under half of `STET_MEMORY`, which by default is the machine's. In a second shell:
+too, so keep it under half of `STET_MEMORY`, which by default is the machine's. The quotas only
+slow its growth, and a full server refuses every department's entries, failures included.
+
+In a second shell:
 
 ```sh
 api() { token=$1 path=$2; shift 2; curl -s "127.0.0.1:8080$path" -H "Authorization: Bearer $token" "$@"; }
@@ -68,7 +71,8 @@ A step's duration is `seconds × today's records ÷ rehearsed records`, rounded 
   and each has a duration, and `unknown` if not.
 - `steps`: each with `needs_repeating`, its `reasons` (`never_rehearsed`, `failed`, `too_old`,
   `drifted`, `small_sample`), and its `evidence` or `failed_at`. A step that needs repeating has
-  `small_sample` last, and not `never_rehearsed`, if its latest rehearsal is a pass that's too small.
+  `small_sample` last if its latest rehearsal is a pass that's too small. It then doesn't have
+  `never_rehearsed`.
 - `retired`: each retired feature, in the order that they were registered, with `feature` (its id),
   `name`, `records` (its last volume), `retired_at`, the retirement's `note`, and `failed_steps`.
   Those are the directions, export first, that would have the reason `failed` if it were in use.
@@ -106,17 +110,21 @@ and `?from=NEXT`.
 
 **Proved of the report,** for any policy and any stored log, in whatever order things were logged:
 
-- It covers each feature whose adoption is in the log and whose retirement isn't, once. No
-  rehearsal, growth, upgrade or adoption is dropped, counted twice or given to another feature.
+- Each feature whose adoption is in the log is in it once: among the retired if its retirement is in
+  the log too, and otherwise among the steps. No rehearsal, growth, upgrade or adoption is dropped,
+  counted twice or given to another feature.
+- A retired feature's `failed_steps` are just those that would have the reason `failed` if it were
+  in use. They include each step that has failed and has had no large enough pass since.
+- A step's evidence is never a pass that's too small, so neither "proven" nor `fits` rests on one.
 - An exit is proven only when every feature in use has current evidence for export and import, and
   it is proven then, unless the contract is full or has no features.
 - No success counts if that step failed later, or at the same moment. Of two passes at the same
-  moment, the one that comes later in the log counts.
+  moment, the one that comes earlier in the log never counts.
 - Each step's drift, expiry, duration and reasons are those that "How it decides" describes, and the
   limits on age and drift are applied exactly.
 - Many small changes of one kind give a step exactly the drift and the verdict of one equal large
   change, unless a rehearsal falls among them. Their order doesn't matter, and only a deletion can
-  lower drift.
+  lower the drift since a given pass.
 - Leaving fits only if every step has a pass that no failure has overridden, and moving the volumes
   that the log gives, at those rates, ends within the notice period.
 
@@ -125,7 +133,8 @@ and `?from=NEXT`.
 - A feature's volume is its adoption plus its logged growth, and it's retired just when its log says
   so.
 - No log entry is edited, removed or dated in the future, and each says when and by whom it was
-  logged. A notice period only changes along with an entry that shows the old one and the new.
+  logged. No pass is logged before it can have ended. A notice period only changes along with an
+  entry that shows the old one and the new.
 - Only the office changes the policy, departments and members, and only a department's members write
   its records.
 - No account logs an entry that takes its total for the day over the allowance. Adding up that
@@ -151,6 +160,9 @@ the log. That's proved from an empty store onward, and isn't checked again of th
   field but `as_of` is compared with a plain model.
 - That a feature which takes a retired one's name can't bring back the passes from before that one's
   failures and growth. The proofs follow a feature by its id.
+- That the retired features are in the order of their registration, that `failed_steps` has export
+  first, and that a retirement can't be dated before its feature's rehearsals and growth.
+- That a `PUT /policy` sets what was sent, and keeps a `min_sample_percent` that's left out.
 - That one account's flood leaves room for other departments on a 256 MB server, for that day.
 - That the log's order is the order of logging, even across a restart.
 - When a contract counts as full, and that names and dates are refused as NOTES.md says.
