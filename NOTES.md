@@ -4,6 +4,8 @@
 None.
 
 ## Rules that must always hold
+Where a rule speaks of rehearsals, changes or features, it means those that aren't withdrawn.
+
 1. An exit is called proven only when every feature in use has current evidence for both export and
    import.
 2. Once a rehearsal has failed, no earlier success of that step counts, whichever was logged first,
@@ -11,9 +13,11 @@ None.
 3. Many small changes add up to exactly the same drift as one equal large change.
 4. Evidence that is older, or has drifted further, than the office's policy allows is never current.
 5. We're never told that leaving fits the notice period if, at today's volume, it doesn't.
-6. What we've logged is never lost, edited or counted twice.
+6. What we've logged is never lost, edited or counted twice. A withdrawn entry stays in the log as
+   it was written, and only its status changes.
 7. Only our department's members write its records, only they and the office read them, and only
-   the office sets the policy.
+   the office sets the policy. The one exception is a decision on a withdrawal, which only the
+   office writes.
 8. A feature's volume is its adoption plus its logged growth, and it's retired just when its log
    says so. A notice period never changes without an entry in the log.
 9. No entry is dated in the future, no pass is logged before it can have ended, and each entry says
@@ -24,6 +28,10 @@ None.
     retired, and never in both. Retiring a feature never hides that a step of it stood failed.
 12. A pass on too small a sample is never a step's evidence, so neither "proven" nor `fits` ever
     rests on one.
+13. No entry is withdrawn unless our department asked for that very entry and the office approved.
+    Approval is final.
+14. Every verdict, drift and volume is exactly what it would be had the withdrawn entries never been
+    logged, except that a full contract stays full. A disputed entry counts in full.
 
 ## Other rules
 - Drift is points for the changes since a rehearsal, by README.md's formula. The office sets the
@@ -37,7 +45,12 @@ None.
   parallel runs and a safety margin aren't counted.
 - "Proven" doesn't include fitting the notice period. The report gives the two answers apart.
 - Stale evidence can show that leaving fits, however old or drifted it is.
-- No entry can be withdrawn, even by the office.
+- A request to withdraw an entry is the department's. It stays open if its author leaves, and only
+  the office's decision closes it.
+- Withdrawing growth is checked against today's volume alone, or a retired feature's last one.
+- A namesake blocks the withdrawal of a retirement if it was logged later, whatever its `at`.
+- A contract that has 100,000 entries takes decisions, but no more requests. A decision counts
+  toward the allowance of the office's account, and its other refusals come before that 429.
 - Where times tie, the cautious reading wins: a failure overrides a pass at the same moment, and a
   change at the moment of a rehearsal counts as drift.
 - Of two passes at the same moment, the one logged later counts, so a measurement can be corrected.
@@ -66,4 +79,5 @@ None.
   or resets a password.
 - Limits: 1,000 contracts in a department, 10^12 records in a feature, 10^9 seconds in a rehearsal,
   36,500 days in a period, 10^6 for points and an upgrade's size, 200 bytes in a name and 2,000 in a
-  note. Retired features count toward a contract's 500.
+  note. Retired and withdrawn features count toward a contract's 500, and withdrawn entries toward
+  its 100,000 and their author's allowance.
