@@ -1,4 +1,4 @@
-// The entries of a contract's log. Each says what happened and when, and is never changed.
+// The entries of a contract's log. Each says what happened and when, and only its status changes.
 import json { Json }
 import ./drift { Amount, MovedRecords }
 import ./evidence { Direction, Records, Seconds }
@@ -7,7 +7,7 @@ import ./policy { Days }
 pub type Note = Text where it.size <= 2_000
 pub type UpgradeSize = Int where 1 <= it <= 1_000_000
 
-// Each `feature` is a feature's id.
+// Each `feature` is a feature's id, and each `entry` is the id of another entry.
 pub type Event =
   | adoption(Adoption)
   | retirement(Retirement)
@@ -16,6 +16,7 @@ pub type Event =
   | growth(Growth)
   | upgrade(Upgrade)
   | notice_change(NoticeChange)
+  | withdrawal_request(WithdrawalRequest)
 
 pub Event is Json { tag = :member("type") }
 
@@ -26,9 +27,20 @@ pub data Failure { feature: Text, direction: Direction }
 pub data Growth { feature: Text, records: Amount }
 pub data Upgrade { size: UpgradeSize }
 pub data NoticeChange { from_days: Days, to_days: Days }
+pub data WithdrawalRequest { entry: Text }
+
+pub type Status = stands | disputed
 
 // `at` is when it happened, which may be long before it was logged. `logged_by` is an account's id.
-pub data Entry { at: Moment, event: Event, note: Note, logged_at: Moment, logged_by: Text }
+pub data Entry {
+  at: Moment,
+  event: Event,
+  note: Note,
+  logged_at: Moment,
+  logged_by: Text,
+  status: Status = :stands,
+  status_source: Text? = none,  // the id of the latest request or decision about this entry
+}
 
 pub fn Event.feature(self) -> Str? {
   match self {
@@ -37,9 +49,19 @@ pub fn Event.feature(self) -> Str? {
       | :rehearsal_passed(Pass { feature, .. })
       | :rehearsal_failed(Failure { feature, .. })
       | :growth(Growth { feature, .. }) => feature
-    :upgrade(_) | :notice_change(_) => none
+    :upgrade(_) | :notice_change(_) | :withdrawal_request(_) => none
   }
 }
+
+// Returns the id of the entry that this is about.
+pub fn Event.target(self) -> Str? {
+  match self {
+    :withdrawal_request(WithdrawalRequest { entry }) => entry
+    else => none
+  }
+}
+
+pub fn Event.is_withdrawable(self) -> Bool { @feature() is not none or self is :upgrade(_) }
 
 // What a feature's row keeps of its log, so that a request needn't read all of that.
 pub type Tally = adoptions | records | retirements

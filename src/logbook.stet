@@ -6,7 +6,7 @@ import server/private_rows { Private }
 import server/saved_state { Tx }
 import server/verbs { Verbs }
 import ./access { Viewer }
-import ./entry { Entry, Event, Note }
+import ./entry { Entry, Event, Note, Status }
 import ./paging { Page, Wanted }
 import ./state {
   content, counts_once, database, new_entry_counts_once, no_row_moves, over_quota, State,
@@ -23,11 +23,12 @@ pub data EntryView is Json {
   note: Text,
   logged_at: Moment,
   logged_by: Text,
+  status: Status,
 }
 
 fn view_of(id: Str, stored: Entry) -> EntryView {
-  Entry { at, event, note, logged_at, logged_by } = stored
-  EntryView { id, at, event, note, logged_at, logged_by }
+  Entry { at, event, note, logged_at, logged_by, status, .. } = stored
+  EntryView { id, at, event, note, logged_at, logged_by, status }
 }
 
 pub fn bad_field(field: Str, reason: error.Sentence) -> error.Error {

@@ -21,6 +21,7 @@ import ./oversight
 import ./rehearsals
 import ./reports
 import ./state { database, office_role }
+import ./withdrawals
 
 // A department's rows can only be opened through these two, whose claims say for whom, and by
 // the rules, which only say yes or no to a change. What `LogIndexes` keeps of them isn't hidden.
@@ -39,6 +40,7 @@ fn add_routes(edit router: http.Router<Text>) {
   rehearsals.add_routes(edit router)
   changes.add_routes(edit router)
   logbook.add_routes(edit router)
+  withdrawals.add_routes(edit router)
   reports.add_routes(edit router)
   router.health("/healthz", () => true)
 }

@@ -6,8 +6,8 @@ import server/request_search
 import server/scenarios { Reply, TestClient, anonymous }
 import server/two_worlds
 import ./scene {
-  Team, dated, failure, growth, log_in, new_contract, new_feature, new_team, pass, sign_up, upgrade,
-  with_server,
+  Team, ask, log_entry, dated, failure, growth, log_in, new_contract, new_feature, new_team, pass,
+  sign_up, upgrade, with_server,
 }
 
 with scenarios
@@ -122,6 +122,8 @@ fn set_up_department(name: Str) -> Customer {
   expect team.member.post("{mail}/rehearsals", failure(-20, "import")).status() == 201
   expect team.member.post("{mail}/growth", growth(-10, 100)).status() == 201
   expect team.member.post("{contract}/upgrades", upgrade(-10, 2)).status() == 201
+  typo = log_entry(team, contract, "{contract}/upgrades", upgrade(-10, 11))
+  expect ask(team.member, typo).status() == 201
 
   fax = new_feature(team, contract, "{name}'s fax", 10)
   expect team.member.post("{fax}/retirement", dated(-9).put("note", "by {name}").finish()).status()

@@ -20,6 +20,7 @@ data Report is Json {
   exit_seconds: RawJson,
   notice_seconds: Int,
   is_full: Bool,
+  disputed_entries: Int,
   policy: Policy,
   steps: List<Step>,
   retired: List<RetiredView>,
@@ -216,6 +217,7 @@ fn report_on(state: State, viewer: Viewer, contract: Str, now: Moment) -> Report
     exit_seconds: number(verdict.exit_seconds),
     notice_seconds: verdict.notice_seconds,
     is_full: past.is_full,
+    disputed_entries: state.entries_with(contract, :disputed),
     policy: state.policy,
     steps: steps_of(verdict.features),
     retired: past.retired.map(feature => retired_view(state.policy, feature)),

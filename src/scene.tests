@@ -2,7 +2,7 @@
 // clock.
 import json
 import time
-import server/scenarios { TestClient, anonymous, as_user }
+import server/scenarios { Reply, TestClient, anonymous, as_user }
 import ./main
 
 pub fn with_server(scene: fn()) {
@@ -80,4 +80,16 @@ pub fn large_mail() -> (Team, Text, Text) {
   team = new_team("ann")
   contract = new_contract(team, notice_days: 90)
   (team, contract, new_feature(team, contract, "mail", 1_000_000, day: -200))
+}
+
+// Has the member post an entry, and returns its path in the contract's log.
+pub fn log_entry(team: Team, contract: Str, path: Str, body: Str) -> Text {
+  reply = team.member.post(path, body)
+  expect reply.status() == 201
+  "{contract}/log/{reply.text_at("id")}"
+}
+
+// Asks to withdraw the entry that has this path.
+pub fn ask(client: TestClient, entry: Str) -> Reply {
+  client.post("{entry}/withdrawal", `{"note":"a mistake"}`)
 }

@@ -1,10 +1,10 @@
 // The stored data, and the rules that every change to it follows.
-part tallies
+part statuses, tallies
 
 import server/private_rows { Private }
 import server/saved_state { Tx }
 import server/store
-import ./entry { Entry, Event, Tally }
+import ./entry { Entry, Event, Status, Tally }
 import ./evidence { Records }
 import ./policy { Days, initial_policy, Policy }
 
@@ -42,13 +42,15 @@ pub data Feature { name: Name, records: Records, adopted_at: Moment, is_retired:
 pub data LogIndexes {
   activity: store.Index<(Text, Moment)>,  // rehearsals and growth, by feature and `at`
   bytes: store.Index<(Text, Moment)>,     // by account and the day of logging
+  statuses: store.Index<(Text, Text)>,    // entries that don't stand, by contract and status
 }
 
 pub LogIndexes is store.Indexes<(Text, Text), Private<Entry>> {
-  fn add_keys(edit self, _key: (Text, Text), row: Private<Entry>) {
+  fn add_keys(edit self, key: (Text, Text), row: Private<Entry>) {
     entry = row.read_for_index(@activity)
     day = entry.logged_at.round_down(24h)
     @bytes.add_amount((entry.logged_by, day), bytes_per_entry + entry.note.size)
+    if entry.status is not :stands { @statuses.add((key.0, entry.status.name)) }
     if entry.event is :rehearsal_passed(_) | :rehearsal_failed(_) | :growth(_)
         and entry.event.feature() is some(feature) {
       @activity.add((feature, entry.at))
@@ -78,6 +80,12 @@ pub fn State.has_seat(self, department: Str, account: Str) -> Bool {
 // Says whether a rehearsal of the feature, or its growth, is dated after `at`.
 pub fn State.has_activity_after(self, feature: Str, at: Moment) -> Bool {
   @log.all_by(it => it.activity).under(feature).after((feature, at)).limit(1).count() > 0
+}
+
+pub fn State.entries_with(self, contract: Str, status: Status) -> Int {
+  require status is not :stands
+
+  @log.count_by(it => it.statuses, (contract, status.name))
 }
 
 // Says whether what the account has logged on this day, by UTC, is within its allowance.
@@ -183,12 +191,23 @@ pub State is saved_state.Stored {
       tx.keeps_rule("only members write a contract's features and log", own_records)
     proved require kept_own_records
 
-    log_is_fixed = log.all_old_rows(before.log, _ => false)
-    kept_log_is_fixed = tx.keeps_rule("an entry is never edited or removed", log_is_fixed)
+    log_is_fixed = log.all_changes(before.log, (_, old_row, new_row) => {
+      was = opened(old_row else return true)
+      now = opened(new_row else return false)
+      now == Entry { ..was, status: now.status, status_source: now.status_source }
+    })
+
+    kept_log_is_fixed =
+      tx.keeps_rule("an entry is never removed, and only its status changes", log_is_fixed)
     proved require kept_log_is_fixed
 
+    kept_statuses =
+      tx.keeps_rule("an entry's status follows its log", after.statuses_follow_log(before))
+    proved require kept_statuses
+
     // A pass that was dated ahead would outlive the policy, and outrank every failure until then.
-    is_dated_right = log.all_changes(before.log, (_, _, row) => {
+    is_dated_right = log.all_changes(before.log, (_, old_row, row) => {
+      if old_row is not none { return true }
       added = opened(row else return true)
       added.at <= tx.now and added.logged_at == tx.now and added.logged_by == tx.user_id
     })
@@ -200,7 +219,8 @@ pub State is saved_state.Stored {
     proved require kept_is_dated_right
 
     // A rehearsal that's still running may yet fail.
-    has_ended = log.all_changes(before.log, (_, _, row) => {
+    has_ended = log.all_changes(before.log, (_, old_row, row) => {
+      if old_row is not none { return true }
       added = opened(row else return true)
       :rehearsal_passed(pass) = added.event else return true
       tx.now - added.at >= 1s * pass.seconds

@@ -1,6 +1,8 @@
 // These tests break each rule in `State.rules` on purpose. The routes never do, so nothing else
 // would notice if a rule were weakened or removed.
-import ./entry { Adoption, Failure, Growth, NoticeChange, Pass, Retirement, Upgrade }
+import ./entry {
+  Adoption, Failure, Growth, NoticeChange, Pass, Retirement, Upgrade, WithdrawalRequest,
+}
 
 fn contract_of(department: Str) -> Private<Contract> {
   Private(department, Contract { supplier: "Acme", notice_days: 30 })
@@ -102,6 +104,49 @@ test "only members write a contract's features and log" {
 test "an entry is never edited or removed" {
   expect not is_allowed("ann", state => log_entry(edit state, 0, note: "edited"))
   expect not is_allowed("ann", state => state.log.remove(("acme", "0")))
+}
+
+fn set_status(edit state: State, id: Str, status: Status, source: Str) {
+  was = opened(state.log.get(("acme", id)) else panic("the entry was logged"))
+  state.log.put(("acme", id), Private("tax", Entry { ..was, status, status_source: source }))
+}
+
+fn log_request(edit state: State, target: Str) {
+  log_event(edit state, "request", :withdrawal_request(WithdrawalRequest { entry: target }))
+}
+
+fn dispute(edit state: State, id: Str) {
+  log_request(edit state, id)
+  set_status(edit state, id, :disputed, "request")
+}
+
+test "an entry is disputed just when a request for that very entry is logged" {
+  asked: Text? = each(none, "0", "adoption 0", "missing")
+  is_disputed = each(false, true)
+  allowed = is_allowed("ann", state => {
+    if asked is some(target) { log_request(edit state, target) }
+    if is_disputed { set_status(edit state, "0", :disputed, "request") }
+  })
+
+  expect allowed == if is_disputed { asked == "0" } else { asked is none }
+}
+
+test "a request edits nothing else of its entry, and isn't for a notice change" {
+  expect not is_allowed("ann", state => {
+    log_entry(edit state, 0, note: "edited")
+    dispute(edit state, "0")
+  })
+
+  var before = sample_state()
+  log_event(edit before, "notice", :notice_change(NoticeChange { from_days: 30, to_days: 30 }))
+  expect not is_allowed_from(before, "ann", state => dispute(edit state, "notice"))
+}
+
+test "a pass that was stored before it had ended can be disputed" {
+  var before = sample_state()
+  pass = Pass { feature: "0", direction: :export, records: 10, seconds: 60 }
+  log_event(edit before, "pass", :rehearsal_passed(pass))
+  expect is_allowed_from(before, "ann", state => dispute(edit state, "pass"))
 }
 
 test "a feature's volume moves by just its logged growth" {

@@ -1,0 +1,78 @@
+import server/scenarios
+import ./scene {
+  Team, ask, large_mail, log_entry, new_contract, new_team, pass, upgrade, with_server,
+}
+
+with scenarios
+
+// Mail has a million records, and passed both ways on day -20. So the log has three entries.
+fn proven_mail() -> (Team, Text, Text) {
+  (team, contract, mail) = large_mail()
+  for direction in ["export", "import"] {
+    _ = log_entry(team, contract, "{mail}/rehearsals", pass(-20, direction, 1_000_000, 3_600))
+  }
+
+  (team, contract, mail)
+}
+
+fn statuses(team: Team, contract: Str) -> List<Text> {
+  log = team.member.get("{contract}/log")
+  List.filled_by(log.int_at("items.size"), i => log.text_at("items.{i}.status"))
+}
+
+fn drifts(report: scenarios.Reply) -> List<Int> {
+  List.filled_by(report.int_at("steps.size"), i => report.int_at("steps.{i}.evidence.drift"))
+}
+
+fn is_conflict(reply: scenarios.Reply, code: Str) -> Bool {
+  reply.status() == 409 and reply.text_at("error") == code
+}
+
+test "a request is logged, and its entry is disputed but counts in full" {
+  with_server(() => {
+    (team, contract, _) = proven_mail()
+    typo = log_entry(team, contract, "{contract}/upgrades", upgrade(-10, 11))
+    asked = ask(team.member, typo)
+    expect asked.status() == 201 and asked.text_at("note") == "a mistake"
+    expect asked.text_at("at") == asked.text_at("logged_at")
+    expect asked.text_at("event.type") == "withdrawal_request"
+    expect typo == "{contract}/log/{asked.text_at("event.entry")}"
+    expect is_conflict(ask(team.member, typo), "not_withdrawable")
+
+    expect statuses(team, contract) == ["stands", "stands", "stands", "disputed", "stands"]
+    expect team.office.get("{contract}/log").json_at("items.4") == asked.body
+    report = team.office.get("{contract}/report")
+    expect drifts(report) == [110, 110] and report.int_at("disputed_entries") == 1
+  })
+}
+
+test "a request needs a note, a member and one of the contract's own entries" {
+  with_server(() => {
+    (team, contract, _) = proven_mail()
+    typo = log_entry(team, contract, "{contract}/upgrades", upgrade(-10, 11))
+    too_long = json.object().put("note", "x".repeat(2_001)).finish()
+    for body in [`{}`, `{"note":""}`, `{"note":" \n\u00a0"}`, too_long] {
+      refused = team.member.post("{typo}/withdrawal", body)
+      expect refused.status() == 400 and refused.text_at("field") == "note"
+    }
+
+    other = new_team("bo")
+    expect ask(team.office, typo).status() == 403
+    expect ask(other.member, typo).status() == 404
+    expect ask(other.member, typo.replace(contract, new_contract(other))).status() == 404
+    expect ask(team.member, typo.replace(contract, new_contract(team))).status() == 404
+    expect statuses(team, contract) == List.filled(4, "stands")
+  })
+}
+
+test "an entry about the notice period or a withdrawal can't be withdrawn" {
+  with_server(() => {
+    (team, contract, _) = proven_mail()
+    typo = log_entry(team, contract, "{contract}/upgrades", upgrade(-10, 11))
+    notice = team.member.post("{contract}/notice", `{"notice_days":30}`)
+    for logged in [notice, ask(team.member, typo)] {
+      refused = ask(team.member, "{contract}/log/{logged.text_at("id")}")
+      expect is_conflict(refused, "not_withdrawable")
+    }
+  })
+}
