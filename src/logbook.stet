@@ -26,7 +26,7 @@ pub data EntryView is Json {
   status: Status,
 }
 
-fn view_of(id: Str, stored: Entry) -> EntryView {
+pub fn view_of(id: Str, stored: Entry) -> EntryView {
   Entry { at, event, note, logged_at, logged_by, status, .. } = stored
   EntryView { id, at, event, note, logged_at, logged_by, status }
 }

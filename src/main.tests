@@ -135,7 +135,9 @@ fn set_up_department(name: Str) -> Customer {
   Customer {
     people: [team.member],
     staff: [team.office],
-    staff_only: ["PUT /policy", "POST /departments", "/departments/:department/members/*"],
+    staff_only: [
+      "PUT /policy", "POST /departments", "GET /withdrawals", "/departments/:department/members/*",
+    ],
     refused: [(team.office, "POST PUT /contracts/* /departments/:department/contracts")],
     leavers: [(leaver, team.office.new_request("DELETE", seat, ""))],
   }

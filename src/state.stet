@@ -43,6 +43,7 @@ pub data LogIndexes {
   activity: store.Index<(Text, Moment)>,  // rehearsals and growth, by feature and `at`
   bytes: store.Index<(Text, Moment)>,     // by account and the day of logging
   statuses: store.Index<(Text, Text)>,    // entries that don't stand, by contract and status
+  open_requests: store.Index<Text>,       // disputed entries, by the id of their request
 }
 
 pub LogIndexes is store.Indexes<(Text, Text), Private<Entry>> {
@@ -51,6 +52,10 @@ pub LogIndexes is store.Indexes<(Text, Text), Private<Entry>> {
     day = entry.logged_at.round_down(24h)
     @bytes.add_amount((entry.logged_by, day), bytes_per_entry + entry.note.size)
     if entry.status is not :stands { @statuses.add((key.0, entry.status.name)) }
+    if entry.status is :disputed and entry.status_source is some(request) {
+      @open_requests.add(request)
+    }
+
     if entry.event is :rehearsal_passed(_) | :rehearsal_failed(_) | :growth(_)
         and entry.event.feature() is some(feature) {
       @activity.add((feature, entry.at))

@@ -1,22 +1,32 @@
 // The routes that take back a wrong entry. Its department asks, and the office decides.
 import error
 import json { Json }
-import server/http { Created, Reply, Request, Response, SignedIn }
+import server/http { Created, Reply, Request, Response, SignedIn, Staff }
 import server/private_rows { Private }
 import server/saved_state { Tx }
 import server/verbs { Verbs }
 import ./access
 import ./entry { Entry, Event, Note, WithdrawalRequest }
 import ./logbook { EntryView }
+import ./paging { Page, Wanted }
 import ./state { database, State }
 
 pub fn add_routes(edit router: http.Router<Text>) {
   router.write("POST /contracts/:contract/log/:entry/withdrawal", log_request)
+  router.read("GET /withdrawals", list_open)
 }
 
 type Reason = Note where not it.is_blank(), "can't be blank"
 
 data NewRequest is Json { note: Reason }
+
+data OpenRequest is Json {
+  department: Text,
+  contract: Text,
+  supplier: Text,
+  request: EntryView,
+  entry: EntryView,
+}
 
 fn dispute(edit state: State, edit tx: Tx, contract: Str, id: Str, note: Note) -> EntryView {
   writer = access.contract_writer(state, tx, contract)
@@ -42,5 +52,27 @@ fn log_request(
 ) -> Response {
   database.write(request, caller, (state, tx) => {
     Created(dispute(edit state, edit tx, contract, entry, new.note)).respond()
+  })
+}
+
+fn list_open(office: Staff<Text>, request: Request, wanted: Wanted) -> Page<OpenRequest> {
+  caller = http.caller_of_staff(office)
+  database.read(request, state => {
+    rows = state.log.all_by(it => it.open_requests)
+    page = rows.page(wanted.from, wanted.limit, ((contract, id), stored) => {
+      viewer = access.contract_viewer(state, caller, contract)
+      disputed = viewer.open(stored)
+      request_id = disputed.status_source else panic("a disputed entry has a request")
+      asked = state.log.get((contract, request_id)) else panic("a request stays in the log")
+      OpenRequest {
+        department: viewer.department(),
+        contract,
+        supplier: viewer.open(error.found(state.contracts.get(contract))).supplier,
+        request: logbook.view_of(request_id, viewer.open(asked)),
+        entry: logbook.view_of(id, disputed),
+      }
+    })
+
+    Page { items: page.items, next: page.next }
   })
 }

@@ -76,3 +76,39 @@ test "an entry about the notice period or a withdrawal can't be withdrawn" {
     }
   })
 }
+
+// Returns the path of each open request's entry, from pages of one.
+fn open_requests(office: scenarios.TestClient) -> List<Text> {
+  var paths = List<Text>(), cursor = ""
+  loop {
+    page = office.get("/withdrawals?limit=1&from={cursor}")
+    expect page.int_at("items.size") == 1
+    paths.push(
+      "/contracts/{page.text_at("items.0.contract")}/log/{page.text_at("items.0.entry.id")}"
+    )
+    if page.json_at("next") == "null" { return paths }
+    cursor = page.text_at("next")
+  }
+}
+
+test "the office sees every department's open requests, in the order asked" {
+  with_server(() => {
+    (ann, bo) = (new_team("ann"), new_team("bo"))
+    (anns, bos) = (new_contract(ann), new_contract(bo))
+    third = log_entry(ann, anns, "{anns}/upgrades", upgrade(-10, 1))
+    first = log_entry(ann, anns, "{anns}/upgrades", upgrade(-10, 2))
+    second = log_entry(bo, bos, "{bos}/upgrades", upgrade(-10, 3))
+    for (team, entry) in [(ann, first), (bo, second), (ann, third)] {
+      expect ask(team.member, entry).status() == 201
+    }
+
+    expect open_requests(ann.office) == [first, second, third]
+    expect ann.member.get("/withdrawals").status() == 403
+
+    (listed, log) = (ann.office.get("/withdrawals"), ann.office.get("{anns}/log"))
+    expect "/departments/{listed.text_at("items.0.department")}" == ann.path
+    expect listed.text_at("items.1.supplier") == "bo's supplier"
+    expect listed.json_at("items.0.entry") == log.json_at("items.1")
+    expect listed.json_at("items.0.request") == log.json_at("items.2")
+  })
+}
