@@ -1,5 +1,6 @@
 // Who may do what. A department's members read and write its records, and the office reads those of
-// every department. Anyone else gets 404, as if the records didn't exist.
+// every department and decides their withdrawals. Anyone else gets 404, as if the records didn't
+// exist.
 import error
 import server/http { SignedIn }
 import server/private_rows { Private, Reader }
@@ -26,7 +27,7 @@ pub fn viewer_for(state: State, caller: SignedIn<Text>, department: Str) -> View
   Viewer { reader: private_rows.read_as(department) }
 }
 
-// The same for a change, which only a member may make.
+// The same for a change other than a decision, which only a member may make.
 pub fn writer_for(state: State, tx: Tx, department: Str) -> Viewer {
   claim succeeds == (tx.role < office_role and state.seats.has((department, tx.user_id)))
   claim if succeeds { result.reader.owner == department }

@@ -17,6 +17,7 @@ pub type Event =
   | upgrade(Upgrade)
   | notice_change(NoticeChange)
   | withdrawal_request(WithdrawalRequest)
+  | withdrawal_decision(WithdrawalDecision)
 
 pub Event is Json { tag = :member("type") }
 
@@ -28,7 +29,9 @@ pub data Growth { feature: Text, records: Amount }
 pub data Upgrade { size: UpgradeSize }
 pub data NoticeChange { from_days: Days, to_days: Days }
 pub data WithdrawalRequest { entry: Text }
+pub data WithdrawalDecision { entry: Text, outcome: Ruling }
 
+pub type Ruling = | rejected
 pub type Status = stands | disputed
 
 // `at` is when it happened, which may be long before it was logged. `logged_by` is an account's id.
@@ -49,14 +52,15 @@ pub fn Event.feature(self) -> Str? {
       | :rehearsal_passed(Pass { feature, .. })
       | :rehearsal_failed(Failure { feature, .. })
       | :growth(Growth { feature, .. }) => feature
-    :upgrade(_) | :notice_change(_) | :withdrawal_request(_) => none
+    :upgrade(_) | :notice_change(_) | :withdrawal_request(_) | :withdrawal_decision(_) => none
   }
 }
 
 // Returns the id of the entry that this is about.
 pub fn Event.target(self) -> Str? {
   match self {
-    :withdrawal_request(WithdrawalRequest { entry }) => entry
+    :withdrawal_request(WithdrawalRequest { entry })
+      | :withdrawal_decision(WithdrawalDecision { entry, .. }) => entry
     else => none
   }
 }

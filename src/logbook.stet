@@ -78,7 +78,11 @@ pub fn append(
   added = Entry { at, event, note, logged_at: tx.now, logged_by: tx.user_id }
   state.log.insert((contract, id), Private(writer.department(), added))
   if not state.is_within_allowance(tx.user_id, tx.now) { fail over_allowance(tx.now) }
-  if not state.is_within_quotas(contract) { fail error.conflict("{over_quota}") }
+
+  // A full contract takes no more requests, so its decisions are bounded too.
+  if event is not :withdrawal_decision(_) and not state.is_within_quotas(contract) {
+    fail error.conflict("{over_quota}")
+  }
 
   // Every other refusal comes before this one.
   if event is :rehearsal_passed(pass) and at + 1s * pass.seconds > tx.now {

@@ -6,8 +6,8 @@ import server/request_search
 import server/scenarios { Reply, TestClient, anonymous }
 import server/two_worlds
 import ./scene {
-  Team, ask, log_entry, dated, failure, growth, log_in, new_contract, new_feature, new_team, pass,
-  sign_up, upgrade, with_server,
+  Team, ask, rule_on, log_entry, dated, failure, growth, log_in, new_contract, new_feature,
+  new_team, pass, sign_up, upgrade, with_server,
 }
 
 with scenarios
@@ -124,6 +124,8 @@ fn set_up_department(name: Str) -> Customer {
   expect team.member.post("{contract}/upgrades", upgrade(-10, 2)).status() == 201
   typo = log_entry(team, contract, "{contract}/upgrades", upgrade(-10, 11))
   expect ask(team.member, typo).status() == 201
+  expect rule_on(team.office, typo, "rejected").status() == 201
+  expect ask(team.member, typo).status() == 201
 
   fax = new_feature(team, contract, "{name}'s fax", 10)
   expect team.member.post("{fax}/retirement", dated(-9).put("note", "by {name}").finish()).status()
@@ -132,13 +134,20 @@ fn set_up_department(name: Str) -> Customer {
   (leaver, id) = sign_up("{name}2")
   seat = "{team.path}/members/{id}"
   expect team.office.put(seat, "").status() == 204
+  decision = "/contracts/:contract/log/:entry/decision"
   Customer {
     people: [team.member],
     staff: [team.office],
     staff_only: [
-      "PUT /policy", "POST /departments", "GET /withdrawals", "/departments/:department/members/*",
+      "PUT /policy",
+      "POST /departments",
+      "GET /withdrawals",
+      decision,
+      "/departments/:department/members/*",
     ],
-    refused: [(team.office, "POST PUT /contracts/* /departments/:department/contracts")],
+    refused: [
+      (team.office, "POST PUT /contracts/* /departments/:department/contracts except {decision}"),
+    ],
     leavers: [(leaver, team.office.new_request("DELETE", seat, ""))],
   }
 }

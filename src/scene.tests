@@ -93,3 +93,7 @@ pub fn log_entry(team: Team, contract: Str, path: Str, body: Str) -> Text {
 pub fn ask(client: TestClient, entry: Str) -> Reply {
   client.post("{entry}/withdrawal", `{"note":"a mistake"}`)
 }
+
+pub fn rule_on(client: TestClient, entry: Str, outcome: Str) -> Reply {
+  client.post("{entry}/decision", json.object().put("outcome", outcome).finish())
+}

@@ -109,12 +109,14 @@ pub fn State.is_full(self, contract: Str) -> Bool {
     or @features.count_under(contract) >= max_features_per_contract
 }
 
-// Says whether `account` may save this row under `contract`. None is a removal, which nobody may
-// make.
+// Says whether this row has the same owner as `contract`. None is a removal, which nobody may make.
+fn State.belongs_under<T>(self, contract: Str, row: Private<T>?) -> Bool {
+  row is some(saved) and @contracts.get(contract)?.owner == saved.owner
+}
+
+// Says whether `account` may save this row under `contract`, as a member.
 fn State.may_save<T>(self, account: Str, contract: Str, row: Private<T>?) -> Bool {
-  row is some(saved)
-    and @contracts.get(contract)?.owner == saved.owner
-    and @has_seat(saved.owner, account)
+  @belongs_under(contract, row) and row is some(saved) and @has_seat(saved.owner, account)
 }
 
 fn State.notice_days(self, contract: Str) -> Int? {
@@ -188,12 +190,18 @@ pub State is saved_state.Stored {
       before.features,
       ((contract, _), _, row) => before.may_save(tx.user_id, contract, row),
     )
-      and log.all_changes(
-        before.log,
-        ((contract, _), _, row) => before.may_save(tx.user_id, contract, row),
-      )
-    kept_own_records =
-      tx.keeps_rule("only members write a contract's features and log", own_records)
+      and log.all_changes(before.log, ((contract, _), old_row, row) => {
+        if is_part_of_decision(old_row, row) {
+          is_office and before.belongs_under(contract, row)
+        } else {
+          before.may_save(tx.user_id, contract, row)
+        }
+      })
+
+    kept_own_records = tx.keeps_rule(
+      "only the office decides, and only members write the rest of a contract",
+      own_records,
+    )
     proved require kept_own_records
 
     log_is_fixed = log.all_changes(before.log, (_, old_row, new_row) => {
@@ -252,8 +260,10 @@ pub State is saved_state.Stored {
     kept_within_allowance = tx.keeps_rule("an account has a daily allowance", within_allowance)
     proved require kept_within_allowance
 
-    has_room =
-      log.all_changes(before.log, ((contract, _), _, _) => after.is_within_quotas(contract))
+    has_room = log.all_changes(before.log, ((contract, _), old_row, row) => {
+      is_part_of_decision(old_row, row) or after.is_within_quotas(contract)
+    })
+
     tx.guard_rule("a contract has a quota of features and entries", has_room, message: over_quota)
   }
 }

@@ -2,6 +2,7 @@
 // would notice if a rule were weakened or removed.
 import ./entry {
   Adoption, Failure, Growth, NoticeChange, Pass, Retirement, Upgrade, WithdrawalRequest,
+  WithdrawalDecision, Ruling,
 }
 
 fn contract_of(department: Str) -> Private<Contract> {
@@ -149,6 +150,31 @@ test "a pass that was stored before it had ended can be disputed" {
   expect is_allowed_from(before, "ann", state => dispute(edit state, "pass"))
 }
 
+fn log_decision(edit state: State, who: Str, target: Str, outcome: Ruling) {
+  state.log.put(("acme", "decision"), Private("tax", Entry {
+    at: Moment.epoch(),
+    event: :withdrawal_decision(WithdrawalDecision { entry: target, outcome }),
+    note: "",
+    logged_at: Moment.epoch(),
+    logged_by: who,
+  }))
+}
+
+test "only the office's decision on an open request settles an entry, as its outcome says" {
+  (who, was_asked) = (each("office", "ann"), each(false, true))
+  outcome: Ruling? = each(none, :rejected)
+  status = each(Status.all)
+  var before = sample_state()
+  if was_asked { dispute(edit before, "0") }
+  allowed = is_allowed_from(before, who, state => {
+    if outcome is some(ruling) { log_decision(edit state, who, "0", ruling) }
+    set_status(edit state, "0", status, "decision")
+  })
+
+  is_as_decided = (outcome, status) is (some(:rejected), :stands)
+  expect allowed == (who == "office" and was_asked and is_as_decided)
+}
+
 test "a feature's volume moves by just its logged growth" {
   stored = each(5, 10, 15)
   grown: List<Int> = each([], [5], [-5], [2, 3], [5, 5], [5, -5])
@@ -253,6 +279,21 @@ test "a contract has at most 500 features and 100,000 entries" {
   expect is_allowed_from(nearly_full, "ann", state => add_feature(edit state, -1))
   expect not is_allowed_from(filled(500, 501), "ann", state => add_feature(edit state, -1))
   expect not is_allowed_from(filled(1, 100_000), "ann", state => log_entry(edit state, -1))
+}
+
+test "a full contract takes a decision, but no request" {
+  set_time_limit(120s)
+  var full = filled(features: 1, entries: 99_999)
+  dispute(edit full, "0")
+  expect is_allowed_from(full, "office", state => {
+    log_decision(edit state, "office", "0", :rejected)
+    set_status(edit state, "0", :stands, "decision")
+  })
+
+  expect not is_allowed_from(full, "ann", state => {
+    log_event(edit state, "another", :withdrawal_request(WithdrawalRequest { entry: "1" }))
+    set_status(edit state, "1", :disputed, "another")
+  })
 }
 
 test "a contract is full once it has reached either quota" {

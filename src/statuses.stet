@@ -12,6 +12,7 @@ fn State.status_follows(self, before: State, contract: Str, target: Str, source:
     and now.status_source == source
     and match (cause.event, was.status, now.status) {
       (:withdrawal_request(_), :stands, :disputed) => was.event.is_withdrawable()
+      (:withdrawal_decision(decision), :disputed, :stands) => decision.outcome is :rejected
       else => false
     }
 }
@@ -27,4 +28,10 @@ fn State.statuses_follow_log(self, before: State) -> Bool {
       @status_follows(before, contract, id, saved.status_source else return false)
     }
   })
+}
+
+// Says whether this change to a row of the log is a new decision, or settles a disputed entry.
+fn is_part_of_decision(old_row: Private<Entry>?, new_row: Private<Entry>?) -> Bool {
+  if old_row is some(row) { return opened(row).status is :disputed }
+  new_row is some(added) and opened(added).event is :withdrawal_decision(_)
 }

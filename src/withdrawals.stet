@@ -5,20 +5,22 @@ import server/http { Created, Reply, Request, Response, SignedIn, Staff }
 import server/private_rows { Private }
 import server/saved_state { Tx }
 import server/verbs { Verbs }
-import ./access
-import ./entry { Entry, Event, Note, WithdrawalRequest }
+import ./access { Viewer }
+import ./entry { Entry, Event, Note, Ruling, WithdrawalDecision, WithdrawalRequest }
 import ./logbook { EntryView }
 import ./paging { Page, Wanted }
 import ./state { database, State }
 
 pub fn add_routes(edit router: http.Router<Text>) {
   router.write("POST /contracts/:contract/log/:entry/withdrawal", log_request)
+  router.write("POST /contracts/:contract/log/:entry/decision", log_decision)
   router.read("GET /withdrawals", list_open)
 }
 
 type Reason = Note where not it.is_blank(), "can't be blank"
 
 data NewRequest is Json { note: Reason }
+data NewDecision is Json { outcome: Ruling, note: Note = "" }
 
 data OpenRequest is Json {
   department: Text,
@@ -52,6 +54,41 @@ fn log_request(
 ) -> Response {
   database.write(request, caller, (state, tx) => {
     Created(dispute(edit state, edit tx, contract, entry, new.note)).respond()
+  })
+}
+
+fn decide(
+  edit state: State,
+  edit tx: Tx,
+  viewer: Viewer,
+  contract: Str,
+  id: Str,
+  new: NewDecision,
+) -> EntryView {
+  target = viewer.open(error.found(state.log.get((contract, id))))
+  if target.status is not :disputed {
+    fail error.conflict("The entry has no open request.", code: "no_request")
+  }
+
+  now = tx.now
+  event = Event.withdrawal_decision(WithdrawalDecision { entry: id, outcome: new.outcome })
+  added = logbook.append(edit state, edit tx, viewer, contract, now, event, new.note)
+  settled = Entry { ..target, status: :stands, status_source: added.id }
+  state.log.put((contract, id), Private(viewer.department(), settled))
+  added
+}
+
+fn log_decision(
+  office: Staff<Text>,
+  request: Request,
+  contract: Str,
+  entry: Str,
+  new: NewDecision,
+) -> Response {
+  caller = http.caller_of_staff(office)
+  database.write(request, office, (state, tx) => {
+    viewer = access.contract_viewer(state, caller, contract)
+    Created(decide(edit state, edit tx, viewer, contract, entry, new)).respond()
   })
 }
 

@@ -1,6 +1,7 @@
 import server/scenarios
 import ./scene {
-  Team, ask, large_mail, log_entry, new_contract, new_team, pass, upgrade, with_server,
+  Team, ask, rule_on, dated, failure, large_mail, log_entry, new_contract, new_team, pass, upgrade,
+  with_server,
 }
 
 with scenarios
@@ -70,7 +71,7 @@ test "an entry about the notice period or a withdrawal can't be withdrawn" {
     (team, contract, _) = proven_mail()
     typo = log_entry(team, contract, "{contract}/upgrades", upgrade(-10, 11))
     notice = team.member.post("{contract}/notice", `{"notice_days":30}`)
-    for logged in [notice, ask(team.member, typo)] {
+    for logged in [notice, ask(team.member, typo), rule_on(team.office, typo, "rejected")] {
       refused = ask(team.member, "{contract}/log/{logged.text_at("id")}")
       expect is_conflict(refused, "not_withdrawable")
     }
@@ -110,5 +111,49 @@ test "the office sees every department's open requests, in the order asked" {
     expect listed.text_at("items.1.supplier") == "bo's supplier"
     expect listed.json_at("items.0.entry") == log.json_at("items.1")
     expect listed.json_at("items.0.request") == log.json_at("items.2")
+
+    expect rule_on(ann.office, second, "rejected").status() == 201
+    expect open_requests(ann.office) == [first, third]
+  })
+}
+
+test "a decision needs the office, and an open request for one of the contract's own entries" {
+  with_server(() => {
+    (team, contract, _) = proven_mail()
+    typo = log_entry(team, contract, "{contract}/upgrades", upgrade(-10, 11))
+    expect is_conflict(rule_on(team.office, typo, "rejected"), "no_request")
+    id = ask(team.member, typo).json_at("event.entry")
+    for client in [team.member, new_team("bo").member] {
+      expect rule_on(client, typo, "rejected").status() == 403
+    }
+
+    expect rule_on(team.office, typo.replace(contract, new_contract(team)), "rejected").status()
+      == 404
+    expect rule_on(team.office, typo, "postponed").text_at("field") == "outcome"
+
+    // The request outlasts its author's membership.
+    expect team.office.delete(team.seat).status() == 204
+    decided = team.office.post("{typo}/decision", `{"outcome":"rejected","note":"It was 11."}`)
+    expect decided.status() == 201 and decided.text_at("note") == "It was 11."
+    expect decided.text_at("at") == decided.text_at("logged_at")
+    expect decided.json_at("event")
+      == `{"type":"withdrawal_decision","entry":` + id + `,"outcome":"rejected"}`
+    expect is_conflict(rule_on(team.office, typo, "rejected"), "no_request")
+  })
+}
+
+test "a failure stands after a rejection, and the department may ask again" {
+  with_server(() => {
+    (team, contract, mail) = proven_mail()
+    failed = log_entry(team, contract, "{mail}/rehearsals", failure(-10, "export"))
+    expect ask(team.member, failed).status() == 201
+    expect rule_on(team.office, failed, "rejected").status() == 201
+    expect statuses(team, contract) == List.filled(6, "stands")
+    report = team.office.get("{contract}/report")
+    expect report.json_at("steps.0.reasons") == `["failed"]`
+    expect report.int_at("disputed_entries") == 0
+    expect team.member.post("{mail}/retirement", dated(-15).finish()).status() == 400
+
+    expect ask(team.member, failed).status() == 201
   })
 }
