@@ -6,9 +6,8 @@ import server/private_rows { Private }
 import server/saved_state { Tx }
 import server/verbs { Verbs }
 import ./access
-import ./drift { Amount, max_records }
+import ./drift { Amount }
 import ./entry { Event, Growth, Note, NoticeChange, Upgrade, UpgradeSize }
-import ./evidence { Records }
 import ./features
 import ./logbook { EntryView }
 import ./policy { Days }
@@ -29,8 +28,7 @@ fn grow(edit state: State, edit tx: Tx, contract: Str, feature: Str, new: NewGro
 
   writer = access.contract_writer(state, tx, contract)
   var grown = features.in_use_at(state, writer, contract, feature, new.at)
-  grown.records = Records.of(grown.records + new.records)
-    else fail error.conflict("A feature holds 0 to {max_records} records.", code: "bad_volume")
+  grown.records = features.checked_volume(grown.records + new.records)
   state.features.put((contract, feature), Private(writer.department(), grown))
 
   event = Event.growth(Growth { feature, records: new.records })

@@ -1,5 +1,6 @@
 import tasks
 import server/scenarios
+import ./drift { max_records }
 import ./scene { dated, growth, new_contract, new_feature, new_team, upgrade, with_server }
 
 with scenarios

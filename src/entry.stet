@@ -31,8 +31,8 @@ pub data NoticeChange { from_days: Days, to_days: Days }
 pub data WithdrawalRequest { entry: Text }
 pub data WithdrawalDecision { entry: Text, outcome: Ruling }
 
-pub type Ruling = | rejected
-pub type Status = stands | disputed
+pub type Ruling = approved | rejected
+pub type Status = stands | disputed | withdrawn
 
 // `at` is when it happened, which may be long before it was logged. `logged_by` is an account's id.
 pub data Entry {
@@ -79,4 +79,8 @@ pub fn Event.adds(self, id: Str, tally: Tally) -> Int {
     (:growth(growth), :records) => growth.records
     else => 0
   }
+}
+
+pub fn Entry.adds(self, id: Str, tally: Tally) -> Int {
+  if @status is :withdrawn { 0 } else { @event.adds(id, tally) }
 }

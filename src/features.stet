@@ -7,6 +7,7 @@ import server/private_rows { Private }
 import server/saved_state { Tx }
 import server/verbs { Verbs }
 import ./access { Viewer }
+import ./drift { max_records }
 import ./entry { Adoption, Event, Note, Retirement }
 import ./evidence { Records }
 import ./logbook { bad_field, EntryView }
@@ -31,13 +32,14 @@ data FeatureView is Json {
 }
 
 fn view_of(id: Str, feature: Feature) -> FeatureView {
-  Feature { name, records, adopted_at, is_retired } = feature
+  Feature { name, records, adopted_at, is_retired, .. } = feature
   FeatureView { id, name, records, adopted_at, is_retired }
 }
 
 // Returns the feature, if it can take an entry that's dated `at`.
 pub fn in_use_at(state: State, writer: Viewer, contract: Str, id: Str, at: Moment) -> Feature {
   feature = writer.open(error.found(state.features.get((contract, id))))
+  if feature.is_withdrawn { fail error.not_found() }
   if feature.is_retired {
     fail error.conflict("The feature has been retired.", code: "retired")
   }
@@ -49,13 +51,18 @@ pub fn in_use_at(state: State, writer: Viewer, contract: Str, id: Str, at: Momen
   feature
 }
 
+pub fn checked_volume(records: Int) -> Records {
+  Records.of(records)
+    else fail error.conflict("A feature holds 0 to {max_records} records.", code: "bad_volume")
+}
+
 // A new feature's rehearsals come after its `at`. If that could be before a retired namesake's
 // failure or growth, the passes from before those could be logged again, and would count.
 fn check_name_is_free(state: State, viewer: Viewer, contract: Str, name: Str, at: Moment) {
   key = unicode.name_key(name)
   for row in state.features.all().under(contract) {
     other = viewer.open(row.value())
-    if unicode.name_key(other.name) != key { continue }
+    if other.is_withdrawn or unicode.name_key(other.name) != key { continue }
     if not other.is_retired {
       fail error.conflict("A feature with that name is in use.", code: "taken")
     }
@@ -64,6 +71,46 @@ fn check_name_is_free(state: State, viewer: Viewer, contract: Str, name: Str, at
       fail bad_field("at", "can't be before a rehearsal or growth that's logged under that name")
     }
   }
+}
+
+// Even a retired one counts, since bringing this feature back would revive the passes from before
+// that one's failures.
+fn has_later_namesake(state: State, viewer: Viewer, contract: Str, id: Str, name: Str) -> Bool {
+  key = unicode.name_key(name)
+  for row in state.features.all().under(contract).after((contract, id)) {
+    other = viewer.open(row.value())
+    if not other.is_withdrawn and unicode.name_key(other.name) == key { return true }
+  }
+
+  false
+}
+
+// Returns the feature as it would be without this event of its log, or fails if it can't be.
+pub fn without(state: State, viewer: Viewer, contract: Str, id: Str, event: Event) -> Feature {
+  var feature =
+    viewer.open(state.features.get((contract, id)) else panic("a feature keeps its row"))
+  match event {
+    :growth(growth) => feature.records = checked_volume(feature.records - growth.records)
+    :retirement(_) => {
+      if has_later_namesake(state, viewer, contract, id, feature.name) {
+        fail error.conflict("A later feature has that name.", code: "taken")
+      }
+
+      feature.is_retired = false
+    }
+    :adoption(adoption) => {
+      if state.has_entries(id, feature) {
+        fail error.conflict("Withdraw the feature's other entries first.", code: "has_entries")
+      }
+
+      feature.records =
+        Records.of(feature.records - adoption.records) else panic("no growth is left")
+      feature.is_withdrawn = true
+    }
+    else => {}
+  }
+
+  feature
 }
 
 fn add_feature(edit state: State, edit tx: Tx, contract: Str, new: NewFeature) -> FeatureView {
@@ -130,8 +177,11 @@ fn list(
   database.read(request, state => {
     viewer = access.contract_viewer(state, caller, contract)
     rows = state.features.all().under(contract)
-    page =
-      rows.page(wanted.from, wanted.limit, ((_, id), stored) => view_of(id, viewer.open(stored)))
+    page = rows.page(wanted.from, wanted.limit, ((_, id), stored) => {
+      feature = viewer.open(stored)
+      if feature.is_withdrawn { none } else { some(view_of(id, feature)) }
+    })
+
     Page { items: page.items, next: page.next }
   })
 }

@@ -101,6 +101,7 @@ fn registered_features(state: State, viewer: Viewer, contract: Str) -> Map<Text,
     }
 
     (id, feature) = (row.key().1, viewer.open(row.value()))
+    if feature.is_withdrawn { continue }
     by_id[id] = FeatureHistory { id, name: feature.name, records: feature.records }
   }
 
@@ -171,7 +172,8 @@ fn file_log(
     invariant shared == shared_changes(log)
 
     stored = row.value()
-    file_entry(edit by_id, edit shared, viewer.open(stored))
+    logged = viewer.open(stored)
+    if logged.status is not :withdrawn { file_entry(edit by_id, edit shared, logged) }
     spec seen = seen + [(row.key(), stored)]
     spec log = log + [content(stored)]
   }

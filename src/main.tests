@@ -6,8 +6,8 @@ import server/request_search
 import server/scenarios { Reply, TestClient, anonymous }
 import server/two_worlds
 import ./scene {
-  Team, ask, rule_on, log_entry, dated, failure, growth, log_in, new_contract, new_feature,
-  new_team, pass, sign_up, upgrade, with_server,
+  Team, ask, log_entry, dated, failure, growth, log_in, new_contract, new_feature, new_team, pass,
+  sign_up, upgrade, with_server,
 }
 
 with scenarios
@@ -124,7 +124,8 @@ fn set_up_department(name: Str) -> Customer {
   expect team.member.post("{contract}/upgrades", upgrade(-10, 2)).status() == 201
   typo = log_entry(team, contract, "{contract}/upgrades", upgrade(-10, 11))
   expect ask(team.member, typo).status() == 201
-  expect rule_on(team.office, typo, "rejected").status() == 201
+  rejection = json.object().put("outcome", "rejected").put("note", "to {name}").finish()
+  expect team.office.post("{typo}/decision", rejection).status() == 201
   expect ask(team.member, typo).status() == 201
 
   fax = new_feature(team, contract, "{name}'s fax", 10)

@@ -21,6 +21,7 @@ data Report is Json {
   notice_seconds: Int,
   is_full: Bool,
   disputed_entries: Int,
+  withdrawn_entries: Int,
   policy: Policy,
   steps: List<Step>,
   retired: List<RetiredView>,
@@ -218,6 +219,7 @@ fn report_on(state: State, viewer: Viewer, contract: Str, now: Moment) -> Report
     notice_seconds: verdict.notice_seconds,
     is_full: past.is_full,
     disputed_entries: state.entries_with(contract, :disputed),
+    withdrawn_entries: state.entries_with(contract, :withdrawn),
     policy: state.policy,
     steps: steps_of(verdict.features),
     retired: past.retired.map(feature => retired_view(state.policy, feature)),

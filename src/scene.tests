@@ -89,6 +89,12 @@ pub fn log_entry(team: Team, contract: Str, path: Str, body: Str) -> Text {
   "{contract}/log/{reply.text_at("id")}"
 }
 
+// Returns the path of a short log's last entry. An adoption's reply doesn't have its id.
+pub fn last_entry(team: Team, contract: Str) -> Text {
+  log = team.member.get("{contract}/log?limit=200")
+  "{contract}/log/{log.text_at("items.{log.int_at("items.size") - 1}.id")}"
+}
+
 // Asks to withdraw the entry that has this path.
 pub fn ask(client: TestClient, entry: Str) -> Reply {
   client.post("{entry}/withdrawal", `{"note":"a mistake"}`)

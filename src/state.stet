@@ -36,11 +36,18 @@ pub ContractIndexes is store.Indexes<Text, Private<Contract>> {
   fn add_keys(edit self, _id: Text, contract: Private<Contract>) { @department.add(contract.owner) }
 }
 
-// Where the log has left a feature. `records` is today's volume.
-pub data Feature { name: Name, records: Records, adopted_at: Moment, is_retired: Bool = false }
+// Where the log has left a feature. `records` is today's volume. The row stays once its adoption is
+// withdrawn, since it still counts toward the quota.
+pub data Feature {
+  name: Name,
+  records: Records,
+  adopted_at: Moment,
+  is_retired: Bool = false,
+  is_withdrawn: Bool = false,
+}
 
 pub data LogIndexes {
-  activity: store.Index<(Text, Moment)>,  // rehearsals and growth, by feature and `at`
+  activity: store.Index<(Text, Moment)>,  // rehearsals and growth that count, by feature and `at`
   bytes: store.Index<(Text, Moment)>,     // by account and the day of logging
   statuses: store.Index<(Text, Text)>,    // entries that don't stand, by contract and status
   open_requests: store.Index<Text>,       // disputed entries, by the id of their request
@@ -57,6 +64,7 @@ pub LogIndexes is store.Indexes<(Text, Text), Private<Entry>> {
     }
 
     if entry.event is :rehearsal_passed(_) | :rehearsal_failed(_) | :growth(_)
+        and entry.status is not :withdrawn
         and entry.event.feature() is some(feature) {
       @activity.add((feature, entry.at))
     }
@@ -85,6 +93,11 @@ pub fn State.has_seat(self, department: Str, account: Str) -> Bool {
 // Says whether a rehearsal of the feature, or its growth, is dated after `at`.
 pub fn State.has_activity_after(self, feature: Str, at: Moment) -> Bool {
   @log.all_by(it => it.activity).under(feature).after((feature, at)).limit(1).count() > 0
+}
+
+// Says whether a rehearsal, growth or a retirement of the feature still counts.
+pub fn State.has_entries(self, id: Str, feature: Feature) -> Bool {
+  feature.is_retired or @log.all_by(it => it.activity).under(id).limit(1).count() > 0
 }
 
 pub fn State.entries_with(self, contract: Str, status: Status) -> Int {
@@ -117,6 +130,13 @@ fn State.belongs_under<T>(self, contract: Str, row: Private<T>?) -> Bool {
 // Says whether `account` may save this row under `contract`, as a member.
 fn State.may_save<T>(self, account: Str, contract: Str, row: Private<T>?) -> Bool {
   @belongs_under(contract, row) and row is some(saved) and @has_seat(saved.owner, account)
+}
+
+// Says whether an approval may save this row. What it lets change has to follow the log, where the
+// office can only settle a request.
+fn moves_only_tallies(old_row: Private<Feature>?, new_row: Private<Feature>?) -> Bool {
+  (was, now) = (opened(old_row else return false), opened(new_row else return false))
+  now.name == was.name and now.adopted_at == was.adopted_at
 }
 
 fn State.notice_days(self, contract: Str) -> Int? {
@@ -186,10 +206,10 @@ pub State is saved_state.Stored {
       message: "The department has too many contracts.",
     )
 
-    own_records = features.all_changes(
-      before.features,
-      ((contract, _), _, row) => before.may_save(tx.user_id, contract, row),
-    )
+    own_records = features.all_changes(before.features, ((contract, _), old_row, row) => {
+      before.may_save(tx.user_id, contract, row)
+        or (is_office and before.belongs_under(contract, row) and moves_only_tallies(old_row, row))
+    })
       and log.all_changes(before.log, ((contract, _), old_row, row) => {
         if is_part_of_decision(old_row, row) {
           is_office and before.belongs_under(contract, row)

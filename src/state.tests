@@ -162,7 +162,7 @@ fn log_decision(edit state: State, who: Str, target: Str, outcome: Ruling) {
 
 test "only the office's decision on an open request settles an entry, as its outcome says" {
   (who, was_asked) = (each("office", "ann"), each(false, true))
-  outcome: Ruling? = each(none, :rejected)
+  outcome: Ruling? = each(none, :approved, :rejected)
   status = each(Status.all)
   var before = sample_state()
   if was_asked { dispute(edit before, "0") }
@@ -171,8 +171,39 @@ test "only the office's decision on an open request settles an entry, as its out
     set_status(edit state, "0", status, "decision")
   })
 
-  is_as_decided = (outcome, status) is (some(:rejected), :stands)
+  is_as_decided = (outcome, status) is (some(:approved), :withdrawn) | (some(:rejected), :stands)
   expect allowed == (who == "office" and was_asked and is_as_decided)
+}
+
+test "an approval moves a feature's row by just its entry, and leaves no entry without a feature" {
+  (records, is_withdrawn) = (each(0, 10), each(false, true))
+  (name, has_failure) = (each("mail", "post"), each(false, true))
+  var before = sample_state()
+  dispute(edit before, "adoption 0")
+  if has_failure {
+    log_event(edit before, "failure", :rehearsal_failed(Failure {
+      feature: "0",
+      direction: :export,
+    }))
+  }
+
+  allowed = is_allowed_from(before, "office", state => {
+    log_decision(edit state, "office", "adoption 0", :approved)
+    set_status(edit state, "adoption 0", :withdrawn, "decision")
+    put_feature(edit state, "0", Feature { ..mail, name, records, is_withdrawn })
+  })
+
+  expect allowed == (records == 0 and is_withdrawn and name == "mail" and not has_failure)
+}
+
+test "a withdrawn entry stays withdrawn" {
+  var before = sample_state()
+  set_status(edit before, "0", :withdrawn, "earlier")
+  expect not is_allowed_from(before, "ann", state => dispute(edit state, "0"))
+  expect not is_allowed_from(before, "office", state => {
+    log_decision(edit state, "office", "0", :rejected)
+    set_status(edit state, "0", :stands, "decision")
+  })
 }
 
 test "a feature's volume moves by just its logged growth" {

@@ -13,6 +13,7 @@ fn State.status_follows(self, before: State, contract: Str, target: Str, source:
     and match (cause.event, was.status, now.status) {
       (:withdrawal_request(_), :stands, :disputed) => was.event.is_withdrawable()
       (:withdrawal_decision(decision), :disputed, :stands) => decision.outcome is :rejected
+      (:withdrawal_decision(decision), :disputed, :withdrawn) => decision.outcome is :approved
       else => false
     }
 }

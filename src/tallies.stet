@@ -16,17 +16,20 @@ pub spec fn content<T: Copy + Owned>(row: Private<T>) -> T { opened(row) }
 fn tally_of(row: Private<Feature>?, tally: Tally) -> Int {
   feature = opened(row else return 0)
   match tally {
-    :adoptions => 1
+    :adoptions => if feature.is_withdrawn { 0 } else { 1 }
     :records => feature.records
     :retirements => if feature.is_retired { 1 } else { 0 }
   }
 }
 
-// Says whether the feature has a row, which has moved by just what the new entries say.
+// Says whether the feature has a row, which has moved by just what the new and the newly
+// withdrawn entries say.
 fn State.feature_follows_log(self, before: State, contract: Str, id: Str) -> Bool {
   (old_row, new_row) = (before.features.get((contract, id)), @features.get((contract, id)))
-  new_row is not none and Tally.all.all(tally => {
-    @log.total_change(before.log, row => opened(row).event.adds(id, tally))
+  feature = opened(new_row else return false)
+  if feature.is_withdrawn and @has_entries(id, feature) { return false }
+  Tally.all.all(tally => {
+    @log.total_change(before.log, row => opened(row).adds(id, tally))
       == tally_of(new_row, tally) - tally_of(old_row, tally)
   })
 }
@@ -47,11 +50,12 @@ fn State.features_follow_log(self, before: State) -> Bool {
 pub spec fn logged(log: Log, contract: Str, id: Str, tally: Tally) -> Int {
   opaque
   log.entries()
-    .sum(((key, row)) => if key.0 == contract { content(row).event.adds(id, tally) } else { 0 })
+    .sum(((key, row)) => if key.0 == contract { content(row).adds(id, tally) } else { 0 })
 }
 
 // Says that a feature has a row just when its adoption was logged, that its volume is that adoption
-// plus all its logged growth, and that it's retired just when that was logged.
+// plus all its logged growth, and that it's retired just when that was logged. Withdrawn
+// entries don't count, though a withdrawn feature keeps a row that says so.
 pub spec fn State.matches_log(self) -> Bool { are_in_step(@log, @features) }
 
 spec fn are_in_step(log: Log, features: Features) -> Bool {

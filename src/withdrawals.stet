@@ -6,7 +6,8 @@ import server/private_rows { Private }
 import server/saved_state { Tx }
 import server/verbs { Verbs }
 import ./access { Viewer }
-import ./entry { Entry, Event, Note, Ruling, WithdrawalDecision, WithdrawalRequest }
+import ./entry { Entry, Event, Note, Ruling, Status, WithdrawalDecision, WithdrawalRequest }
+import ./features
 import ./logbook { EntryView }
 import ./paging { Page, Wanted }
 import ./state { database, State }
@@ -70,10 +71,16 @@ fn decide(
     fail error.conflict("The entry has no open request.", code: "no_request")
   }
 
+  if new.outcome is :approved and target.event.feature() is some(feature) {
+    undone = features.without(state, viewer, contract, feature, target.event)
+    state.features.put((contract, feature), Private(viewer.department(), undone))
+  }
+
   now = tx.now
   event = Event.withdrawal_decision(WithdrawalDecision { entry: id, outcome: new.outcome })
   added = logbook.append(edit state, edit tx, viewer, contract, now, event, new.note)
-  settled = Entry { ..target, status: :stands, status_source: added.id }
+  status: Status = if new.outcome is :approved { :withdrawn } else { :stands }
+  settled = Entry { ..target, status, status_source: added.id }
   state.log.put((contract, id), Private(viewer.department(), settled))
   added
 }

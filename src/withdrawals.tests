@@ -1,7 +1,7 @@
-import server/scenarios
+import server/scenarios { kill, start }
 import ./scene {
-  Team, ask, rule_on, dated, failure, large_mail, log_entry, new_contract, new_team, pass, upgrade,
-  with_server,
+  Team, ask, last_entry, growth, new_feature, rule_on, dated, failure, large_mail, log_entry,
+  new_contract, new_team, pass, upgrade, with_server,
 }
 
 with scenarios
@@ -25,6 +25,18 @@ fn drifts(report: scenarios.Reply) -> List<Int> {
   List.filled_by(report.int_at("steps.size"), i => report.int_at("steps.{i}.evidence.drift"))
 }
 
+// Returns how many entries are disputed, and how many are withdrawn.
+fn counts(report: scenarios.Reply) -> (Int, Int) {
+  (report.int_at("disputed_entries"), report.int_at("withdrawn_entries"))
+}
+
+fn is_proven(report: scenarios.Reply) -> Bool { report.json_at("is_proven") == "true" }
+
+fn withdraw(team: Team, entry: Str) {
+  expect ask(team.member, entry).status() == 201
+  expect rule_on(team.office, entry, "approved").status() == 201
+}
+
 fn is_conflict(reply: scenarios.Reply, code: Str) -> Bool {
   reply.status() == 409 and reply.text_at("error") == code
 }
@@ -43,7 +55,7 @@ test "a request is logged, and its entry is disputed but counts in full" {
     expect statuses(team, contract) == ["stands", "stands", "stands", "disputed", "stands"]
     expect team.office.get("{contract}/log").json_at("items.4") == asked.body
     report = team.office.get("{contract}/report")
-    expect drifts(report) == [110, 110] and report.int_at("disputed_entries") == 1
+    expect drifts(report) == [110, 110] and counts(report) == (1, 0)
   })
 }
 
@@ -151,9 +163,148 @@ test "a failure stands after a rejection, and the department may ask again" {
     expect statuses(team, contract) == List.filled(6, "stands")
     report = team.office.get("{contract}/report")
     expect report.json_at("steps.0.reasons") == `["failed"]`
-    expect report.int_at("disputed_entries") == 0
+    expect counts(report) == (0, 0)
     expect team.member.post("{mail}/retirement", dated(-15).finish()).status() == 400
 
-    expect ask(team.member, failed).status() == 201
+    withdraw(team, failed)
+    expect is_proven(team.office.get("{contract}/report"))
+    expect team.member.post("{mail}/retirement", dated(-15).finish()).status() == 201
+    expect team.office.get("{contract}/report").json_at("retired.0.failed_steps") == "[]"
+  })
+}
+
+test "an approval takes back an upgrade for good" {
+  with_server(() => {
+    (team, contract, _) = proven_mail()
+    typo = log_entry(team, contract, "{contract}/upgrades", upgrade(-10, 11))
+    expect ask(team.member, typo).status() == 201
+    expect rule_on(team.member, typo, "approved").status() == 403
+    with_key = team.office.with_header("idempotency-key", "once")
+    approval = rule_on(with_key, typo, "approved")
+    expect approval.status() == 201
+    if each(false, true) {
+      kill()
+      start([])
+    }
+
+    for outcome in ["approved", "rejected"] {
+      expect is_conflict(rule_on(team.office, typo, outcome), "no_request")
+    }
+
+    expect is_conflict(ask(team.member, typo), "not_withdrawable")
+    retry = rule_on(with_key, typo, "approved")
+    expect retry.status() == 201 and retry.body == approval.body
+    report = team.office.get("{contract}/report")
+    expect is_proven(report) and drifts(report) == [0, 0] and counts(report) == (0, 1)
+    expect statuses(team, contract)
+      == ["stands", "stands", "stands", "withdrawn", "stands", "stands"]
+    expect team.office.get("/withdrawals").int_at("items.size") == 0
+  })
+}
+
+test "growth is withdrawn only if today's volume stays within its limits" {
+  with_server(() => {
+    (team, contract, mail) = proven_mail()
+    grown = log_entry(team, contract, "{mail}/growth", growth(-15, 600_000))
+    deleted = log_entry(team, contract, "{mail}/growth", growth(-10, -1_200_000))
+    for entry in [grown, deleted] { expect ask(team.member, entry).status() == 201 }
+    expect is_conflict(rule_on(team.office, grown, "approved"), "bad_volume")
+    expect statuses(team, contract)[3..] == ["disputed", "disputed", "stands", "stands"]
+
+    for (entry, records, drift, seconds) in [
+      (deleted, 1_600_000, 120, 11_520),
+      (grown, 1_000_000, 0, 7_200),
+    ] {
+      expect rule_on(team.office, entry, "approved").status() == 201
+      report = team.office.get("{contract}/report")
+      expect report.int_at("steps.0.records") == records and drifts(report) == [drift, drift]
+      expect report.int_at("exit_seconds") == seconds
+    }
+
+    one_less = log_entry(team, contract, "{mail}/growth", growth(-5, -1))
+    _ = log_entry(team, contract, "{mail}/growth", growth(-4, 1_000_000_000_000 - 999_999))
+    expect ask(team.member, one_less).status() == 201
+    expect is_conflict(rule_on(team.office, one_less, "approved"), "bad_volume")
+    expect rule_on(team.office, one_less, "rejected").status() == 201
+  })
+}
+
+test "a pass counts again once what corrected or dwarfed it is withdrawn" {
+  with_server(() => {
+    (team, contract, mail) = proven_mail()
+    (import_pass, report) = (last_entry(team, contract), "{contract}/report")
+    correction = log_entry(team, contract, "{mail}/rehearsals", pass(-20, "export", 1_000, 3_600))
+    expect team.office.get(report).json_at("steps.0.reasons") == `["small_sample"]`
+    withdraw(team, correction)
+    expect is_proven(team.office.get(report))
+
+    grown = log_entry(team, contract, "{mail}/growth", growth(-30, 9_000_001))
+    for step in 0..2 {
+      expect team.office.get(report).json_at("steps.{step}.reasons") == `["small_sample"]`
+    }
+
+    withdraw(team, grown)
+    expect is_proven(team.office.get(report))
+    withdraw(team, import_pass)
+    expect team.office.get(report).json_at("steps.1.reasons") == `["never_rehearsed"]`
+  })
+}
+
+test "an adoption is withdrawn after its feature's other entries, and frees the name" {
+  with_server(() => {
+    (team, contract, _) = proven_mail()
+    files = new_feature(team, contract, "files", 500, day: -10)
+    adoption = last_entry(team, contract)
+    (path, body) = each(
+      ("rehearsals", failure(-5, "export")),
+      ("growth", growth(-5, 0)),
+      ("retirement", dated(-5).finish()),
+    )
+    other = log_entry(team, contract, "{files}/{path}", body)
+    before = team.office.get("{contract}/report")
+    for step in 0..2 { expect before.int_at("steps.{step}.evidence.drift") == 25 }
+
+    for entry in [adoption, other] {
+      expect ask(team.member, entry).status() == 201
+      expect is_conflict(rule_on(team.office, adoption, "approved"), "has_entries")
+    }
+
+    for entry in [other, adoption] {
+      expect rule_on(team.office, entry, "approved").status() == 201
+    }
+
+    report = team.office.get("{contract}/report")
+    expect is_proven(report) and drifts(report) == [0, 0] and report.json_at("retired") == "[]"
+    listed = team.member.get("{contract}/features?limit=1")
+    expect listed.text_at("items.0.name") == "mail" and listed.json_at("next") == "null"
+    expect team.member.post("{files}/{path}", body).status() == 404
+
+    again = dated(-100).put("name", "files").put("records", 500).finish()
+    expect team.member.post("{contract}/features", again).status() == 201
+  })
+}
+
+test "a retirement is withdrawn only while no later feature has the name" {
+  with_server(() => {
+    (team, contract, mail) = proven_mail()
+    _ = log_entry(team, contract, "{mail}/rehearsals", failure(-10, "export"))
+    retirement = log_entry(team, contract, "{mail}/retirement", dated(-9).finish())
+    namesake = new_feature(team, contract, "Mail", 1_000_000, day: each(-8, -10))
+    second_adoption = last_entry(team, contract)
+    second_retirement = log_entry(team, contract, "{namesake}/retirement", dated(-7).finish())
+    expect ask(team.member, retirement).status() == 201
+    for entry in [second_retirement, second_adoption] {
+      expect is_conflict(rule_on(team.office, retirement, "approved"), "taken")
+      withdraw(team, entry)
+    }
+
+    expect rule_on(team.office, retirement, "approved").status() == 201
+    report = team.office.get("{contract}/report")
+    expect report.json_at("steps.0.reasons") == `["failed"]` and report.json_at("retired") == "[]"
+    expect report.json_at("steps.1.reasons") == "[]"
+      and report.int_at("steps.1.evidence.drift") == 0
+
+    _ = log_entry(team, contract, "{mail}/rehearsals", pass(-2, "export", 1_000_000, 3_600))
+    expect is_proven(team.office.get("{contract}/report"))
   })
 }
