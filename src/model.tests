@@ -1,9 +1,11 @@
 // Compares the server's reports with a slow model, which calls none of the server's code. Entries
-// arrive in any order, on so few days that many of them tie.
+// arrive in any order, on so few days that many of them tie. The model never undoes an entry. It
+// starts again from the entries that remain.
 import json
-import server/scenarios { Reply, TestClient, kill, start }
+import server/scenarios { Reply, kill, start }
 import ./scene {
-  dated, failure, growth, new_contract, new_feature, new_team, pass, start_of, upgrade, with_server,
+  Team, ask, last_entry, rule_on, dated, failure, growth, new_contract, new_feature, new_team, pass,
+  start_of, upgrade, with_server,
 }
 
 type Slot = Int where 0 <= it <= 2
@@ -15,6 +17,7 @@ type Days = Int where 1 <= it <= 6
 type Weight = Int where 0 <= it <= 30
 type Limit = Int where 0 <= it <= 120
 type Share = Int where 0 <= it <= 100
+type Back = Int where 0 <= it <= 5  // how far an entry is from the latest
 
 data ModelPolicy is json.Json {
   max_age_days: Days,
@@ -27,6 +30,7 @@ data ModelPolicy is json.Json {
 
 type Action =
   | adopt(Small, Day)
+  | adopt_namesake(Small, Day)
   | retire(Slot, Day)
   | grow(Slot, Delta, Day)
   | upgrade(Small, Day)
@@ -35,6 +39,9 @@ type Action =
   | fail_step(Slot, Way, Day)
   | set_notice(Days)
   | set_policy(ModelPolicy)
+  | request(Back)
+  | decide(Back, Bool)  // whether to approve
+  | withdraw(Back)
   | crash
 
 type Actions = List<Action> where it.size <= 20
@@ -60,13 +67,68 @@ data ModelFeature {
 
 data ModelRun { slot: Int, way: Way, day: Int, passed: Bool, records: Int = 0, hours: Int = 0 }
 
+// Each text is a feature's path. A run's slot is looked up again, since a withdrawal can move it.
+type Fact =
+  | adopted(ModelFeature)
+  | retired(Text, Int)    // day
+  | grew(Text, Int, Int)  // day and records
+  | upgraded(Int, Int)    // day and size
+  | ran(Text, ModelRun)
+
+data ModelEntry { path: Text, fact: Fact, is_asked: Bool = false, is_gone: Bool = false }
+
 data Model {
   policy: ModelPolicy = first_policy,
   notice_days: Int = 1,
+  log: List<ModelEntry> = [],
+
+  // `replay` works these out from the log.
   features: List<ModelFeature> = [],
   runs: List<ModelRun> = [],
   growth: List<(Int, Int, Int)> = [],  // slot, day and records
   upgrades: List<(Int, Int)> = [],     // day and size
+}
+
+// Returns none if an entry is left without its feature, or a volume is negative.
+fn Model.replay(self) -> Model? {
+  var fresh = Model { policy: @policy, notice_days: @notice_days, log: @log }
+  for entry in @log {
+    if entry.is_gone { continue }
+    match entry.fact {
+      :adopted(feature) => fresh.features.push(feature)
+      :retired(path, day) => {
+        slot = try fresh.slot_of(path)
+        fresh.features[slot].retired_on = day
+      }
+      :grew(path, day, records) => {
+        slot = try fresh.slot_of(path)
+        fresh.growth.push((slot, day, records))
+        fresh.features[slot].records += records
+      }
+      :upgraded(day, size) => fresh.upgrades.push((day, size))
+      :ran(path, run) => fresh.runs.push(ModelRun { ..run, slot: try fresh.slot_of(path) })
+    }
+  }
+
+  if fresh.features.all(feature => feature.records >= 0) { fresh } else { none }
+}
+
+fn Model.slot_of(self, path: Str) -> Int? { @features.find_where(feature => feature.path == path) }
+
+// Adds what the server has just logged.
+fn Model.record(edit self, team: Team, contract: Str, take fact: Fact) {
+  @log.push(ModelEntry { path: last_entry(team, contract), fact })
+  self = @replay() else panic("the entry was valid")
+}
+
+// Says whether each feature but the last of its name is retired.
+fn Model.has_names_in_turn(self) -> Bool {
+  for slot, feature in @features {
+    is_followed = @features[slot + 1..].any(later => later.name == feature.name)
+    if is_followed and feature.retired_on is none { return false }
+  }
+
+  true
 }
 
 fn Model.accepts(self, slot: Int, day: Int) -> Bool {
@@ -74,8 +136,20 @@ fn Model.accepts(self, slot: Int, day: Int) -> Bool {
 }
 
 fn Model.can_retire(self, slot: Int, day: Int) -> Bool {
-  @accepts(slot, day)
-    and @runs.all(run => run.slot != slot or run.day <= day)
+  @accepts(slot, day) and @is_quiet_after(slot, day)
+}
+
+fn Model.can_adopt(self, name: Str, day: Int) -> Bool {
+  for slot, feature in @features {
+    if feature.name != name { continue }
+    if feature.retired_on is none or not @is_quiet_after(slot, day) { return false }
+  }
+
+  true
+}
+
+fn Model.is_quiet_after(self, slot: Int, day: Int) -> Bool {
+  @runs.all(run => run.slot != slot or run.day <= day)
     and @growth.all(((of, grown_on, _)) => of != slot or grown_on <= day)
 }
 
@@ -182,6 +256,8 @@ fn Model.retired(self) -> List<ModelRetired> {
 
 fn Model.compare(self, report: Reply) {
   expect report.json_at("retired") == json.encode(@retired())
+  expect report.int_at("disputed_entries") == @log.count(entry => entry.is_asked)
+  expect report.int_at("withdrawn_entries") == @log.count(entry => entry.is_gone)
 
   var steps = 0, total = 0, all_current = true, all_measured = true
   for slot, feature in @features {
@@ -219,7 +295,7 @@ fn Model.compare(self, report: Reply) {
 }
 
 // Logs a rehearsal with both the server and the model.
-fn Model.rehearse(edit self, member: TestClient, run: ModelRun) {
+fn Model.rehearse(edit self, team: Team, contract: Str, run: ModelRun) {
   feature = @features.get(run.slot) else return
   body = if run.passed {
     pass(run.day, run.way.name, run.records, run.hours * 3_600)
@@ -229,8 +305,44 @@ fn Model.rehearse(edit self, member: TestClient, run: ModelRun) {
 
   has_ended = 24 * run.day + run.hours <= 9  // It's just after 09:00 on day 0.
   is_valid = @accepts(run.slot, run.day) and has_ended
-  expect (member.post("{feature.path}/rehearsals", body).status() == 201) == is_valid
-  if is_valid { @runs.push(run) }
+  expect (team.member.post("{feature.path}/rehearsals", body).status() == 201) == is_valid
+  if is_valid { @record(team, contract, :ran(feature.path, run)) }
+}
+
+fn Model.adopt(edit self, team: Team, contract: Str, name: Str, records: Int, since: Int) {
+  body = dated(since).put("name", name).put("records", records).finish()
+  reply = team.member.post("{contract}/features", body)
+  is_valid = @can_adopt(name, since)
+  expect (reply.status() == 201) == is_valid
+  if not is_valid { return }
+
+  path = "{contract}/features/{reply.text_at("id")}"
+  feature = ModelFeature { path, name, since, adopted_with: records, records }
+  @record(team, contract, :adopted(feature))
+}
+
+fn Model.position(self, back: Back) -> Int { @log.size - 1 - back % @log.size }
+
+fn Model.request(edit self, team: Team, back: Back) {
+  position = @position(back)
+  edit entry = @log[position]
+  is_valid = not entry.is_asked and not entry.is_gone
+  expect ask(team.member, entry.path).status() == if is_valid { 201 } else { 409 }
+  if is_valid { entry.is_asked = true }
+}
+
+fn Model.decide(edit self, team: Team, back: Back, approves: Bool) {
+  position = @position(back)
+  entry = @log[position]
+  reply = rule_on(team.office, entry.path, if approves { "approved" } else { "rejected" })
+  var decided = copy self
+  decided.log[position] = ModelEntry { ..entry, is_asked: false, is_gone: approves }
+  if entry.is_asked and decided.replay() is some(rest) and rest.has_names_in_turn() {
+    expect reply.status() == 201
+    self = rest
+  } else {
+    expect reply.status() == 409
+  }
 }
 
 fn run_on_both(actions: [Action]) {
@@ -238,49 +350,40 @@ fn run_on_both(actions: [Action]) {
     team = new_team("ann")
     expect team.office.put("/policy", json.encode(first_policy)).status() == 200
     contract = new_contract(team, notice_days: 1)
-    first = ModelFeature {
-      path: new_feature(team, contract, "first", 10, day: -9),
-      name: "first",
-      since: -9,
-      adopted_with: 10,
-      records: 10,
-    }
-
-    var model = Model { features: [first] }
+    var model = Model {}
+    model.adopt(team, contract, "first", 10, -9)
     for i, action in actions {
       match action {
-        :adopt(records, since) => {
-          name = "feature {i}"
-          path = new_feature(team, contract, name, records, since)
-          model.features.push(ModelFeature { path, name, since, adopted_with: records, records })
-        }
+        :adopt(records, since) => model.adopt(team, contract, "feature {i}", records, since)
+        :adopt_namesake(records, since) => model.adopt(team, contract, "first", records, since)
         :retire(slot, day) => if slot < model.features.size {
           is_valid = model.can_retire(slot, day)
           body = dated(day).put("note", "no more {model.features[slot].name}").finish()
           reply = team.member.post("{model.features[slot].path}/retirement", body)
           expect (reply.status() == 201) == is_valid
-          if is_valid { model.features[slot].retired_on = day }
+          if is_valid {
+            model.record(team, contract, :retired(model.features[slot].path, day))
+          }
         }
         :grow(slot, records, day) => if slot < model.features.size {
           is_valid = model.accepts(slot, day) and model.features[slot].records + records >= 0
           reply = team.member.post("{model.features[slot].path}/growth", growth(day, records))
           expect (reply.status() == 201) == is_valid
           if is_valid {
-            model.growth.push((slot, day, records))
-            model.features[slot].records += records
+            model.record(team, contract, :grew(model.features[slot].path, day, records))
           }
         }
         :upgrade(size, day) => {
           expect team.member.post("{contract}/upgrades", upgrade(day, size)).status() == 201
-          model.upgrades.push((day, size))
+          model.record(team, contract, :upgraded(day, size))
         }
         :pass(slot, way, records, hours, day) =>
-          model.rehearse(team.member, ModelRun { slot, way, day, passed: true, records, hours })
+          model.rehearse(team, contract, ModelRun { slot, way, day, passed: true, records, hours })
         :pass_both(slot, records, hours, day) => for way in Way.all {
-          model.rehearse(team.member, ModelRun { slot, way, day, passed: true, records, hours })
+          model.rehearse(team, contract, ModelRun { slot, way, day, passed: true, records, hours })
         }
         :fail_step(slot, way, day) =>
-          model.rehearse(team.member, ModelRun { slot, way, day, passed: false })
+          model.rehearse(team, contract, ModelRun { slot, way, day, passed: false })
         :set_notice(days) => {
           body = json.object().put("notice_days", days).finish()
           expect team.member.post("{contract}/notice", body).status() == 201
@@ -289,6 +392,12 @@ fn run_on_both(actions: [Action]) {
         :set_policy(policy) => {
           expect team.office.put("/policy", json.encode(policy)).status() == 200
           model.policy = policy
+        }
+        :request(back) => model.request(team, back)
+        :decide(back, approves) => model.decide(team, back, approves)
+        :withdraw(back) => {
+          model.request(team, back)
+          model.decide(team, back, true)
         }
         :crash => {
           kill()
@@ -351,5 +460,42 @@ test "a small sample is judged by the volume on its day, whatever is logged late
     :pass(0, :export, 12, 1, -3),
     :pass(0, :export, 1, 1, -3),
     :retire(0, 0),
+  ])
+}
+
+test "any two of a name's entries can be asked for, in either order" with scenarios {
+  set_time_limit(120s)
+  run_on_both([
+    :pass_both(0, 10, 1, -5),
+    :grow(0, 12, -4),
+    :grow(0, -11, -4),
+    :fail_step(0, :export, -3),
+    :retire(0, -3),
+    :adopt_namesake(5, -3),
+    :retire(1, -2),
+    :withdraw(each(0..=5)),
+    :withdraw(each(0..=5)),
+    :adopt_namesake(5, -4),
+  ])
+}
+
+test "a contract can be taken back to nothing, one entry at a time" with scenarios {
+  run_on_both([
+    :grow(0, 2, -4),
+    :fail_step(0, :export, -3),
+    :retire(0, -3),
+    :adopt_namesake(5, -3),
+    :upgrade(3, -1),
+    :withdraw(2),
+    :withdraw(1),
+    :crash,
+    :decide(2, true),
+    :withdraw(5),
+    :withdraw(4),
+    :withdraw(3),
+    :crash,
+    :decide(5, true),
+    :withdraw(0),
+    :adopt_namesake(5, -5),
   ])
 }
