@@ -308,3 +308,16 @@ test "a retirement is withdrawn only while no later feature has the name" {
     expect is_proven(team.office.get("{contract}/report"))
   })
 }
+
+test "a withdrawn feature still counts toward the quota" {
+  set_time_limit(120s)
+  with_server(() => {
+    (team, contract, _) = large_mail()
+    adoption = last_entry(team, contract)
+    for i in 1..500 { _ = new_feature(team, contract, "{i}", 1) }
+    withdraw(team, adoption)
+    one_more = dated(-1).put("name", "mail").put("records", 1).finish()
+    expect team.member.post("{contract}/features", one_more).status() == 409
+    expect team.office.get("{contract}/report").json_at("is_full") == "true"
+  })
+}

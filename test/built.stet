@@ -52,3 +52,8 @@ pub fn new_contract(office: web.Client, name: Str) -> (web.Client, Text) {
 }
 
 pub fn days_ago(days: Int) -> json.Writer { json.object().put("at", "{Clock.now() - 24h * days}") }
+
+pub fn is_conflict(member: web.Client, path: Url, body: Str) -> Bool {
+  _ = member.post_json<Made>(path, body) catch e { return e.source is :peer and e.code == "409" }
+  false
+}

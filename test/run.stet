@@ -3,7 +3,7 @@ import exec
 import json { Json }
 import tasks
 import web
-import ./built { days_ago, log_in_office, Made, new_contract, start }
+import ./built { days_ago, is_conflict, log_in_office, Made, new_contract, start }
 
 data Evidence is Json { drift: Int }
 data Step is Json { evidence: Evidence }
@@ -23,11 +23,6 @@ fn add_rehearsed_feature(member: web.Client, contract: Str, number: Int) {
       .put("seconds", 60)
     _ = member.post_json<Made>("/contracts/{contract}/features/{feature}/rehearsals", pass.finish())
   }
-}
-
-fn is_conflict(member: web.Client, path: Url, body: Str) -> Bool {
-  _ = member.post_json<Made>(path, body) catch e { return e.source is :peer and e.code == "409" }
-  false
 }
 
 fn main() {
