@@ -194,6 +194,8 @@ test "nobody outside a department can tell what it has logged" {
       expect ann.member.post("{mail}/growth", growth(-1, 100)).status() == 201
       expect ann.member.post("{contract}/upgrades", upgrade(-1, 2)).status() == 201
       expect ann.member.post("{contract}/notice", `{"notice_days":90}`).status() == 201
+      typo = log_entry(ann, contract, "{contract}/upgrades", upgrade(-1, 11))
+      expect ask(ann.member, typo).status() == 201
       ann.member.get("{contract}/features")
     })
 

@@ -1,3 +1,4 @@
+import tasks
 import server/scenarios { kill, start }
 import ./scene {
   Team, ask, last_entry, growth, new_feature, rule_on, dated, failure, large_mail, log_entry,
@@ -319,5 +320,61 @@ test "a withdrawn feature still counts toward the quota" {
     one_more = dated(-1).put("name", "mail").put("records", 1).finish()
     expect team.member.post("{contract}/features", one_more).status() == 409
     expect team.office.get("{contract}/report").json_at("is_full") == "true"
+  })
+}
+
+test "of several requests or decisions at the same time, just one succeeds" {
+  with_server(() => {
+    (team, contract, mail) = large_mail()
+    grown = log_entry(team, contract, "{mail}/growth", growth(-10, 7))
+    outcomes = ["approved", "rejected", "approved"]
+    (asked, decided) = simulate(only: [], () => {
+      requests = tasks.map_index(2, _ => ask(team.member, grown).status())
+      (requests, tasks.map_index(3, i => rule_on(team.office, grown, outcomes[i]).status()))
+    })
+
+    expect asked.sorted() == [201, 409] and decided.sorted() == [201, 409, 409]
+    expect team.member.get("{contract}/features").int_at("items.0.records")
+      == if decided[1] == 201 { 1_000_007 } else { 1_000_000 }
+  })
+}
+
+test "a failure that's logged while its feature is withdrawn is either refused or kept in sight" {
+  with_server(() => {
+    (team, contract, mail) = large_mail()
+    adoption = last_entry(team, contract)
+    expect ask(team.member, adoption).status() == 201
+    replies = simulate(only: [], () => {
+      tasks.map_index(2, i => if i == 0 {
+        team.member.post("{mail}/rehearsals", failure(-1, "export")).status()
+      } else {
+        rule_on(team.office, adoption, "approved").status()
+      })
+    })
+
+    steps = team.office.get("{contract}/report").int_at("steps.size")
+    expect (replies[0], replies[1], steps) is (201, 409, 2) | (404, 201, 0)
+  })
+}
+
+test "whatever fails, an approval is kept whole or not at all, and a retry doesn't repeat it" {
+  with_server(() => {
+    (team, contract, mail) = large_mail()
+    grown = log_entry(team, contract, "{mail}/growth", growth(-10, 7))
+    expect ask(team.member, grown).status() == 201
+    office = team.office.with_header("idempotency-key", "once")
+    first = simulate(() => rule_on(office, grown, "approved"))
+
+    volume = team.member.get("{contract}/features").int_at("items.0.records")
+    approved: List<Text> = ["stands", "withdrawn", "stands", "stands"]
+    if first.end is :status(201) or volume != 1_000_007 {
+      expect volume == 1_000_000 and statuses(team, contract) == approved
+    } else {
+      expect statuses(team, contract) == ["stands", "disputed", "stands"]
+    }
+
+    expect rule_on(office, grown, "approved").status() == 201
+    expect statuses(team, contract) == approved
+    expect team.member.get("{contract}/features").int_at("items.0.records") == 1_000_000
   })
 }
