@@ -6,12 +6,12 @@ import ./drift { Change }
 import ./entry { Entry }
 import ./evidence { FeatureHistory, Measurement, Rehearsal, Retired }
 import ./log_spec {
-  growth_of, is_in_use, is_registered, log_of, rehearsals_of, retirement_ends_use, retirements_of,
-  Row, row_tells_of_log, shared_changes, volume_of, walk_reads_log,
+  growth_of, is_in_use, is_registered, log_of, rehearsals_of, remaining, retirement_ends_use,
+  retirements_of, Row, row_tells_of_log, shared_changes, volume_of, walk_reads_log,
 }
 import ./state { content, State }
 
-// Says that the history has each feature that was ever registered once, as in use or as retired,
+// Says that the history has each feature that the log registers once, as in use or as retired,
 // with all that the log says of it, and nothing else.
 pub spec fn tells_of(history: History, log: [Entry]) -> Bool {
   history.changes == shared_changes(log)
@@ -110,6 +110,7 @@ fn registered_features(state: State, viewer: Viewer, contract: Str) -> Map<Text,
 
 spec fn blank_history(state: State, contract: Str, id: Text) -> FeatureHistory? {
   feature = content(try state.features.row((contract, id)))
+  if feature.is_withdrawn { return none }
   FeatureHistory { id, name: feature.name, records: feature.records }
 }
 
@@ -167,14 +168,15 @@ fn file_log(
       }
     }
 
-    invariant log == seen.map(done => content(done.1))
+    invariant log == remaining(seen)
     invariant has_filed(old by_id, by_id, log)
     invariant shared == shared_changes(log)
 
     stored = row.value()
     logged = viewer.open(stored)
-    if logged.status is not :withdrawn { file_entry(edit by_id, edit shared, logged) }
     spec seen = seen + [(row.key(), stored)]
+    if logged.status is :withdrawn { continue }
+    file_entry(edit by_id, edit shared, logged)
     spec log = log + [content(stored)]
   }
 

@@ -13,10 +13,15 @@ spec fn rows_of(state: State, contract: Str) -> [Row] {
   state.log.entries().filter(row => row.0.0 == contract)
 }
 
-// All of the contract's entries, in the order of their ids.
+// All of the contract's entries that aren't withdrawn, in the order of their ids. The claims on a
+// report see nothing else of the log, so it's just as if the others had never been logged.
 pub spec fn log_of(state: State, contract: Str) -> [Entry] {
   opaque
-  rows_of(state, contract).map(row => content(row.1))
+  remaining(rows_of(state, contract))
+}
+
+pub spec fn remaining(rows: [Row]) -> [Entry] {
+  rows.map(row => content(row.1)).filter(entry => entry.status is not :withdrawn)
 }
 
 spec fn adopts(entry: Entry, id: Str) -> Bool {
@@ -135,7 +140,7 @@ pub proof fn walk_reads_log(state: State, contract: Str, seen: [Row]) {
     }
   }
 
-  claim seen.map(row => content(row.1)) == log_of(state, contract)
+  claim remaining(seen) == log_of(state, contract)
 
   rows = rows_of(state, contract)
   prove state.log.entries().strictly_sorted((a, b) => a.0 < b.0)
@@ -146,7 +151,7 @@ pub proof fn walk_reads_log(state: State, contract: Str, seen: [Row]) {
 pub proof fn row_tells_of_log(state: State, contract: Text, id: Text) {
   require state.matches_log()
   claim is_registered(log_of(state, contract), id)
-    == (state.features.row((contract, id)) is not none)
+    == (state.features.row((contract, id)) is some(row) and not content(row).is_withdrawn)
   claim if state.features.row((contract, id)) is some(row) {
     content(row).records == volume_of(log_of(state, contract), id)
   }
@@ -157,7 +162,7 @@ pub proof fn row_tells_of_log(state: State, contract: Text, id: Text) {
   tallies_mean(log, id)
   key = (contract, id)
   prove logged(state.log, key.0, key.1, :adoptions)
-    == if state.features.row(key) is not none { 1 } else { 0 }
+    == if state.features.row(key) is some(row) and not content(row).is_withdrawn { 1 } else { 0 }
 }
 
 proof fn tally_adds_up(state: State, contract: Str, id: Str, tally: Tally) {

@@ -50,6 +50,21 @@ pub fn append(
   event: Event,
   note: Note,
 ) -> EntryView {
+  id = tx.new_id()
+  append_as(edit state, tx, writer, contract, id, at, event, note)
+}
+
+// The same, for a caller that needs the entry's id first.
+pub fn append_as(
+  edit state: State,
+  tx: Tx,
+  writer: Viewer,
+  contract: Str,
+  id: Str,
+  at: Moment,
+  event: Event,
+  note: Note,
+) -> EntryView {
   // A pass that was dated ahead would outlive the policy, and outrank every failure until then.
   claim if succeeds { at <= tx.now }
   claim if succeeds and event is :rehearsal_passed(pass) { tx.now - at >= 1s * pass.seconds }
@@ -58,7 +73,8 @@ pub fn append(
 
   // The log gains just this entry.
   claim if succeeds {
-    (old state).log.row((contract, result.id)) is none
+    result.id == id
+      and (old state).log.row((contract, result.id)) is none
       and state.log.differs_only_at((old state).log, (contract, result.id))
       and state.log.row((contract, result.id)) is some(row)
       and content(row) == Entry { at, event, note, logged_at: tx.now, logged_by: tx.user_id }
@@ -74,7 +90,6 @@ pub fn append(
   if at > tx.now { fail bad_field("at", "can't be in the future") }
   if at < Moment.epoch() { fail bad_field("at", "can't be before 1970") }
 
-  id = tx.new_id()
   added = Entry { at, event, note, logged_at: tx.now, logged_by: tx.user_id }
   state.log.insert((contract, id), Private(writer.department(), added))
   if not state.is_within_allowance(tx.user_id, tx.now) { fail over_allowance(tx.now) }

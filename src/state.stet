@@ -152,7 +152,8 @@ fn State.notices_follow_log(self, before: State) -> Bool {
       or @log.count_under(id) > before.log.count_under(id)
   })
 
-  is_logged and @log.all_changes(before.log, ((contract, _), _, row) => {
+  is_logged and @log.all_changes(before.log, ((contract, _), old_row, row) => {
+    if old_row is not none { return true }
     (old_days, new_days) = (before.notice_days(contract), @notice_days(contract))
     match opened(row else return true).event {
       :notice_change(change) => old_days == change.from_days and new_days == change.to_days

@@ -83,7 +83,9 @@ pub spec fn counts_once(was: Log, log: Log, contract: Str, event: Event) -> Bool
 
 pub proof fn new_entry_counts_once(was: Log, log: Log, added: (Text, Text), event: Event) {
   require log.differs_only_at(was, added), was.row(added) is none
-  require log.row(added) is some(row) and content(row).event == event
+  require log.row(added) is some(row)
+    and content(row).event == event
+    and content(row).status is :stands
   claim counts_once(was, log, added.0, event)
 }
 
@@ -107,4 +109,70 @@ pub proof fn no_row_moves(was: State, now: State, contract: Str, event: Event) {
   claim if was.matches_log() and event is not :adoption(_) | :growth(_) | :retirement(_) {
     now.matches_log()
   }
+}
+
+// Says that from `was` to `log`, one entry that counted has been given this status.
+spec fn gets_status(was: Log, log: Log, key: (Text, Text), event: Event, status: Status) -> Bool {
+  log.differs_only_at(was, key)
+    and was.row(key) is some(old_row)
+    and log.row(key) is some(new_row)
+    and content(old_row).event == event
+    and content(new_row).event == event
+    and content(old_row).status is not :withdrawn
+    and content(new_row).status == status
+}
+
+// Says that from `was` to `log`, the tallies have lost the event if it's withdrawn, and otherwise
+// haven't moved.
+pub spec fn counts_as(was: Log, log: Log, contract: Str, event: Event, status: Status) -> Bool {
+  opaque
+  every key: (Text, Text) {
+    every tally: Tally {
+      logged(log, key.0, key.1, tally)
+        == logged(was, key.0, key.1, tally)
+          - if key.0 == contract and status is :withdrawn { event.adds(key.1, tally) } else { 0 }
+    }
+  }
+}
+
+pub proof fn status_decides_count(
+  was: Log,
+  marked: Log,
+  log: Log,
+  key: (Text, Text),
+  cause: Event,
+  event: Event,
+  status: Status,
+) {
+  require gets_status(was, marked, key, event, status)
+  require counts_once(marked, log, key.0, cause), cause.feature() is none
+  claim counts_as(was, log, key.0, event, status)
+}
+
+// A change that withdraws one event, and moves that feature's row back by as much, keeps the two in
+// step.
+pub proof fn row_moves_back(was: State, now: State, contract: Text, event: Event, status: Status) {
+  require counts_as(was.log, now.log, contract, event, status), was.matches_log()
+  require if status is :withdrawn and event.feature() is some(id) {
+    now.features.differs_only_at(was.features, (contract, id))
+      and moves_by(now.features.row((contract, id)), was.features.row((contract, id)), id, event)
+  } else {
+    identical(now.features, was.features)
+  }
+
+  claim now.matches_log()
+}
+
+// A feature's row shows its adoption and its retirement for as long as they count.
+pub proof fn row_shows_entry(state: State, key: (Text, Text), id: Text, entry: Entry) {
+  require state.matches_log(), state.log.row(key) is some(stored) and content(stored) == entry
+  require entry.status is not :withdrawn, entry.event.feature() == id
+  claim if state.features.row((key.0, id)) is some(row) {
+    (entry.event is not :adoption(_) or not content(row).is_withdrawn)
+      and (entry.event is not :retirement(_) or content(row).is_retired)
+  }
+
+  feature = (key.0, id)
+  prove logged(state.log, feature.0, feature.1, :adoptions) >= entry.adds(id, :adoptions)
+  prove logged(state.log, feature.0, feature.1, :retirements) >= entry.adds(id, :retirements)
 }

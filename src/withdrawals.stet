@@ -10,7 +10,9 @@ import ./entry { Entry, Event, Note, Ruling, Status, WithdrawalDecision, Withdra
 import ./features
 import ./logbook { EntryView }
 import ./paging { Page, Wanted }
-import ./state { database, State }
+import ./state {
+  content, counts_as, database, row_moves_back, row_shows_entry, State, status_decides_count,
+}
 
 pub fn add_routes(edit router: http.Router<Text>) {
   router.write("POST /contracts/:contract/log/:entry/withdrawal", log_request)
@@ -31,18 +33,86 @@ data OpenRequest is Json {
   entry: EntryView,
 }
 
+fn entry_of(state: State, viewer: Viewer, contract: Str, id: Str) -> Entry {
+  viewer.open(error.found(state.log.get((contract, id))))
+}
+
+// Logs a request or a decision, and gives its target the status that follows from it.
+fn move_status(
+  edit state: State,
+  edit tx: Tx,
+  viewer: Viewer,
+  contract: Str,
+  id: Str,
+  event: Event,
+  note: Note,
+  status: Status,
+) -> EntryView {
+  claim if succeeds {
+    (old state).log.row((contract, id)) is some(old_row)
+      and state.log.row((contract, id)) is some(new_row)
+      and content(new_row) == Entry { ..content(old_row), status, status_source: result.id }
+  }
+
+  claim if succeeds {
+    (old state).log.row((contract, result.id)) is none
+      and state.log.row((contract, result.id)) is some(row)
+      and content(row)
+        == Entry { at: tx.now, event, note, logged_at: tx.now, logged_by: tx.user_id }
+  }
+
+  claim every key: (Text, Text) {
+    if succeeds and (key.0 != contract or (key.1 != id and key.1 != result.id)) {
+      identical(state.log.row(key), (old state).log.row(key))
+    }
+  }
+
+  claim if succeeds
+      and event.feature() is none
+      and (old state).log.row((contract, id)) is some(row)
+      and content(row).status is not :withdrawn {
+    counts_as((old state).log, state.log, contract, content(row).event, status)
+  }
+
+  target = entry_of(state, viewer, contract, id)
+  spec was = target
+  source = tx.new_id()
+  moved = Entry { ..target, status, status_source: source }
+  state.log.put((contract, id), Private(viewer.department(), moved))
+  spec marked = state.log
+  added = logbook.append_as(edit state, tx, viewer, contract, source, tx.now, event, note)
+  prove if event.feature() is none and was.status is not :withdrawn {
+    counts_as((old state).log, state.log, contract, was.event, status)
+  } by {
+    status_decides_count(
+      (old state).log,
+      marked,
+      state.log,
+      (contract, id),
+      event,
+      was.event,
+      status,
+    )
+  }
+
+  added
+}
+
 fn dispute(edit state: State, edit tx: Tx, contract: Str, id: Str, note: Note) -> EntryView {
+  claim if succeeds and (old state).matches_log() { state.matches_log() }
+
   writer = access.contract_writer(state, tx, contract)
-  target = writer.open(error.found(state.log.get((contract, id))))
+  target = entry_of(state, writer, contract, id)
   if target.status is not :stands or not target.event.is_withdrawable() {
     fail error.conflict("The entry can't be withdrawn.", code: "not_withdrawable")
   }
 
-  now = tx.now
   event = Event.withdrawal_request(WithdrawalRequest { entry: id })
-  added = logbook.append(edit state, edit tx, writer, contract, now, event, note)
-  disputed = Entry { ..target, status: :disputed, status_source: added.id }
-  state.log.put((contract, id), Private(writer.department(), disputed))
+  added = move_status(edit state, edit tx, writer, contract, id, event, note, :disputed)
+  prove if (old state).matches_log() { state.matches_log() } by {
+    row_moves_back(old state, state, contract, target.event, :disputed)
+  }
+
   added
 }
 
@@ -66,7 +136,9 @@ fn decide(
   id: Str,
   new: NewDecision,
 ) -> EntryView {
-  target = viewer.open(error.found(state.log.get((contract, id))))
+  claim if succeeds and (old state).matches_log() { state.matches_log() }
+
+  target = entry_of(state, viewer, contract, id)
   if target.status is not :disputed {
     fail error.conflict("The entry has no open request.", code: "no_request")
   }
@@ -76,12 +148,17 @@ fn decide(
     state.features.put((contract, feature), Private(viewer.department(), undone))
   }
 
-  now = tx.now
   event = Event.withdrawal_decision(WithdrawalDecision { entry: id, outcome: new.outcome })
-  added = logbook.append(edit state, edit tx, viewer, contract, now, event, new.note)
   status: Status = if new.outcome is :approved { :withdrawn } else { :stands }
-  settled = Entry { ..target, status, status_source: added.id }
-  state.log.put((contract, id), Private(viewer.department(), settled))
+  added = move_status(edit state, edit tx, viewer, contract, id, event, new.note, status)
+  prove if (old state).matches_log() { state.matches_log() } by {
+    if target.event.feature() is some(feature) {
+      row_shows_entry(old state, (contract, id), feature, target)
+    }
+
+    row_moves_back(old state, state, contract, target.event, status)
+  }
+
   added
 }
 
