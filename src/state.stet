@@ -4,7 +4,7 @@ part statuses, tallies
 import server/private_rows { Private }
 import server/saved_state { Tx }
 import server/store
-import ./entry { Entry, Event, Status, Tally }
+import ./entry { Entry, Event, Status, Tally, WithdrawalDecision, WithdrawalRequest }
 import ./evidence { Records }
 import ./policy { Days, initial_policy, Policy }
 
@@ -238,6 +238,9 @@ pub State is saved_state.Stored {
     kept_statuses =
       tx.keeps_rule("an entry's status follows its log", after.statuses_follow_log(before))
     proved require kept_statuses
+    if not tx.skips_proof {
+      proved require if before.shows_consent() { after.shows_consent() }
+    }
 
     // A pass that was dated ahead would outlive the policy, and outrank every failure until then.
     is_dated_right = log.all_changes(before.log, (_, old_row, row) => {

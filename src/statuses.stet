@@ -1,5 +1,5 @@
 // An entry's row keeps its status, which the requests and decisions in its log also tell. This is
-// the rule that holds the two together.
+// what holds the two together: a rule for each change, and the fact that it's meant to keep.
 part of state
 
 // Says whether `source` is a new entry about `target`, whose status has moved just as it says.
@@ -35,4 +35,34 @@ fn State.statuses_follow_log(self, before: State) -> Bool {
 fn is_part_of_decision(old_row: Private<Entry>?, new_row: Private<Entry>?) -> Bool {
   if old_row is some(row) { return opened(row).status is :disputed }
   new_row is some(added) and opened(added).event is :withdrawal_decision(_)
+}
+
+spec fn has_logged(log: Log, contract: Text, event: Event) -> Bool {
+  any id: Text {
+    log.row((contract, id)) is some(row) and content(row).event == event
+  }
+}
+
+// Says that no entry is disputed or withdrawn unless its contract's log has a request for that very
+// entry, nor withdrawn unless it has an approval too.
+spec fn State.shows_consent(self) -> Bool {
+  every key: (Text, Text) { has_consent(@log, key) }
+}
+
+spec fn has_consent(log: Log, key: (Text, Text)) -> Bool {
+  row = log.row(key) else return true
+  status = content(row).status
+  request = Event.withdrawal_request(WithdrawalRequest { entry: key.1 })
+  approval = Event.withdrawal_decision(WithdrawalDecision { entry: key.1, outcome: :approved })
+  (status is :stands or has_logged(log, key.0, request))
+    and (status is not :withdrawn or has_logged(log, key.0, approval))
+}
+
+// This covers an empty store, and one from before entries had a status.
+pub proof fn standing_entries_need_no_consent(state: State) {
+  require every key: (Text, Text) {
+    if state.log.row(key) is some(row) { content(row).status is :stands }
+  }
+
+  claim state.shows_consent()
 }
