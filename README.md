@@ -78,6 +78,33 @@ A step's duration is `seconds × today's records ÷ rehearsed records`, rounded 
   Those are the directions, export first, that would have the reason `failed` if it were in use.
 - `is_full`: the contract has reached 500 features or 100,000 log entries. A failure or a change may
   then have been refused, so it's never proven and never `fits`. Register it afresh to go on.
+- `disputed_entries` and `withdrawn_entries`: how many entries of the log have each `status`.
+
+## Withdrawing a wrong entry
+
+A member can ask to withdraw a rehearsal, growth, an upgrade, an adoption or a retirement, and the
+office decides. The request and the decision are entries too, with the events `withdrawal_request`
+and `withdrawal_decision`, whose `entry` is the target's id.
+
+| An entry's `status` | When | A request gets | A decision gets |
+|-|-|-|-|
+| `stands` | at first, and after a rejection | 201, or for any other kind of entry 409 `not_withdrawable` | 409 `no_request` |
+| `disputed` | while a request is open | 409 `not_withdrawable` | 201 |
+| `withdrawn` | for good, after an approval | 409 `not_withdrawable` | 409 `no_request` |
+
+A disputed entry counts in full. A withdrawn one stays in the log and frees no quota, but reports,
+volumes and the checks on later entries go as if it had never been logged. So a feature whose
+adoption is withdrawn leaves the report and the list of features, frees its name and gives 404.
+
+An approval gets 409, logs nothing and leaves the request open in three cases:
+
+- `bad_volume`: without that growth, today's volume would be outside its limits.
+- `taken`: it's a retirement, and a feature of the same name was registered later. That one counts
+  even if it's retired, unless its adoption is withdrawn.
+- `has_entries`: it's an adoption, and a rehearsal, growth or retirement of the feature still counts.
+
+`GET /withdrawals` lists every department's open requests, in the order asked. Each has the ids
+`department` and `contract`, the `supplier`, and the `request` and the `entry` as the log shows them.
 
 ## Routes
 
@@ -98,6 +125,9 @@ A step's duration is `seconds × today's records ÷ rehearsed records`, rounded 
 | `POST /contracts/:id/features/:id/rehearsals` | member | `at`, `direction` (`export`, `import`), `outcome` (`passed`, `failed`), and for a pass `records`, `seconds` |
 | `POST /contracts/:id/features/:id/growth` | member | `at`, `records` (added, or deleted if negative) |
 | `POST /contracts/:id/features/:id/retirement` | member | `at` |
+| `POST /contracts/:id/log/:entry/withdrawal` | member | `note`, which can't be blank |
+| `POST /contracts/:id/log/:entry/decision` | office | `outcome` (`approved`, `rejected`) |
+| `GET /withdrawals` | office | |
 | `GET /departments/:id/contracts`, `GET /contracts/:id` | member, office | |
 | `GET /contracts/:id/report`, `…/features`, `…/log` | member, office | |
 
@@ -108,7 +138,9 @@ and `?from=NEXT`.
 
 ## What's proved, and what's tested
 
-**Proved of the report,** for any policy and any stored log, in whatever order things were logged:
+**Proved of the report,** for any policy and any stored log, in whatever order things were logged.
+Here "the log" is all of its entries that aren't withdrawn, so a disputed one counts in full, and a
+withdrawn one has no part in a verdict, a drift or a volume, except that it can fill the contract:
 
 - Each feature whose adoption is in the log is in it once: among the retired if its retirement is in
   the log too, and otherwise among the steps. No rehearsal, growth, upgrade or adoption is dropped,
@@ -131,26 +163,30 @@ and `?from=NEXT`.
 **Proved of every route,** and also checked on every write:
 
 - A feature's volume is its adoption plus its logged growth, and it's retired just when its log says
-  so.
-- No log entry is edited, removed or dated in the future, and each says when and by whom it was
-  logged. No pass is logged before it can have ended. A notice period only changes along with an
-  entry that shows the old one and the new.
-- Only the office changes the policy, departments and members, and only a department's members write
-  its records.
+  so. Withdrawn entries count for neither.
+- No log entry is removed, dated in the future or changed in anything but its status, and each says
+  when and by whom it was logged. No pass is logged before it can have ended. A notice period only
+  changes along with an entry that shows the old one and the new.
+- An entry becomes disputed only by a member's request for that very entry. From there it's
+  withdrawn only by the office's approval, and stands again only by its rejection. A withdrawn entry
+  stays so, and the log has its request and its approval.
+- Only the office changes the policy, departments and members. Only a department's members write its
+  records, except for a decision and what follows from it.
 - No account logs an entry that takes its total for the day over the allowance. Adding up that
   total is only tested.
 
 **Proved of access:** a department's contracts, features and log are opened only for its members and
 the office, and by the rules that check a write. The access check lets members and the office in,
 and gives anyone else the same 404 as for a department or a contract that doesn't exist.
-Keys, counts and indexes aren't covered. The log's indexes have each account's daily total, and when
-each feature was rehearsed or grew.
+Keys, counts and indexes aren't covered. The log's indexes have each account's daily total, when
+each feature was rehearsed or grew, and which entries are disputed or withdrawn.
 
 **Where the proofs stop.** They take the library's word for its store and its sign-in, and say
 nothing of a request that panics. The report's proofs rely on volumes and retirements agreeing with
 the log. That's proved from an empty store onward, and isn't checked again of the data on disk.
 
-**Only checked on every write:** the quotas.
+**Only checked on every write:** the quotas, and that no entry which still counts is about a
+withdrawn feature.
 
 **Only tested:**
 
@@ -162,6 +198,10 @@ the log. That's proved from an empty store onward, and isn't checked again of th
   failures and growth. The proofs follow a feature by its id.
 - That the retired features are in the order of their registration, that `failed_steps` has export
   first, and that a retirement can't be dated before its feature's rehearsals and growth.
+- Which refusal a request or a decision gets, that a retirement isn't withdrawn while there's a later
+  namesake, and that the checks on names and dates overlook withdrawn entries.
+- The report's two counts, the list of open requests, and that the list of features leaves out the
+  withdrawn ones.
 - That a `PUT /policy` sets what was sent, and keeps a `min_sample_percent` that's left out.
 - That one account's flood leaves room for other departments on a 256 MB server, for that day.
 - That the log's order is the order of logging, even across a restart.
