@@ -1,7 +1,12 @@
 # Notes
 
 ## Open questions about the spec
-None.
+- Should a rename be able to fill a contract? It counts toward the quota like any entry, so as the
+  100,000th it ends "proven" and `fits`. That's the one exception to rule 15, and the other way out
+  is to refuse that rename.
+- Should a failure that's logged after a rename count against another feature that has meanwhile
+  taken the old name? Today it counts only for its own feature, under the new name, even if it's
+  dated before the rename.
 
 ## Rules that must always hold
 Where a rule speaks of rehearsals, changes or features, it means those that aren't withdrawn.
@@ -9,7 +14,7 @@ Where a rule speaks of rehearsals, changes or features, it means those that aren
 1. An exit is called proven only when every feature in use has current evidence for both export and
    import.
 2. Once a rehearsal has failed, no earlier success of that step counts, whichever was logged first,
-   even if the feature is retired and its name is used again.
+   even if the feature is retired or renamed and its name is used again.
 3. Many small changes add up to exactly the same drift as one equal large change.
 4. Evidence that is older, or has drifted further, than the office's policy allows is never current.
 5. We're never told that leaving fits the notice period if, at today's volume, it doesn't.
@@ -32,6 +37,9 @@ Where a rule speaks of rehearsals, changes or features, it means those that aren
     Approval is final.
 14. Every verdict, drift and volume is exactly what it would be had the withdrawn entries never been
     logged, except that a full contract stays full. A disputed entry counts in full.
+15. A rename changes no verdict, drift, duration or volume, except that like any entry it can fill
+    the contract.
+16. A feature's name never changes without an entry in the log that shows the old name and the new.
 
 ## Other rules
 - Drift is points for the changes since a rehearsal, by README.md's formula. The office sets the
@@ -48,7 +56,9 @@ Where a rule speaks of rehearsals, changes or features, it means those that aren
 - A request to withdraw an entry is the department's. It stays open if its author leaves, and only
   the office's decision closes it.
 - Withdrawing growth is checked against today's volume alone, or a retired feature's last one.
-- A namesake blocks the withdrawal of a retirement if it was logged later, whatever its `at`.
+- A namesake blocks the withdrawal of a retirement if the adoption or rename that gave it the name
+  was logged later, whatever its `at`. One that has since been renamed blocks it only if it has a
+  rehearsal or growth under the name that's dated after the retired feature's adoption.
 - A contract that has 100,000 entries takes decisions, but no more requests. A decision counts
   toward the allowance of the office's account, and its other refusals come before that 429.
 - Where times tie, the cautious reading wins: a failure overrides a pass at the same moment, and a
@@ -66,6 +76,12 @@ Where a rule speaks of rehearsals, changes or features, it means those that aren
 - A retired feature takes no more entries and has no effect on the verdict, except that its adoption
   still counts as drift. Its name can be used again, for a new feature that starts without evidence.
   That one's `at` can't be before any rehearsal or growth that the contract has under the name.
+- A rename frees the old name on the same terms. What a feature has under a former name is each
+  rehearsal and growth that's dated no later than when it last gave that name up.
+- A feature can't be renamed to a name under which another has a rehearsal or growth that's dated
+  after this one's adoption. That gets 409 `taken`. Its own present name is always allowed.
+- A rename can't be withdrawn, doesn't hold up the withdrawal of its feature's adoption, and its date
+  doesn't limit those of the feature's other entries. A retired feature can't be renamed.
 - Two features in use under one contract can't share a name, whatever its case.
 - A new policy or notice period applies at once, to old evidence too.
 - The office can't be a member of a department. An account may be a member of several.
