@@ -103,3 +103,28 @@ pub fn ask(client: TestClient, entry: Str) -> Reply {
 pub fn rule_on(client: TestClient, entry: Str, outcome: Str) -> Reply {
   client.post("{entry}/decision", json.object().put("outcome", outcome).finish())
 }
+
+// Mail has a million records, and passed both ways on day -20. So the log has three entries.
+pub fn proven_mail() -> (Team, Text, Text) {
+  (team, contract, mail) = large_mail()
+  for direction in ["export", "import"] {
+    _ = log_entry(team, contract, "{mail}/rehearsals", pass(-20, direction, 1_000_000, 3_600))
+  }
+
+  (team, contract, mail)
+}
+
+pub fn drifts(report: Reply) -> List<Int> {
+  List.filled_by(report.int_at("steps.size"), i => report.int_at("steps.{i}.evidence.drift"))
+}
+
+pub fn is_proven(report: Reply) -> Bool { report.json_at("is_proven") == "true" }
+
+pub fn withdraw(team: Team, entry: Str) {
+  expect ask(team.member, entry).status() == 201
+  expect rule_on(team.office, entry, "approved").status() == 201
+}
+
+pub fn is_conflict(reply: Reply, code: Str) -> Bool {
+  reply.status() == 409 and reply.text_at("error") == code
+}

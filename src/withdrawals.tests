@@ -2,44 +2,20 @@ import tasks
 import server/scenarios { kill, start }
 import ./scene {
   Team, ask, last_entry, growth, new_feature, rule_on, dated, failure, large_mail, log_entry,
-  new_contract, new_team, pass, upgrade, with_server,
+  new_contract, new_team, pass, upgrade, with_server, proven_mail, drifts, is_proven, withdraw,
+  is_conflict,
 }
 
 with scenarios
-
-// Mail has a million records, and passed both ways on day -20. So the log has three entries.
-fn proven_mail() -> (Team, Text, Text) {
-  (team, contract, mail) = large_mail()
-  for direction in ["export", "import"] {
-    _ = log_entry(team, contract, "{mail}/rehearsals", pass(-20, direction, 1_000_000, 3_600))
-  }
-
-  (team, contract, mail)
-}
 
 fn statuses(team: Team, contract: Str) -> List<Text> {
   log = team.member.get("{contract}/log")
   List.filled_by(log.int_at("items.size"), i => log.text_at("items.{i}.status"))
 }
 
-fn drifts(report: scenarios.Reply) -> List<Int> {
-  List.filled_by(report.int_at("steps.size"), i => report.int_at("steps.{i}.evidence.drift"))
-}
-
 // Returns how many entries are disputed, and how many are withdrawn.
 fn counts(report: scenarios.Reply) -> (Int, Int) {
   (report.int_at("disputed_entries"), report.int_at("withdrawn_entries"))
-}
-
-fn is_proven(report: scenarios.Reply) -> Bool { report.json_at("is_proven") == "true" }
-
-fn withdraw(team: Team, entry: Str) {
-  expect ask(team.member, entry).status() == 201
-  expect rule_on(team.office, entry, "approved").status() == 201
-}
-
-fn is_conflict(reply: scenarios.Reply, code: Str) -> Bool {
-  reply.status() == 409 and reply.text_at("error") == code
 }
 
 test "a request is logged, and its entry is disputed but counts in full" {
