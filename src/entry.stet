@@ -18,6 +18,7 @@ pub type Event =
   | notice_change(NoticeChange)
   | withdrawal_request(WithdrawalRequest)
   | withdrawal_decision(WithdrawalDecision)
+  | rename(Rename)
 
 pub Event is Json { tag = :member("type") }
 
@@ -30,6 +31,7 @@ pub data Upgrade { size: UpgradeSize }
 pub data NoticeChange { from_days: Days, to_days: Days }
 pub data WithdrawalRequest { entry: Text }
 pub data WithdrawalDecision { entry: Text, outcome: Ruling }
+pub data Rename { feature: Text, from_name: Text, to_name: Text }
 
 pub type Ruling = approved | rejected
 pub type Status = stands | disputed | withdrawn
@@ -51,7 +53,8 @@ pub fn Event.feature(self) -> Str? {
       | :retirement(Retirement { feature })
       | :rehearsal_passed(Pass { feature, .. })
       | :rehearsal_failed(Failure { feature, .. })
-      | :growth(Growth { feature, .. }) => feature
+      | :growth(Growth { feature, .. })
+      | :rename(Rename { feature, .. }) => feature
     :upgrade(_) | :notice_change(_) | :withdrawal_request(_) | :withdrawal_decision(_) => none
   }
 }
@@ -65,7 +68,9 @@ pub fn Event.target(self) -> Str? {
   }
 }
 
-pub fn Event.is_withdrawable(self) -> Bool { @feature() is not none or self is :upgrade(_) }
+pub fn Event.is_withdrawable(self) -> Bool {
+  self is not :notice_change(_) | :rename(_) | :withdrawal_request(_) | :withdrawal_decision(_)
+}
 
 // What a feature's row keeps of its log, so that a request needn't read all of that.
 pub type Tally = adoptions | records | retirements

@@ -8,7 +8,7 @@ import server/saved_state { Tx }
 import server/verbs { Verbs }
 import ./access { Viewer }
 import ./drift { max_records }
-import ./entry { Adoption, Event, Note, Retirement }
+import ./entry { Adoption, Event, Note, Rename, Retirement }
 import ./evidence { Records }
 import ./logbook { bad_field, EntryView }
 import ./paging { Page, Wanted }
@@ -18,10 +18,12 @@ pub fn add_routes(edit router: http.Router<Text>) {
   router.write("POST /contracts/:contract/features", adopt)
   router.read("GET /contracts/:contract/features", list)
   router.write("POST /contracts/:contract/features/:feature/retirement", retire)
+  router.write("POST /contracts/:contract/features/:feature/name", rename)
 }
 
 data NewFeature is Json { name: Name, records: Records, at: Moment, note: Note = "" }
 data NewRetirement is Json { at: Moment, note: Note = "" }
+data NewName is Json { name: Name, note: Note = "" }
 
 data FeatureView is Json {
   id: Text,
@@ -36,14 +38,19 @@ fn view_of(id: Str, feature: Feature) -> FeatureView {
   FeatureView { id, name, records, adopted_at, is_retired }
 }
 
-// Returns the feature, if it can take an entry that's dated `at`.
-pub fn in_use_at(state: State, writer: Viewer, contract: Str, id: Str, at: Moment) -> Feature {
+fn in_use(state: State, writer: Viewer, contract: Str, id: Str) -> Feature {
   feature = writer.open(error.found(state.features.get((contract, id))))
   if feature.is_withdrawn { fail error.not_found() }
   if feature.is_retired {
     fail error.conflict("The feature has been retired.", code: "retired")
   }
 
+  feature
+}
+
+// Returns the feature, if it can take an entry that's dated `at`.
+pub fn in_use_at(state: State, writer: Viewer, contract: Str, id: Str, at: Moment) -> Feature {
+  feature = in_use(state, writer, contract, id)
   if at <= feature.adopted_at {
     fail bad_field("at", "has to be after the feature came into use")
   }
@@ -56,20 +63,28 @@ pub fn checked_volume(records: Int) -> Records {
     else fail error.conflict("A feature holds 0 to {max_records} records.", code: "bad_volume")
 }
 
-// A new feature's rehearsals come after its `at`. If that could be before a retired namesake's
-// failure or growth, the passes from before those could be logged again, and would count.
-fn check_name_is_free(state: State, viewer: Viewer, contract: Str, name: Str, at: Moment) {
+// Fails unless the feature `id`, which was adopted at `at`, can take the name.
+//
+// A feature's rehearsals come after its adoption. If that could be before a namesake's failure or
+// growth, the passes from before those could be logged again, and would count.
+fn check_name_is_free(
+  state: State,
+  viewer: Viewer,
+  contract: Str,
+  id: Str,
+  name: Str,
+  at: Moment,
+  take too_early: error.Error,
+) {
   key = unicode.name_key(name)
   for row in state.features.all().under(contract) {
-    other = viewer.open(row.value())
-    if other.is_withdrawn or unicode.name_key(other.name) != key { continue }
+    (other_id, other) = (row.key().1, viewer.open(row.value()))
+    if other_id == id or other.is_withdrawn or unicode.name_key(other.name) != key { continue }
     if not other.is_retired {
       fail error.conflict("A feature with that name is in use.", code: "taken")
     }
 
-    if state.has_activity_after(row.key().1, at) {
-      fail bad_field("at", "can't be before a rehearsal or growth that's logged under that name")
-    }
+    if state.has_activity_after(other_id, at) { fail too_early }
   }
 }
 
@@ -117,9 +132,10 @@ fn add_feature(edit state: State, edit tx: Tx, contract: Str, new: NewFeature) -
   claim if succeeds and (old state).matches_log() { state.matches_log() }
 
   writer = access.contract_writer(state, tx, contract)
-  check_name_is_free(state, writer, contract, new.name, new.at)
-
   id = tx.new_id()
+  too_early = bad_field("at", "can't be before a rehearsal or growth that's logged under that name")
+  check_name_is_free(state, writer, contract, id, new.name, new.at, too_early)
+
   event = Event.adoption(Adoption { feature: id, records: new.records })
   _ = logbook.append(edit state, edit tx, writer, contract, new.at, event, new.note)
   feature = Feature { name: new.name, records: new.records, adopted_at: new.at }
@@ -165,6 +181,46 @@ fn retire(
 ) -> Response {
   database.write(request, caller, (state, tx) => {
     Created(retire_feature(edit state, edit tx, contract, feature, new)).respond()
+  })
+}
+
+fn rename_feature(
+  edit state: State,
+  edit tx: Tx,
+  contract: Str,
+  feature: Str,
+  new: NewName,
+) -> EntryView {
+  claim if succeeds and (old state).matches_log() { state.matches_log() }
+
+  writer = access.contract_writer(state, tx, contract)
+  was = in_use(state, writer, contract, feature)
+  if unicode.name_key(new.name) != unicode.name_key(was.name) {
+    too_early = error.conflict(
+      "That name has a rehearsal or growth from after this feature's adoption.",
+      code: "taken",
+    )
+    check_name_is_free(state, writer, contract, feature, new.name, was.adopted_at, too_early)
+  }
+
+  event = Event.rename(Rename { feature, from_name: was.name, to_name: new.name })
+  now = tx.now
+  added = logbook.append(edit state, edit tx, writer, contract, now, event, new.note)
+  renamed = Feature { ..was, name: new.name, name_source: added.id }
+  state.features.put((contract, feature), Private(writer.department(), renamed))
+  proof row_moves_with_log(old state, state, (contract, feature), event)
+  added
+}
+
+fn rename(
+  caller: SignedIn<Text>,
+  request: Request,
+  contract: Str,
+  feature: Str,
+  new: NewName,
+) -> Response {
+  database.write(request, caller, (state, tx) => {
+    Created(rename_feature(edit state, edit tx, contract, feature, new)).respond()
   })
 }
 

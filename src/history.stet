@@ -210,6 +210,6 @@ fn file_entry(edit by_id: Map<Text, FeatureHistory>, edit shared: List<Change>, 
     :retirement(retirement) => if edit by_id.get(retirement.feature) is some(feature) {
       feature.retired = Retired { at, note: logged.note }
     }
-    :notice_change(_) | :withdrawal_request(_) | :withdrawal_decision(_) => {}
+    :notice_change(_) | :rename(_) | :withdrawal_request(_) | :withdrawal_decision(_) => {}
   }
 }

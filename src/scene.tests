@@ -128,3 +128,8 @@ pub fn withdraw(team: Team, entry: Str) {
 pub fn is_conflict(reply: Reply, code: Str) -> Bool {
   reply.status() == 409 and reply.text_at("error") == code
 }
+
+// Renames the feature that has this path.
+pub fn rename(client: TestClient, feature: Str, name: Str) -> Reply {
+  client.post("{feature}/name", json.object().put("name", name).finish())
+}

@@ -44,6 +44,7 @@ pub data Feature {
   adopted_at: Moment,
   is_retired: Bool = false,
   is_withdrawn: Bool = false,
+  name_source: Text? = none,  // the id of its latest rename
 }
 
 pub data LogIndexes {

@@ -1,0 +1,157 @@
+import server/scenarios { Reply, kill, start }
+import ./scene {
+  Team, ask, dated, drifts, failure, growth, is_conflict, is_proven, last_entry, log_entry,
+  new_contract, new_feature, new_team, pass, proven_mail, rename, with_server, withdraw,
+}
+
+with scenarios
+
+fn step_names(report: Reply) -> List<Text> {
+  List.filled_by(report.int_at("steps.size"), i => report.text_at("steps.{i}.name"))
+}
+
+fn log_size(team: Team, contract: Str) -> Int {
+  team.member.get("{contract}/log").int_at("items.size")
+}
+
+fn adopt(team: Team, contract: Str, name: Str, day: Int) -> Reply {
+  team.member.post("{contract}/features", dated(day).put("name", name).put("records", 500).finish())
+}
+
+test "a renamed feature keeps its id and its evidence, and the log shows both names" {
+  with_server(() => {
+    (team, contract, mail) = proven_mail()
+    _ = log_entry(team, contract, "{mail}/growth", growth(-10, 200_000))
+    id = team.office.get("{contract}/report").json_at("steps.0.feature")
+    with_key = team.member.with_header("idempotency-key", "once")
+    body = `{"name":"post","note":"It's sold as that now."}`
+    renamed = with_key.post("{mail}/name", body)
+    expect renamed.status() == 201 and renamed.text_at("note") == "It's sold as that now."
+    expect renamed.text_at("at") == renamed.text_at("logged_at")
+    expect renamed.json_at("event")
+      == `{"type":"rename","feature":` + id + `,"from_name":"mail","to_name":"post"}`
+    if each(false, true) {
+      kill()
+      start([])
+    }
+
+    report = team.office.get("{contract}/report")
+    expect step_names(report) == ["post", "post"] and drifts(report) == [40, 40]
+    for step in 0..2 { expect report.json_at("steps.{step}.feature") == id }
+    expect is_proven(report) and report.int_at("exit_seconds") == 8_640
+    listed = team.member.get("{contract}/features")
+    expect listed.int_at("items.size") == 1 and listed.text_at("items.0.name") == "post"
+
+    retry = with_key.post("{mail}/name", body)
+    expect retry.status() == 201 and retry.body == renamed.body
+    expect log_size(team, contract) == 5
+    expect team.office.get("{contract}/log").json_at("items.4") == renamed.body
+  })
+}
+
+test "a rename limits no dates, and a retired feature keeps its last name" {
+  with_server(() => {
+    (team, contract, mail) = proven_mail()
+    expect rename(team.member, mail, "post").status() == 201
+    _ = log_entry(team, contract, "{mail}/growth", growth(-10, 100_000))
+    expect drifts(team.office.get("{contract}/report")) == [20, 20]
+    _ = log_entry(team, contract, "{mail}/rehearsals", failure(-7, "export"))
+    _ = log_entry(team, contract, "{mail}/retirement", dated(-5).finish())
+    expect is_conflict(rename(team.member, mail, each("post", "letters")), "retired")
+
+    report = team.office.get("{contract}/report")
+    expect report.int_at("retired.size") == 1 and report.text_at("retired.0.name") == "post"
+    expect report.int_at("retired.0.records") == 1_100_000
+    expect team.member.get("{contract}/features").text_at("items.0.name") == "post"
+  })
+}
+
+test "a feature can take its own name in any case, but not that of another in use" {
+  with_server(() => {
+    (team, contract, mail) = proven_mail()
+    _ = new_feature(team, contract, "files", 500, day: -100)
+    expect is_conflict(rename(team.member, mail, "FILES"), "taken")
+    expect log_size(team, contract) == 4
+
+    for from_name in ["mail", "Mail"] {
+      expect rename(team.member, mail, "Mail").text_at("event.from_name") == from_name
+      expect step_names(team.office.get("{contract}/report")) == ["Mail", "Mail", "files", "files"]
+    }
+  })
+}
+
+test "a rename frees the old name for a new feature, which starts without evidence" {
+  with_server(() => {
+    (team, contract, mail) = proven_mail()
+    expect rename(team.member, mail, "post").status() == 201
+    expect is_conflict(adopt(team, contract, "Post", -1), "taken")
+    adopted = adopt(team, contract, "mail", -1)
+    expect adopted.status() == 201 and not mail.ends_with(adopted.text_at("id"))
+
+    report = team.office.get("{contract}/report")
+    expect step_names(report) == ["post", "post", "mail", "mail"]
+    for step in 0..2 {
+      expect report.int_at("steps.{step}.evidence.drift") == 25
+      expect report.json_at("steps.{step + 2}.reasons") == `["never_rehearsed"]`
+    }
+  })
+}
+
+test "a rename needs a valid name, a member and one of the contract's own features" {
+  with_server(() => {
+    (team, contract, mail) = proven_mail()
+    for name in ["", " ", "x".repeat(201)] {
+      refused = rename(team.member, mail, name)
+      expect refused.status() == 400 and refused.text_at("field") == "name"
+    }
+
+    other = new_team("bo")
+    expect rename(team.office, mail, "post").status() == 403
+    expect rename(other.member, mail, "post").status() == 404
+    expect rename(other.member, mail.replace(contract, new_contract(other)), "post").status() == 404
+    expect log_size(team, contract) == 3
+    expect rename(team.member, mail, "x".repeat(200)).status() == 201
+  })
+}
+
+test "a rename is undone by another, and not by a withdrawal" {
+  with_server(() => {
+    (team, contract, mail) = proven_mail()
+    expect rename(team.member, mail, "post").status() == 201
+    expect is_conflict(ask(team.member, last_entry(team, contract)), "not_withdrawable")
+    expect rename(team.member, mail, "mail").status() == 201
+    report = team.office.get("{contract}/report")
+    expect step_names(report) == ["mail", "mail"] and is_proven(report) and drifts(report) == [0, 0]
+  })
+}
+
+test "a rename doesn't hold up the withdrawal of its feature's adoption" {
+  with_server(() => {
+    (team, contract, _) = proven_mail()
+    files = new_feature(team, contract, "fiels", 500, day: -10)
+    adoption = last_entry(team, contract)
+    for is_renamed in [false, true] {
+      if is_renamed { expect rename(team.member, files, "files").status() == 201 }
+      report = team.office.get("{contract}/report")
+      for step in 0..2 { expect report.int_at("steps.{step}.evidence.drift") == 25 }
+    }
+
+    withdraw(team, adoption)
+    report = team.office.get("{contract}/report")
+    expect is_proven(report) and drifts(report) == [0, 0]
+    expect rename(team.member, files, "documents").status() == 404
+    expect adopt(team, contract, "files", -1).status() == 201
+  })
+}
+
+test "a retired feature's name isn't given to one that could have passed before its failure" {
+  with_server(() => {
+    (team, contract, mail) = proven_mail()
+    _ = log_entry(team, contract, "{mail}/rehearsals", failure(-10, "export"))
+    _ = log_entry(team, contract, "{mail}/retirement", dated(-9).finish())
+    early = new_feature(team, contract, "early", 1_000_000, day: -11)
+    expect is_conflict(rename(team.member, early, "Mail"), "taken")
+    in_time = new_feature(team, contract, "in time", 1_000_000, day: -10)
+    expect rename(team.member, in_time, "Mail").status() == 201
+  })
+}
