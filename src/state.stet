@@ -1,10 +1,10 @@
 // The stored data, and the rules that every change to it follows.
-part statuses, tallies
+part names, statuses, tallies
 
 import server/private_rows { Private }
 import server/saved_state { Tx }
 import server/store
-import ./entry { Entry, Event, Status, Tally, WithdrawalDecision, WithdrawalRequest }
+import ./entry { Entry, Event, Rename, Status, Tally, WithdrawalDecision, WithdrawalRequest }
 import ./evidence { Records }
 import ./policy { Days, initial_policy, Policy }
 
@@ -269,6 +269,9 @@ pub State is saved_state.Stored {
 
     kept_notice = tx.keeps_rule("a notice period follows its log", after.notices_follow_log(before))
     proved require kept_notice
+
+    kept_names = tx.keeps_rule("a feature's name follows its log", after.names_follow_log(before))
+    proved require kept_names
 
     tx.guard_rule(
       "a feature's volume and retirement follow its log",

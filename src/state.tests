@@ -36,6 +36,10 @@ fn add_feature(edit state: State, id: Int, department: Str = "tax") {
   log_event(edit state, "adoption {id}", :adoption(Adoption { feature: "{id}", records: 10 }))
 }
 
+fn log_rename(edit state: State, feature: Str, from_name: Str, to_name: Str) {
+  log_event(edit state, "rename", :rename(Rename { feature, from_name, to_name }))
+}
+
 // Ann is in the tax department, which has the contract "acme", and Bo is in the police.
 fn sample_state() -> State {
   var state = State {}
@@ -97,8 +101,15 @@ test "only members write a contract's features and log" {
   expect is_allowed(who, state => add_feature(edit state, 1, owner)) == is_own
   expect is_allowed(who, state => log_entry(edit state, 1, owner)) == is_own
 
-  renamed = Feature { ..mail, name: "post" }
-  expect is_allowed(who, state => put_feature(edit state, "0", renamed, owner)) == is_own
+  renamed = Feature { ..mail, name: "post", name_source: "rename" }
+  allowed = is_allowed(who, state => {
+    put_feature(edit state, "0", renamed, owner)
+    log_rename(edit state, "0", "mail", "post")
+  })
+
+  expect allowed == is_own
+  redated = Feature { ..mail, adopted_at: Moment.from_ms(-1) }
+  expect is_allowed(who, state => put_feature(edit state, "0", redated, owner)) == is_own
   expect not is_allowed(who, state => state.features.remove(("acme", "0")))
 }
 
@@ -132,7 +143,7 @@ test "an entry is disputed just when a request for that very entry is logged" {
   expect allowed == if is_disputed { asked == "0" } else { asked is none }
 }
 
-test "a request edits nothing else of its entry, and isn't for a notice change" {
+test "a request edits nothing else of its entry, and isn't for a notice change or a rename" {
   expect not is_allowed("ann", state => {
     log_entry(edit state, 0, note: "edited")
     dispute(edit state, "0")
@@ -140,7 +151,10 @@ test "a request edits nothing else of its entry, and isn't for a notice change" 
 
   var before = sample_state()
   log_event(edit before, "notice", :notice_change(NoticeChange { from_days: 30, to_days: 30 }))
-  expect not is_allowed_from(before, "ann", state => dispute(edit state, "notice"))
+  log_rename(edit before, "0", "mail", "mail")
+  for id in ["notice", "rename"] {
+    expect not is_allowed_from(before, "ann", state => dispute(edit state, id))
+  }
 }
 
 test "a pass that was stored before it had ended can be disputed" {
@@ -294,6 +308,34 @@ test "a notice period changes only along with an entry that shows both periods" 
     state.contracts.put("acme", Private("tax", Contract { supplier: "Acme", notice_days: 90 }))
     log_entry(edit state, 1)
   })
+}
+
+test "a name changes only along with a new entry that shows both of that feature's names" {
+  name = each("mail", "Mail", "post")
+  logged: (Text, Text, Text)? = each(
+    none,
+    ("0", "mail", "mail"),
+    ("0", "mail", "post"),
+    ("0", "fax", "post"),
+    ("1", "mail", "post"),
+  )
+  var before = sample_state()
+  add_feature(edit before, 1)
+  allowed = is_allowed_from(before, "ann", state => {
+    put_feature(edit state, "0", Feature { ..mail, name, name_source: logged.map(_ => "rename") })
+    if logged is some((id, from_name, to_name)) { log_rename(edit state, id, from_name, to_name) }
+  })
+
+  expect allowed == ((logged else ("0", "mail", "mail")) == ("0", "mail", name))
+}
+
+test "no rename is logged without being made, and an earlier one can't be used again" {
+  expect not is_allowed("ann", state => log_rename(edit state, "0", "mail", "post"))
+
+  var before = sample_state()
+  log_rename(edit before, "0", "mail", "post")
+  renamed = Feature { ..mail, name: "post", name_source: "rename" }
+  expect not is_allowed_from(before, "ann", state => put_feature(edit state, "0", renamed))
 }
 
 // Returns the sample, with this many features and entries in all.

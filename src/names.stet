@@ -1,0 +1,27 @@
+// A feature's row keeps its name, which the renames in its log also tell. This is what holds the
+// two together.
+part of state
+
+// Says whether `source` is a new entry that shows the feature's name before and after this change.
+fn State.name_follows(self, before: State, contract: Str, id: Str, source: Str) -> Bool {
+  was = opened(before.features.get((contract, id)) else return false)
+  now = opened(@features.get((contract, id)) else return false)
+  cause = opened(@log.get((contract, source)) else return false)
+  not before.log.has((contract, source))
+    and now.name_source == source
+    and cause.event == :rename(Rename { feature: id, from_name: was.name, to_name: now.name })
+}
+
+// A name never changes without such an entry, and no entry tells of a rename that wasn't made.
+fn State.names_follow_log(self, before: State) -> Bool {
+  @features.all_changes(before.features, ((contract, id), old_row, new_row) => {
+    (was, now) = (opened(old_row else return true), opened(new_row else return false))
+    (now.name == was.name and now.name_source == was.name_source)
+      or @name_follows(before, contract, id, now.name_source else return false)
+  })
+    and @log.all_changes(before.log, ((contract, id), old_row, new_row) => {
+      if old_row is not none { return true }
+      :rename(rename) = opened(new_row else return true).event else return true
+      @name_follows(before, contract, rename.feature, id)
+    })
+}
