@@ -12,7 +12,7 @@ import ./entry { Adoption, Event, Note, Rename, Retirement }
 import ./evidence { Records }
 import ./logbook { bad_field, EntryView }
 import ./paging { Page, Wanted }
-import ./state { database, Feature, Name, row_moves_with_log, State }
+import ./state { database, Feature, Name, name_hash, NameHash, row_moves_with_log, State }
 
 pub fn add_routes(edit router: http.Router<Text>) {
   router.write("POST /contracts/:contract/features", adopt)
@@ -63,10 +63,18 @@ pub fn checked_volume(records: Int) -> Records {
     else fail error.conflict("A feature holds 0 to {max_records} records.", code: "bad_volume")
 }
 
+// Says whether the feature has given up the name, and has a rehearsal or growth from before then
+// that's dated after `at`.
+fn was_active_as(state: State, viewer: Viewer, id: Str, name: NameHash, at: Moment) -> Bool {
+  renamed = viewer.open(state.last_rename_from(id, name) else return false)
+  state.has_activity_between(id, at, renamed.at)
+}
+
 // Fails unless the feature `id`, which was adopted at `at`, can take the name.
 //
 // A feature's rehearsals come after its adoption. If that could be before a namesake's failure or
-// growth, the passes from before those could be logged again, and would count.
+// growth, the passes from before those could be logged again, and would count. Renaming the
+// namesake mustn't open that way either.
 fn check_name_is_free(
   state: State,
   viewer: Viewer,
@@ -76,15 +84,19 @@ fn check_name_is_free(
   at: Moment,
   take too_early: error.Error,
 ) {
-  key = unicode.name_key(name)
+  (key, hash) = (unicode.name_key(name), name_hash(name))
   for row in state.features.all().under(contract) {
     (other_id, other) = (row.key().1, viewer.open(row.value()))
-    if other_id == id or other.is_withdrawn or unicode.name_key(other.name) != key { continue }
-    if not other.is_retired {
-      fail error.conflict("A feature with that name is in use.", code: "taken")
-    }
+    if other_id == id or other.is_withdrawn { continue }
+    if unicode.name_key(other.name) == key {
+      if not other.is_retired {
+        fail error.conflict("A feature with that name is in use.", code: "taken")
+      }
 
-    if state.has_activity_after(other_id, at) { fail too_early }
+      if state.has_activity_after(other_id, at) { fail too_early }
+    } else if was_active_as(state, viewer, other_id, hash, at) {
+      fail too_early
+    }
   }
 }
 

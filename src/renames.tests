@@ -1,7 +1,7 @@
-import server/scenarios { Reply, kill, start }
+import server/scenarios { Reply, kill, start, wait }
 import ./scene {
   Team, ask, dated, drifts, failure, growth, is_conflict, is_proven, last_entry, log_entry,
-  new_contract, new_feature, new_team, pass, proven_mail, rename, with_server, withdraw,
+  new_contract, new_feature, new_team, pass, proven_mail, rename, start_of, with_server, withdraw,
 }
 
 with scenarios
@@ -153,5 +153,81 @@ test "a retired feature's name isn't given to one that could have passed before 
     expect is_conflict(rename(team.member, early, "Mail"), "taken")
     in_time = new_feature(team, contract, "in time", 1_000_000, day: -10)
     expect rename(team.member, in_time, "Mail").status() == 201
+  })
+}
+
+test "an old name is free again from its last rehearsal or growth, even after a restart" {
+  with_server(() => {
+    team = new_team("ann")
+    contract = new_contract(team)
+    mail = new_feature(team, contract, "mail", 1_000)
+    early = new_feature(team, contract, "early", 1_000, day: -11)
+    (path, body) = each(
+      ("rehearsals", pass(-10, "export", 1_000, 60)),
+      ("rehearsals", failure(-10, "import")),
+      ("growth", growth(-10, 1)),
+    )
+    is_logged_first = each(true, false)
+    if is_logged_first { _ = log_entry(team, contract, "{mail}/{path}", body) }
+    for name in ["post", "letters"] { expect rename(team.member, mail, name).status() == 201 }
+    if not is_logged_first { _ = log_entry(team, contract, "{mail}/{path}", body) }
+    if each(false, true) {
+      _ = log_entry(team, contract, "{mail}/retirement", dated(-9).finish())
+    }
+
+    kill()
+    start([])
+
+    for name in [" Mail", "POST"] {
+      refused = adopt(team, contract, name, -11)
+      expect refused.status() == 400 and refused.text_at("field") == "at"
+      expect is_conflict(rename(team.member, early, name), "taken")
+    }
+
+    expect adopt(team, new_contract(team), "mail", -11).status() == 201
+    in_time = new_feature(team, contract, "Mail", 1_000, day: -10)
+    expect rename(team.member, in_time, "post").status() == 201
+  })
+}
+
+test "what's dated after a feature last gave up a name isn't under that name" {
+  with_server(() => {
+    (team, contract, mail) = proven_mail()
+    expect rename(team.member, mail, "post").status() == 201
+    wait(48h)
+    _ = log_entry(team, contract, "{mail}/rehearsals", failure(1, "export"))
+    went_back = each(false, true)
+    if went_back {
+      for name in ["mail", "post"] { expect rename(team.member, mail, name).status() == 201 }
+    }
+
+    day = each(-1, 1, 2)
+    expect adopt(team, contract, "mail", day).status()
+      == if went_back and day < 1 { 400 } else { 201 }
+  })
+}
+
+test "a failure at the very moment of a rename is under the old name, until it's withdrawn" {
+  with_server(() => {
+    (team, contract, mail) = proven_mail()
+    at = rename(team.member, mail, "post").text_at("at")
+    body = failure(0, "export").replace("{start_of(0)}", at)
+    failed = log_entry(team, contract, "{mail}/rehearsals", body)
+    expect adopt(team, contract, "mail", -1).status() == 400
+    withdraw(team, failed)
+    expect adopt(team, contract, "mail", -1).status() == 201
+  })
+}
+
+test "a feature can't go back to a name under which another has failed, but can keep its own" {
+  with_server(() => {
+    (team, contract, first) = proven_mail()
+    expect rename(team.member, first, "post").status() == 201
+    second = new_feature(team, contract, "mail", 1_000, day: -19)
+    _ = log_entry(team, contract, "{second}/rehearsals", failure(-10, "export"))
+    _ = log_entry(team, contract, "{first}/growth", growth(-5, 1))
+    expect rename(team.member, second, "MAIL").status() == 201
+    _ = log_entry(team, contract, "{second}/retirement", dated(-9).finish())
+    expect is_conflict(rename(team.member, first, "mail"), "taken")
   })
 }

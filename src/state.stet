@@ -1,6 +1,8 @@
 // The stored data, and the rules that every change to it follows.
 part names, statuses, tallies
 
+import sha256
+import unicode
 import server/private_rows { Private }
 import server/saved_state { Tx }
 import server/store
@@ -52,6 +54,8 @@ pub data LogIndexes {
   bytes: store.Index<(Text, Moment)>,     // by account and the day of logging
   statuses: store.Index<(Text, Text)>,    // entries that don't stand, by contract and status
   open_requests: store.Index<Text>,       // disputed entries, by the id of their request
+
+  former_names: store.Index<(Text, NameHash)>,  // renames, by feature and the name given up
 }
 
 pub LogIndexes is store.Indexes<(Text, Text), Private<Entry>> {
@@ -68,6 +72,10 @@ pub LogIndexes is store.Indexes<(Text, Text), Private<Entry>> {
         and entry.status is not :withdrawn
         and entry.event.feature() is some(feature) {
       @activity.add((feature, entry.at))
+    }
+
+    if entry.event is :rename(rename) {
+      @former_names.add((rename.feature, name_hash(rename.from_name)))
     }
   }
 }
@@ -94,6 +102,12 @@ pub fn State.has_seat(self, department: Str, account: Str) -> Bool {
 // Says whether a rehearsal of the feature, or its growth, is dated after `at`.
 pub fn State.has_activity_after(self, feature: Str, at: Moment) -> Bool {
   @log.all_by(it => it.activity).under(feature).after((feature, at)).limit(1).count() > 0
+}
+
+// Says whether one is dated after `at`, and no later than `until`.
+pub fn State.has_activity_between(self, feature: Str, at: Moment, until: Moment) -> Bool {
+  rows = @log.all_by(it => it.activity).after((feature, at)).through((feature, until))
+  rows.limit(1).count() > 0
 }
 
 // Says whether a rehearsal, growth or a retirement of the feature still counts.
