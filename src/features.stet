@@ -101,12 +101,23 @@ fn check_name_is_free(
 }
 
 // Even a retired one counts, since bringing this feature back would revive the passes from before
-// that one's failures.
-fn has_later_namesake(state: State, viewer: Viewer, contract: Str, id: Str, name: Str) -> Bool {
-  key = unicode.name_key(name)
-  for row in state.features.all().under(contract).after((contract, id)) {
-    other = viewer.open(row.value())
-    if not other.is_withdrawn and unicode.name_key(other.name) == key { return true }
+// that one's failures. So does one that was renamed, if it was active under the name.
+fn has_later_namesake(
+  state: State,
+  viewer: Viewer,
+  contract: Str,
+  id: Str,
+  feature: Feature,
+) -> Bool {
+  (key, hash) = (unicode.name_key(feature.name), name_hash(feature.name))
+  for row in state.features.all().under(contract) {
+    (other_id, other) = (row.key().1, viewer.open(row.value()))
+    if other_id == id or other.is_withdrawn { continue }
+
+    // A feature has its name from its latest rename or its adoption, and all ids are in order.
+    is_later = (other.name_source else other_id) > (feature.name_source else id)
+    if is_later and unicode.name_key(other.name) == key { return true }
+    if was_active_as(state, viewer, other_id, hash, feature.adopted_at) { return true }
   }
 
   false
@@ -119,8 +130,8 @@ pub fn without(state: State, viewer: Viewer, contract: Str, id: Str, event: Even
   match event {
     :growth(growth) => feature.records = checked_volume(feature.records - growth.records)
     :retirement(_) => {
-      if has_later_namesake(state, viewer, contract, id, feature.name) {
-        fail error.conflict("A later feature has that name.", code: "taken")
+      if has_later_namesake(state, viewer, contract, id, feature) {
+        fail error.conflict("Another feature has taken that name.", code: "taken")
       }
 
       feature.is_retired = false

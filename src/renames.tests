@@ -1,7 +1,8 @@
 import server/scenarios { Reply, kill, start, wait }
 import ./scene {
   Team, ask, dated, drifts, failure, growth, is_conflict, is_proven, last_entry, log_entry,
-  new_contract, new_feature, new_team, pass, proven_mail, rename, start_of, with_server, withdraw,
+  new_contract, new_feature, new_team, pass, proven_mail, rename, rule_on, start_of, with_server,
+  withdraw,
 }
 
 with scenarios
@@ -229,5 +230,42 @@ test "a feature can't go back to a name under which another has failed, but can 
     expect rename(team.member, second, "MAIL").status() == 201
     _ = log_entry(team, contract, "{second}/retirement", dated(-9).finish())
     expect is_conflict(rename(team.member, first, "mail"), "taken")
+  })
+}
+
+test "a retirement isn't withdrawn while an older feature has taken its name" {
+  with_server(() => {
+    team = new_team("ann")
+    contract = new_contract(team)
+    older = new_feature(team, contract, "post", 1_000)
+    mail = new_feature(team, contract, "mail", 1_000)
+    retirement = log_entry(team, contract, "{mail}/retirement", dated(-9).finish())
+    expect rename(team.member, older, "Mail").status() == 201
+    expect ask(team.member, retirement).status() == 201
+    expect is_conflict(rule_on(team.office, retirement, "approved"), "taken")
+
+    // It's the later of the two under that name, so it can come back.
+    second_retirement = log_entry(team, contract, "{older}/retirement", dated(-8).finish())
+    expect is_conflict(rule_on(team.office, retirement, "approved"), "taken")
+    withdraw(team, second_retirement)
+
+    expect rename(team.member, older, "post").status() == 201
+    expect rule_on(team.office, retirement, "approved").status() == 201
+    expect step_names(team.office.get("{contract}/report")) == ["post", "post", "mail", "mail"]
+  })
+}
+
+test "renaming a namesake that failed doesn't bring back the passes from before it" {
+  with_server(() => {
+    (team, contract, mail) = proven_mail()
+    retirement = log_entry(team, contract, "{mail}/retirement", dated(-15).finish())
+    namesake = new_feature(team, contract, "mail", 1_000_000, day: -14)
+    failed = log_entry(team, contract, "{namesake}/rehearsals", failure(-10, "export"))
+    expect rename(team.member, namesake, "post").status() == 201
+    expect ask(team.member, retirement).status() == 201
+    expect is_conflict(rule_on(team.office, retirement, "approved"), "taken")
+
+    withdraw(team, failed)
+    expect rule_on(team.office, retirement, "approved").status() == 201
   })
 }
