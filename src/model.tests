@@ -5,7 +5,7 @@ import json
 import server/scenarios { Reply, kill, start }
 import ./scene {
   Team, ask, last_entry, rule_on, dated, failure, growth, new_contract, new_feature, new_team, pass,
-  start_of, upgrade, with_server,
+  rename, start_of, upgrade, with_server,
 }
 
 type Slot = Int where 0 <= it <= 2
@@ -13,6 +13,7 @@ type Day = Int where -5 <= it <= 0
 type Small = Int where 1 <= it <= 12
 type Delta = Int where -12 <= it <= 12
 type Way = export | import
+type Label = first | second | third
 type Days = Int where 1 <= it <= 6
 type Weight = Int where 0 <= it <= 30
 type Limit = Int where 0 <= it <= 120
@@ -31,6 +32,7 @@ data ModelPolicy is json.Json {
 type Action =
   | adopt(Small, Day)
   | adopt_namesake(Small, Day)
+  | rename(Slot, Label)
   | retire(Slot, Day)
   | grow(Slot, Delta, Day)
   | upgrade(Small, Day)
@@ -63,6 +65,8 @@ data ModelFeature {
   adopted_with: Int,
   records: Int,
   retired_on: Int? = none,
+  former_names: List<Text> = [],
+  named_by: Int = 0,  // the place in the log of its adoption, or its latest rename
 }
 
 data ModelRun { slot: Int, way: Way, day: Int, passed: Bool, records: Int = 0, hours: Int = 0 }
@@ -70,6 +74,7 @@ data ModelRun { slot: Int, way: Way, day: Int, passed: Bool, records: Int = 0, h
 // Each text is a feature's path. A run's slot is looked up again, since a withdrawal can move it.
 type Fact =
   | adopted(ModelFeature)
+  | renamed(Text, Text)   // the new name
   | retired(Text, Int)    // day
   | grew(Text, Int, Int)  // day and records
   | upgraded(Int, Int)    // day and size
@@ -89,13 +94,19 @@ data Model {
   upgrades: List<(Int, Int)> = [],     // day and size
 }
 
-// Returns none if an entry is left without its feature, or a volume is negative.
+// Returns none if an entry other than a rename is left without its feature, or a volume is
+// negative.
 fn Model.replay(self) -> Model? {
   var fresh = Model { policy: @policy, notice_days: @notice_days, log: @log }
-  for entry in @log {
+  for position, entry in @log {
     if entry.is_gone { continue }
     match entry.fact {
-      :adopted(feature) => fresh.features.push(feature)
+      :adopted(feature) => fresh.features.push(ModelFeature { ..feature, named_by: position })
+      :renamed(path, name) => if fresh.slot_of(path) is some(slot) {
+        edit feature = fresh.features[slot]
+        feature.former_names.push(replace(edit feature.name, name))
+        feature.named_by = position
+      }
       :retired(path, day) => {
         slot = try fresh.slot_of(path)
         fresh.features[slot].retired_on = day
@@ -121,10 +132,11 @@ fn Model.record(edit self, team: Team, contract: Str, take fact: Fact) {
   self = @replay() else panic("the entry was valid")
 }
 
-// Says whether each feature but the last of its name is retired.
+// Says whether each feature but the last to take its name is retired.
 fn Model.has_names_in_turn(self) -> Bool {
-  for slot, feature in @features {
-    is_followed = @features[slot + 1..].any(later => later.name == feature.name)
+  for feature in @features {
+    is_followed =
+      @features.any(other => other.name == feature.name and other.named_by > feature.named_by)
     if is_followed and feature.retired_on is none { return false }
   }
 
@@ -139,10 +151,27 @@ fn Model.can_retire(self, slot: Int, day: Int) -> Bool {
   @accepts(slot, day) and @is_quiet_after(slot, day)
 }
 
-fn Model.can_adopt(self, name: Str, day: Int) -> Bool {
+// Says whether a feature that was adopted on this day can take the name. Every rename here is dated
+// after all other entries, so all that a feature has counts under each of its names.
+fn Model.can_take(self, name: Str, day: Int, own_slot: Int? = none) -> Bool {
   for slot, feature in @features {
-    if feature.name != name { continue }
-    if feature.retired_on is none or not @is_quiet_after(slot, day) { return false }
+    if slot == own_slot or (feature.name != name and not feature.former_names.has(name)) {
+      continue
+    }
+
+    if feature.name == name and feature.retired_on is none { return false }
+    if not @is_quiet_after(slot, day) { return false }
+  }
+
+  true
+}
+
+// Says whether no other feature was active since this one's adoption, and has given up its name.
+fn Model.can_bring_back(self, path: Str) -> Bool {
+  feature = @features[@slot_of(path) else panic("a retired feature was adopted")]
+  for slot, other in @features {
+    was_namesake = other.path != path and other.former_names.has(feature.name)
+    if was_namesake and not @is_quiet_after(slot, feature.since) { return false }
   }
 
   true
@@ -312,7 +341,7 @@ fn Model.rehearse(edit self, team: Team, contract: Str, run: ModelRun) {
 fn Model.adopt(edit self, team: Team, contract: Str, name: Str, records: Int, since: Int) {
   body = dated(since).put("name", name).put("records", records).finish()
   reply = team.member.post("{contract}/features", body)
-  is_valid = @can_adopt(name, since)
+  is_valid = @can_take(name, since)
   expect (reply.status() == 201) == is_valid
   if not is_valid { return }
 
@@ -321,12 +350,25 @@ fn Model.adopt(edit self, team: Team, contract: Str, name: Str, records: Int, si
   @record(team, contract, :adopted(feature))
 }
 
+fn Model.rename(edit self, team: Team, contract: Str, slot: Int, name: Str) {
+  feature = @features.get(slot) else return
+  reply = rename(team.member, feature.path, name)
+  is_free = feature.name == name or @can_take(name, feature.since, slot)
+  if feature.retired_on is none and is_free {
+    expect (reply.text_at("event.from_name"), reply.text_at("event.to_name"))
+      == (feature.name, name)
+    @record(team, contract, :renamed(feature.path, name))
+  } else {
+    expect reply.text_at("error") == if feature.retired_on is none { "taken" } else { "retired" }
+  }
+}
+
 fn Model.position(self, back: Back) -> Int { @log.size - 1 - back % @log.size }
 
 fn Model.request(edit self, team: Team, back: Back) {
   position = @position(back)
   edit entry = @log[position]
-  is_valid = not entry.is_asked and not entry.is_gone
+  is_valid = not entry.is_asked and not entry.is_gone and entry.fact is not :renamed(_, _)
   expect ask(team.member, entry.path).status() == if is_valid { 201 } else { 409 }
   if is_valid { entry.is_asked = true }
 }
@@ -337,7 +379,12 @@ fn Model.decide(edit self, team: Team, back: Back, approves: Bool) {
   reply = rule_on(team.office, entry.path, if approves { "approved" } else { "rejected" })
   var decided = copy self
   decided.log[position] = ModelEntry { ..entry, is_asked: false, is_gone: approves }
-  if entry.is_asked and decided.replay() is some(rest) and rest.has_names_in_turn() {
+  is_blocked =
+    approves and entry.fact is :retired(path, _) and not entry.is_gone and not @can_bring_back(path)
+  if entry.is_asked
+      and not is_blocked
+      and decided.replay() is some(rest)
+      and rest.has_names_in_turn() {
     expect reply.status() == 201
     self = rest
   } else {
@@ -356,6 +403,7 @@ fn run_on_both(actions: [Action]) {
       match action {
         :adopt(records, since) => model.adopt(team, contract, "feature {i}", records, since)
         :adopt_namesake(records, since) => model.adopt(team, contract, "first", records, since)
+        :rename(slot, label) => model.rename(team, contract, slot, label.name)
         :retire(slot, day) => if slot < model.features.size {
           is_valid = model.can_retire(slot, day)
           body = dated(day).put("note", "no more {model.features[slot].name}").finish()
@@ -497,5 +545,21 @@ test "a contract can be taken back to nothing, one entry at a time" with scenari
     :decide(5, true),
     :withdraw(0),
     :adopt_namesake(5, -5),
+  ])
+}
+
+test "a name can pass between features, and any of the last entries can be asked for"
+    with scenarios {
+  set_time_limit(120s)
+  run_on_both([
+    :adopt(5, -5),
+    :pass_both(1, 5, 1, -4),
+    :retire(0, -3),
+    :rename(1, :first),
+    :fail_step(1, :export, -2),
+    each(:rename(1, :second), :retire(1, -1)),
+    :adopt_namesake(5, each(-3, -2)),
+    :withdraw(each(0..=5)),
+    :rename(0, :second),
   ])
 }
