@@ -7,7 +7,7 @@ import server/scenarios { Reply, TestClient, anonymous }
 import server/two_worlds
 import ./scene {
   Team, ask, log_entry, dated, failure, growth, log_in, new_contract, new_feature, new_team, pass,
-  sign_up, upgrade, with_server,
+  rename, sign_up, upgrade, with_server,
 }
 
 with scenarios
@@ -129,6 +129,7 @@ fn set_up_department(name: Str) -> Customer {
   expect ask(team.member, typo).status() == 201
 
   fax = new_feature(team, contract, "{name}'s fax", 10)
+  expect rename(team.member, fax, "{name}'s telefax").status() == 201
   expect team.member.post("{fax}/retirement", dated(-9).put("note", "by {name}").finish()).status()
     == 201
 
@@ -196,6 +197,8 @@ test "nobody outside a department can tell what it has logged" {
       expect ann.member.post("{contract}/notice", `{"notice_days":90}`).status() == 201
       typo = log_entry(ann, contract, "{contract}/upgrades", upgrade(-1, 11))
       expect ask(ann.member, typo).status() == 201
+      expect rename(ann.member, mail, "post").status() == 201
+      expect rename(ann.member, mail, "mail").status() == 201
       ann.member.get("{contract}/features")
     })
 

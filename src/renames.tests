@@ -1,8 +1,9 @@
-import server/scenarios { Reply, kill, start, wait }
+import tasks
+import server/scenarios { Reply, TestClient, kill, start, wait }
 import ./scene {
-  Team, ask, dated, drifts, failure, growth, is_conflict, is_proven, last_entry, log_entry,
-  new_contract, new_feature, new_team, pass, proven_mail, rename, rule_on, start_of, with_server,
-  withdraw,
+  Team, ask, dated, drifts, failure, growth, is_conflict, is_proven, large_mail, last_entry,
+  log_entry, new_contract, new_feature, new_team, pass, proven_mail, rename, rule_on, start_of,
+  with_server, withdraw,
 }
 
 with scenarios
@@ -267,5 +268,120 @@ test "renaming a namesake that failed doesn't bring back the passes from before 
 
     withdraw(team, failed)
     expect rule_on(team.office, retirement, "approved").status() == 201
+  })
+}
+
+type Label = mail | post
+type Slot = Int where 0 <= it <= 2
+type Day = Int where -6 <= it <= -1
+
+// Any of these may be refused.
+type Move =
+  | adopt(Label, Day)
+  | rename(Slot, Label)
+  | move_aside(Slot)  // to a name that no other feature has
+  | fail_step(Slot, Day)
+  | pass(Slot, Day)
+  | retire(Slot)
+  | bring_back(Slot)
+
+type Moves = List<Move> where it.size <= 30
+
+// The claims follow a feature by its id, but the office knows it by its name. So this remembers
+// each failure that a report has shown under a name, and looks at nothing else.
+test "no pass counts under a name that the office has seen fail since" (moves: Moves) {
+  with_server(() => {
+    team = new_team("ann")
+    contract = new_contract(team)
+    var paths = List.filled_by(3, i => new_feature(team, contract, ["mail", "post", "fax"][i], 500))
+    var retirements = Map<Text, Text>(), failures = List<(Text, Text)>()
+
+    // With these, the harm is only two moves away.
+    opening: List<Move> = [:fail_step(0, -3), :pass(1, -5), :pass(2, -5)]
+    for i, move in opening + moves {
+      match move {
+        :adopt(label, day) => {
+          reply = adopt(team, contract, label.name, day)
+          if reply.status() == 201 { paths[i % 3] = "{contract}/features/{reply.text_at("id")}" }
+        }
+        :rename(slot, label) => _ = rename(team.member, paths[slot], label.name)
+        :move_aside(slot) => _ = rename(team.member, paths[slot], "aside {i}")
+        :fail_step(slot, day) =>
+          _ = team.member.post("{paths[slot]}/rehearsals", failure(day, "export"))
+        :pass(slot, day) =>
+          _ = team.member.post("{paths[slot]}/rehearsals", pass(day, "export", 500, 60))
+        :retire(slot) => {
+          reply = team.member.post("{paths[slot]}/retirement", dated(0).finish())
+          if reply.status() == 201 { retirements[paths[slot]] = last_entry(team, contract) }
+        }
+        :bring_back(slot) => if retirements.get(paths[slot]) is some(entry) {
+          _ = ask(team.member, entry)
+          _ = rule_on(team.office, entry, "approved")
+        }
+      }
+
+      report = team.office.get("{contract}/report")
+      names = step_names(report)
+      for step, name in names {
+        expect names.count(other => other == name) == 2
+        if report.json_at("steps.{step}.failed_at") != "null" {
+          failures.push((name, report.text_at("steps.{step}.failed_at")))
+        } else if report.json_at("steps.{step}.evidence") != "null" {
+          passed_at = report.text_at("steps.{step}.evidence.rehearsed_at")
+          expect failures.all(((under, failed_at)) => under != name or failed_at < passed_at)
+        }
+      }
+    }
+  })
+}
+
+test "of several features that ask for a name at the same time, just one gets it" {
+  with_server(() => {
+    team = new_team("ann")
+    contract = new_contract(team)
+    paths = ["mail", "files"].map(name => new_feature(team, contract, name, 500))
+    replies = simulate(only: [], () => {
+      tasks.map_index(3, i => if i < 2 {
+        rename(team.member, paths[i], "post").status()
+      } else {
+        adopt(team, contract, "post", -1).status()
+      })
+    })
+
+    expect replies.sorted() == [201, 409, 409] and log_size(team, contract) == 3
+    expect step_names(team.office.get("{contract}/report")).count(name => name == "post") == 2
+  })
+}
+
+fn rename_once(member: TestClient, feature: Str, i: Int) -> Reply {
+  rename(member.with_header("idempotency-key", "key-{i}"), feature, "post {i}")
+}
+
+// Follows the names through a log that has only renames after mail's adoption.
+fn expect_unbroken_names(team: Team, contract: Str) {
+  log = team.member.get("{contract}/log")
+  var name = "mail"
+  for i in 1..log.int_at("items.size") {
+    expect log.text_at("items.{i}.event.from_name") == name
+    name = log.text_at("items.{i}.event.to_name")
+  }
+
+  expect team.member.get("{contract}/features").text_at("items.0.name") == name
+}
+
+test "whatever fails, renames at the same time follow on in the log, and no retry repeats one" {
+  with_server(() => {
+    (team, contract, mail) = large_mail()
+    replies = simulate(() => tasks.map_index(2, i => rename_once(team.member, mail, i)))
+    expect_unbroken_names(team, contract)
+
+    for i, first in replies {
+      retry = rename_once(team.member, mail, i)
+      expect retry.status() == 201
+      if first.end is :status(201) { expect retry.body == first.body }
+    }
+
+    expect log_size(team, contract) == 3
+    expect_unbroken_names(team, contract)
   })
 }
