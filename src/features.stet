@@ -12,7 +12,7 @@ import ./entry { Adoption, Event, Note, Rename, Retirement }
 import ./evidence { Records }
 import ./logbook { bad_field, EntryView }
 import ./paging { Page, Wanted }
-import ./state { database, Feature, Name, name_hash, NameHash, row_moves_with_log, State }
+import ./state { database, Feature, Name, name_hash, row_moves_with_log, State }
 
 pub fn add_routes(edit router: http.Router<Text>) {
   router.write("POST /contracts/:contract/features", adopt)
@@ -63,11 +63,26 @@ pub fn checked_volume(records: Int) -> Records {
     else fail error.conflict("A feature holds 0 to {max_records} records.", code: "bad_volume")
 }
 
-// Says whether the feature has given up the name, and has a rehearsal or growth from before then
-// that's dated after `at`.
-fn was_active_as(state: State, viewer: Viewer, id: Str, name: NameHash, at: Moment) -> Bool {
-  renamed = viewer.open(state.last_rename_from(id, name) else return false)
-  state.has_activity_between(id, at, renamed.at)
+// Says whether a feature other than `id` has given up the name, and has a rehearsal or growth from
+// before then that's dated after `at`.
+fn was_active_as(
+  state: State,
+  viewer: Viewer,
+  contract: Str,
+  id: Str,
+  name: Str,
+  at: Moment,
+) -> Bool {
+  hash = name_hash(name)
+  var renames = state.log.all_by(it => it.former_names).under((contract, hash)).reversed()
+  loop {
+    latest = viewer.open((copy renames).limit(1).values().first() else return false)
+    other = latest.event.feature() else panic("a rename has a feature")
+    if other != id and state.has_activity_between(other, at, latest.at) { return true }
+
+    // It may have given the name up thousands of times, and only the last one matters.
+    renames = renames.before((contract, hash, other))
+  }
 }
 
 // Fails unless the feature `id`, which was adopted at `at`, can take the name.
@@ -84,20 +99,18 @@ fn check_name_is_free(
   at: Moment,
   take too_early: error.Error,
 ) {
-  (key, hash) = (unicode.name_key(name), name_hash(name))
+  key = unicode.name_key(name)
   for row in state.features.all().under(contract) {
     (other_id, other) = (row.key().1, viewer.open(row.value()))
-    if other_id == id or other.is_withdrawn { continue }
-    if unicode.name_key(other.name) == key {
-      if not other.is_retired {
-        fail error.conflict("A feature with that name is in use.", code: "taken")
-      }
-
-      if state.has_activity_after(other_id, at) { fail too_early }
-    } else if was_active_as(state, viewer, other_id, hash, at) {
-      fail too_early
+    if other_id == id or other.is_withdrawn or unicode.name_key(other.name) != key { continue }
+    if not other.is_retired {
+      fail error.conflict("A feature with that name is in use.", code: "taken")
     }
+
+    if state.has_activity_after(other_id, at) { fail too_early }
   }
+
+  if was_active_as(state, viewer, contract, id, name, at) { fail too_early }
 }
 
 // Even a retired one counts, since bringing this feature back would revive the passes from before
@@ -109,18 +122,16 @@ fn has_later_namesake(
   id: Str,
   feature: Feature,
 ) -> Bool {
-  (key, hash) = (unicode.name_key(feature.name), name_hash(feature.name))
+  key = unicode.name_key(feature.name)
   for row in state.features.all().under(contract) {
-    (other_id, other) = (row.key().1, viewer.open(row.value()))
-    if other_id == id or other.is_withdrawn { continue }
+    other = viewer.open(row.value())
 
     // A feature has its name from its latest rename or its adoption, and all ids are in order.
-    is_later = (other.name_source else other_id) > (feature.name_source else id)
-    if is_later and unicode.name_key(other.name) == key { return true }
-    if was_active_as(state, viewer, other_id, hash, feature.adopted_at) { return true }
+    is_later = (other.name_source else row.key().1) > (feature.name_source else id)
+    if is_later and not other.is_withdrawn and unicode.name_key(other.name) == key { return true }
   }
 
-  false
+  was_active_as(state, viewer, contract, id, feature.name, feature.adopted_at)
 }
 
 // Returns the feature as it would be without this event of its log, or fails if it can't be.

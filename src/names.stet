@@ -27,11 +27,6 @@ fn State.names_follow_log(self, before: State) -> Bool {
 }
 
 // An index isn't private, and a name can be long. Names that count as the same have the same hash.
-pub type NameHash = [u8; 32]
+type NameHash = [u8; 32]
 
 pub fn name_hash(name: Str) -> NameHash { sha256.sha256(unicode.name_key(name)) }
-
-// Returns the rename by which the feature last gave up this name.
-pub fn State.last_rename_from(self, feature: Str, name: NameHash) -> Private<Entry>? {
-  @log.all_with_key(it => it.former_names, (feature, name)).reversed().limit(1).values().first()
-}

@@ -192,6 +192,23 @@ test "an old name is free again from its last rehearsal or growth, even after a 
   })
 }
 
+test "each feature that has given up a name is looked at, and not just the latest" {
+  with_server(() => {
+    team = new_team("ann")
+    contract = new_contract(team)
+    paths = List.filled_by(3, i => new_feature(team, contract, "{i}", 1_000))
+    for i, path in paths {
+      for name in ["mail", "{i}", "Mail", "{i}"] {
+        expect rename(team.member, path, name).status() == 201
+      }
+    }
+
+    _ = log_entry(team, contract, "{paths[each(0..3)]}/rehearsals", failure(-10, "export"))
+    expect adopt(team, contract, "mail", -11).status() == 400
+    expect adopt(team, contract, "mail", -10).status() == 201
+  })
+}
+
 test "what's dated after a feature last gave up a name isn't under that name" {
   with_server(() => {
     (team, contract, mail) = proven_mail()

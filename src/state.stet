@@ -55,7 +55,8 @@ pub data LogIndexes {
   statuses: store.Index<(Text, Text)>,    // entries that don't stand, by contract and status
   open_requests: store.Index<Text>,       // disputed entries, by the id of their request
 
-  former_names: store.Index<(Text, NameHash)>,  // renames, by feature and the name given up
+  // Renames, by contract, the name that was given up, and feature.
+  former_names: store.Index<(Text, NameHash, Text)>,
 }
 
 pub LogIndexes is store.Indexes<(Text, Text), Private<Entry>> {
@@ -75,7 +76,7 @@ pub LogIndexes is store.Indexes<(Text, Text), Private<Entry>> {
     }
 
     if entry.event is :rename(rename) {
-      @former_names.add((rename.feature, name_hash(rename.from_name)))
+      @former_names.add((key.0, name_hash(rename.from_name), rename.feature))
     }
   }
 }
