@@ -11,7 +11,7 @@ import ./entry { Event, Growth, Note, NoticeChange, Upgrade, UpgradeSize }
 import ./features
 import ./logbook { EntryView }
 import ./policy { Days }
-import ./state { database, row_moves_with_log, State }
+import ./state { database, keeps_names, row_moves_with_log, State }
 
 pub fn add_routes(edit router: http.Router<Text>) {
   router.write("POST /contracts/:contract/features/:feature/growth", log_growth)
@@ -25,6 +25,7 @@ data NewNotice is Json { notice_days: Days, note: Note = "" }
 
 fn grow(edit state: State, edit tx: Tx, contract: Str, feature: Str, new: NewGrowth) -> EntryView {
   claim if succeeds and (old state).matches_log() { state.matches_log() }
+  claim if succeeds { keeps_names(old state, state) }
 
   writer = access.contract_writer(state, tx, contract)
   var grown = features.in_use_at(state, writer, contract, feature, new.at)

@@ -12,7 +12,7 @@ import ./entry { Adoption, Event, Note, Rename, Retirement }
 import ./evidence { Records }
 import ./logbook { bad_field, EntryView }
 import ./paging { Page, Wanted }
-import ./state { database, Feature, Name, name_hash, row_moves_with_log, State }
+import ./state { database, Feature, keeps_names, Name, name_hash, row_moves_with_log, State }
 
 pub fn add_routes(edit router: http.Router<Text>) {
   router.write("POST /contracts/:contract/features", adopt)
@@ -192,6 +192,7 @@ fn retire_feature(
   new: NewRetirement,
 ) -> EntryView {
   claim if succeeds and (old state).matches_log() { state.matches_log() }
+  claim if succeeds { keeps_names(old state, state) }
 
   writer = access.contract_writer(state, tx, contract)
   retired = Feature { ..in_use_at(state, writer, contract, feature, new.at), is_retired: true }
@@ -238,10 +239,10 @@ fn rename_feature(
   }
 
   event = Event.rename(Rename { feature, from_name: was.name, to_name: new.name })
-  now = tx.now
-  added = logbook.append(edit state, edit tx, writer, contract, now, event, new.note)
-  renamed = Feature { ..was, name: new.name, name_source: added.id }
+  source = tx.new_id()
+  renamed = Feature { ..was, name: new.name, name_source: source }
   state.features.put((contract, feature), Private(writer.department(), renamed))
+  added = logbook.append_as(edit state, tx, writer, contract, source, tx.now, event, new.note)
   proof row_moves_with_log(old state, state, (contract, feature), event)
   added
 }

@@ -15,9 +15,10 @@ fn State.name_follows(self, before: State, contract: Str, id: Str, source: Str) 
 // A name never changes without such an entry, and no entry tells of a rename that wasn't made.
 fn State.names_follow_log(self, before: State) -> Bool {
   @features.all_changes(before.features, ((contract, id), old_row, new_row) => {
-    (was, now) = (opened(old_row else return true), opened(new_row else return false))
-    (now.name == was.name and now.name_source == was.name_source)
-      or @name_follows(before, contract, id, now.name_source else return false)
+    was = opened(old_row else return true)
+    now = opened(new_row else return false)
+    if now.name == was.name and now.name_source == was.name_source { return true }
+    @name_follows(before, contract, id, now.name_source else return false)
   })
     and @log.all_changes(before.log, ((contract, id), old_row, new_row) => {
       if old_row is not none { return true }
@@ -30,3 +31,14 @@ fn State.names_follow_log(self, before: State) -> Bool {
 type NameHash = [u8; 32]
 
 pub fn name_hash(name: Str) -> NameHash { sha256.sha256(unicode.name_key(name)) }
+
+// Says that no feature has been renamed since `was`.
+pub spec fn keeps_names(was: State, now: State) -> Bool {
+  every key: (Text, Text) {
+    if was.features.row(key) is some(old_row) {
+      now.features.row(key) is some(new_row)
+        and content(new_row).name == content(old_row).name
+        and content(new_row).name_source == content(old_row).name_source
+    }
+  }
+}

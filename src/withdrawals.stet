@@ -11,7 +11,7 @@ import ./features
 import ./logbook { EntryView }
 import ./paging { Page, Wanted }
 import ./state {
-  content, counts_as, database, row_moves_back, row_shows_entry, State, status_decides_count,
+  content, counts_as, database, keeps_names, row_moves_back, row_shows_entry, State, status_decides_count,
 }
 
 pub fn add_routes(edit router: http.Router<Text>) {
@@ -137,6 +137,7 @@ fn decide(
   new: NewDecision,
 ) -> EntryView {
   claim if succeeds and (old state).matches_log() { state.matches_log() }
+  claim if succeeds { keeps_names(old state, state) }
 
   target = entry_of(state, viewer, contract, id)
   if target.status is not :disputed {
