@@ -10,9 +10,12 @@ import ./access { Viewer }
 import ./drift { max_records }
 import ./entry { Adoption, Event, Note, Rename, Retirement }
 import ./evidence { Records }
+import ./log_spec { log_of, new_rename_says_nothing, say_the_same }
 import ./logbook { bad_field, EntryView }
 import ./paging { Page, Wanted }
-import ./state { database, Feature, keeps_names, Name, name_hash, row_moves_with_log, State }
+import ./state {
+  content, database, Feature, keeps_names, Name, name_hash, row_moves_with_log, State,
+}
 
 pub fn add_routes(edit router: http.Router<Text>) {
   router.write("POST /contracts/:contract/features", adopt)
@@ -228,6 +231,20 @@ fn rename_feature(
 ) -> EntryView {
   claim if succeeds and (old state).matches_log() { state.matches_log() }
 
+  // The feature has the name that was sent, and no row changes in any other way.
+  claim if succeeds {
+    state.features.differs_only_at((old state).features, (contract, feature))
+      and (old state).features.row((contract, feature)) is some(old_row)
+      and state.features.row((contract, feature)) is some(new_row)
+      and content(new_row) == Feature { ..content(old_row), name: new.name, name_source: result.id }
+  }
+
+  // Nothing changes that a report's figures are worked out from, except the length of the log.
+  claim identical(state, State { ..old state, features: state.features, log: state.log })
+  claim if succeeds {
+    say_the_same(log_of(old state, contract), log_of(state, contract))
+  }
+
   writer = access.contract_writer(state, tx, contract)
   was = in_use(state, writer, contract, feature)
   if unicode.name_key(new.name) != unicode.name_key(was.name) {
@@ -243,6 +260,7 @@ fn rename_feature(
   renamed = Feature { ..was, name: new.name, name_source: source }
   state.features.put((contract, feature), Private(writer.department(), renamed))
   added = logbook.append_as(edit state, tx, writer, contract, source, tx.now, event, new.note)
+  proof new_rename_says_nothing(old state, state, (contract, source))
   proof row_moves_with_log(old state, state, (contract, feature), event)
   added
 }

@@ -2,11 +2,11 @@
 // calls this code, but `stet prove` proves it. `report_on` is proved to show these same verdicts.
 import ./access { Viewer }
 import ./assessment { assess, known_seconds }
-import ./drift { Baseline }
+import ./drift { Baseline, Change }
 import ./entry { Entry }
 import ./evidence {
   decides, Direction, is_small_sample, FeatureHistory, is_standing_right, is_within_age,
-  is_within_drift, Measurement, Rehearsal, Standing, stands_failed,
+  is_within_drift, Measurement, Rehearsal, Standing, standing_of, stands_failed,
 }
 import ./history { history_of, is_as_logged }
 import ./log_spec {
@@ -300,4 +300,17 @@ proof fn rehearsals_are_logged(log: [Entry], id: Str) {
         .has(Rehearsal { at: entry.at, direction: failure.direction, outcome: :failed })
     }
   }
+}
+
+// Whatever a feature is called, its steps have the same standing, drift and duration.
+pub proof fn name_decides_nothing(
+  policy: Policy,
+  feature: FeatureHistory,
+  name: Text,
+  shared: [Change],
+  direction: Direction,
+  now: Moment,
+) {
+  claim standing_of(policy, FeatureHistory { ..feature, name }, shared, direction, now)
+    == standing_of(policy, feature, shared, direction, now)
 }

@@ -174,3 +174,73 @@ proof fn tallies_mean(log: [Entry], id: Str) {
   claim log.sum(entry => entry.event.adds(id, :adoptions)) == log.count(entry => adopts(entry, id))
   claim log.sum(entry => entry.event.adds(id, :records)) == volume_of(log, id)
 }
+
+// Says that two logs agree on all that a verdict, a drift, a duration or a volume is worked out
+// from.
+pub spec fn say_the_same(a: [Entry], b: [Entry]) -> Bool {
+  opaque
+  shared_changes(a) == shared_changes(b) and every id: Text {
+    is_registered(a, id) == is_registered(b, id)
+      and retirements_of(a, id) == retirements_of(b, id)
+      and volume_of(a, id) == volume_of(b, id)
+      and growth_of(a, id) == growth_of(b, id)
+      and rehearsals_of(a, id) == rehearsals_of(b, id)
+  }
+}
+
+spec fn is_rename(entry: Entry) -> Bool { entry.event is :rename(_) }
+
+proof fn renames_say_nothing(log: [Entry]) {
+  claim say_the_same(log, log.filter(entry => not is_rename(entry)))
+
+  if log.size > 0 { renames_say_nothing(log[..log.size - 1]) }
+}
+
+proof fn renames_drop_out(rows: [Row]) {
+  claim remaining(rows.filter(row => not is_rename(content(row.1))))
+    == remaining(rows).filter(entry => not is_rename(entry))
+
+  if rows.size > 0 { renames_drop_out(rows[..rows.size - 1]) }
+}
+
+spec fn other_rows(state: State, contract: Str) -> [Row] {
+  opaque
+  rows_of(state, contract).filter(row => not is_rename(content(row.1)))
+}
+
+proof fn other_rows_are_in_order(state: State, contract: Str) {
+  claim other_rows(state, contract).strictly_sorted((a, b) => a.0 < b.0)
+  claim every row in other_rows(state, contract) {
+    row.0.0 == contract
+      and identical(state.log.row(row.0), some(row.1))
+      and not is_rename(content(row.1))
+  }
+
+  claim every key: (Text, Text) {
+    if key.0 == contract and state.log.row(key) is some(stored) and not is_rename(content(stored)) {
+      any row in other_rows(state, contract) { row.0 == key }
+    }
+  }
+
+  prove state.log.entries().strictly_sorted((a, b) => a.0 < b.0)
+  prove rows_of(state, contract).strictly_sorted((a, b) => a.0 < b.0)
+}
+
+proof fn other_rows_say_it_all(state: State, contract: Str) {
+  claim say_the_same(log_of(state, contract), remaining(other_rows(state, contract)))
+
+  renames_drop_out(rows_of(state, contract))
+  renames_say_nothing(log_of(state, contract))
+}
+
+pub proof fn new_rename_says_nothing(was: State, now: State, key: (Text, Text)) {
+  require now.log.differs_only_at(was.log, key), was.log.row(key) is none
+  require now.log.row(key) is some(row) and is_rename(content(row))
+  claim say_the_same(log_of(was, key.0), log_of(now, key.0))
+
+  other_rows_are_in_order(was, key.0)
+  other_rows_are_in_order(now, key.0)
+  same_members_sorted(other_rows(was, key.0), other_rows(now, key.0), (a, b) => a.0 < b.0)
+  other_rows_say_it_all(was, key.0)
+  other_rows_say_it_all(now, key.0)
+}

@@ -11,7 +11,8 @@ import ./features
 import ./logbook { EntryView }
 import ./paging { Page, Wanted }
 import ./state {
-  content, counts_as, database, keeps_names, row_moves_back, row_shows_entry, State, status_decides_count,
+  content, counts_as, database, keeps_names, row_moves_back, row_shows_entry, State,
+  status_decides_count,
 }
 
 pub fn add_routes(edit router: http.Router<Text>) {
