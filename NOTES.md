@@ -7,6 +7,9 @@
 - Should a failure that's logged after a rename count against another feature that has meanwhile
   taken the old name? Today it counts only for its own feature, under the new name, even if it's
   dated before the rename.
+- Should a rename's two names count toward the daily allowance? The ticket has it count as any entry
+  does, so they don't. One account can then fill a 256 MB server in a day, with about 80,000 renames
+  to the longest names, each with a retry key.
 
 ## Rules that must always hold
 Where a rule speaks of rehearsals, changes or features, it means those that aren't withdrawn.
@@ -57,8 +60,8 @@ Where a rule speaks of rehearsals, changes or features, it means those that aren
   the office's decision closes it.
 - Withdrawing growth is checked against today's volume alone, or a retired feature's last one.
 - A namesake blocks the withdrawal of a retirement if the adoption or rename that gave it the name
-  was logged later, whatever its `at`. One that has since been renamed blocks it only if it has a
-  rehearsal or growth under the name that's dated after the retired feature's adoption.
+  was logged later, whatever its `at`. A feature that has given the name up blocks it only if it has
+  a rehearsal or growth under the name that's dated after the retired feature's adoption.
 - A contract that has 100,000 entries takes decisions, but no more requests. A decision counts
   toward the allowance of the office's account, and its other refusals come before that 429.
 - Where times tie, the cautious reading wins: a failure overrides a pass at the same moment, and a

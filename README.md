@@ -80,6 +80,16 @@ A step's duration is `seconds × today's records ÷ rehearsed records`, rounded 
   then have been refused, so it's never proven and never `fits`. Register it afresh to go on.
 - `disputed_entries` and `withdrawn_entries`: how many entries of the log have each `status`.
 
+## Renaming a feature
+
+A member can rename a feature that's in use. That logs the event `rename`, dated at the present, with
+`feature` (its id), `from_name` and `to_name`. The feature keeps its id, its place and its history.
+
+Its own name is always allowed, in any case. Another gets 409 `taken` if a feature in use has it, or
+if another feature has a rehearsal or growth under it that's dated after this one's adoption. The old
+name is free on the same terms, so a new feature that's dated too early gets 400 for `at`. Otherwise
+a rename could bring back the passes from before a failure.
+
 ## Withdrawing a wrong entry
 
 A member can ask to withdraw a rehearsal, growth, an upgrade, an adoption or a retirement, and the
@@ -99,8 +109,9 @@ adoption is withdrawn leaves the report and the list of features, frees its name
 An approval gets 409, logs nothing and leaves the request open in three cases:
 
 - `bad_volume`: without that growth, today's volume would be outside its limits.
-- `taken`: it's a retirement, and a feature of the same name was registered later. That one counts
-  even if it's retired, unless its adoption is withdrawn.
+- `taken`: it's a retirement, and another feature took the name later. That one counts even if it's
+  retired, unless its adoption is withdrawn. A feature that has given the name up counts if it has a
+  rehearsal or growth under it that's dated after this one's adoption.
 - `has_entries`: it's an adoption, and a rehearsal, growth or retirement of the feature still counts.
 
 `GET /withdrawals` lists every department's open requests, in the order asked. Each has the ids
@@ -124,6 +135,7 @@ An approval gets 409, logs nothing and leaves the request open in three cases:
 | `POST /contracts/:id/features` | member | `at`, `name`, `records` |
 | `POST /contracts/:id/features/:id/rehearsals` | member | `at`, `direction` (`export`, `import`), `outcome` (`passed`, `failed`), and for a pass `records`, `seconds` |
 | `POST /contracts/:id/features/:id/growth` | member | `at`, `records` (added, or deleted if negative) |
+| `POST /contracts/:id/features/:id/name` | member | `name` |
 | `POST /contracts/:id/features/:id/retirement` | member | `at` |
 | `POST /contracts/:id/log/:entry/withdrawal` | member | `note`, which can't be blank |
 | `POST /contracts/:id/log/:entry/decision` | office | `outcome` (`approved`, `rejected`) |
@@ -167,6 +179,8 @@ withdrawn one has no part in a verdict, a drift or a volume, except that it can 
 - No log entry is removed, dated in the future or changed in anything but its status, and each says
   when and by whom it was logged. No pass is logged before it can have ended. A notice period only
   changes along with an entry that shows the old one and the new.
+- A feature's name only changes along with an entry that shows the old name and the new, and no
+  rename is logged without being made.
 - An entry becomes disputed only by a member's request for that very entry. From there it's
   withdrawn only by the office's approval, and stands again only by its rejection. A withdrawn entry
   stays so, and the log has its request and its approval.
@@ -175,18 +189,24 @@ withdrawn one has no part in a verdict, a drift or a volume, except that it can 
 - No account logs an entry that takes its total for the day over the allowance. Adding up that
   total is only tested.
 
+**Proved of a rename:** it gives the feature the name that was sent. It changes no feature's volume,
+rehearsals, growth or retirement, and none of the changes that drift is counted from. A step's
+standing, drift and duration don't depend on its feature's name. Like any entry, though, a rename can
+fill the contract.
+
 **Proved of access:** a department's contracts, features and log are opened only for its members and
 the office, and by the rules that check a write. The access check lets members and the office in,
 and gives anyone else the same 404 as for a department or a contract that doesn't exist.
 Keys, counts and indexes aren't covered. The log's indexes have each account's daily total, when
-each feature was rehearsed or grew, and which entries are disputed or withdrawn.
+each feature was rehearsed or grew, which entries are disputed or withdrawn, and a hash of each name
+that a feature has given up.
 
 **Where the proofs stop.** They take the library's word for its store and its sign-in, and say
 nothing of a request that panics. The report's proofs rely on volumes and retirements agreeing with
 the log. That's proved from an empty store onward, and isn't checked again of the data on disk.
 
-**Only checked on every write:** the quotas, and that no entry which still counts is about a
-withdrawn feature.
+**Only checked on every write:** the quotas, and that no entry which still counts, other than a
+rename, is about a withdrawn feature.
 
 **Only tested:**
 
@@ -194,16 +214,18 @@ withdrawn feature.
   rehearsal's parsed body to its event is proved.
 - That the report's route uses the present time, and how its figures are written as JSON. Every
   field but `as_of` is compared with a plain model.
-- That a feature which takes a retired one's name can't bring back the passes from before that one's
-  failures and growth. The proofs follow a feature by its id.
+- That a feature which takes a retired or renamed one's name can't bring back the passes from before
+  the failures and growth that one had by then. The proofs follow a feature by its id.
+- That the report and the list of features show the latest name, in the feature's old place.
 - That the retired features are in the order of their registration, that `failed_steps` has export
   first, and that a retirement can't be dated before its feature's rehearsals and growth.
-- Which refusal a request or a decision gets, that a retirement isn't withdrawn while there's a later
-  namesake, and that the checks on names and dates overlook withdrawn entries.
+- Which refusal a rename, a request or a decision gets, that a retirement isn't withdrawn while
+  there's a later namesake, and that the checks on names and dates overlook withdrawn entries.
 - The report's two counts, the list of open requests, and that the list of features leaves out the
   withdrawn ones.
 - That a `PUT /policy` sets what was sent, and keeps a `min_sample_percent` that's left out.
 - That one account's flood leaves room for other departments on a 256 MB server, for that day.
+  A flood of the longest renames, each with a retry key, needs 384 MB, as measured by hand.
 - That the log's order is the order of logging, even across a restart.
 - When a contract counts as full, and that names and dates are refused as NOTES.md says.
 - That entries survive crashes, and aren't counted twice by a retry with the same key.
