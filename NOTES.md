@@ -83,8 +83,8 @@ Where a rule speaks of rehearsals, changes or features, it means those that aren
   rehearsal and growth that's dated no later than when it last gave that name up.
 - A feature can't be renamed to a name under which another has a rehearsal or growth that's dated
   after this one's adoption. That gets 409 `taken`. Its own present name is always allowed.
-- A rename can't be withdrawn, doesn't hold up the withdrawal of its feature's adoption, and its date
-  doesn't limit those of the feature's other entries. A retired feature can't be renamed.
+- A rename can't be withdrawn, doesn't hold up the withdrawal of its feature's adoption, and its
+  date doesn't limit those of the feature's other entries. A retired feature can't be renamed.
 - Two features in use under one contract can't share a name, whatever its case.
 - A new policy or notice period applies at once, to old evidence too.
 - The office can't be a member of a department. An account may be a member of several.

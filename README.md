@@ -82,13 +82,14 @@ A step's duration is `seconds × today's records ÷ rehearsed records`, rounded 
 
 ## Renaming a feature
 
-A member can rename a feature that's in use. That logs the event `rename`, dated at the present, with
-`feature` (its id), `from_name` and `to_name`. The feature keeps its id, its place and its history.
+A member can rename a feature that's in use. That logs the event `rename`, dated at the present,
+with `feature` (its id), `from_name` and `to_name`. The feature keeps its id, its place and its
+history.
 
 Its own name is always allowed, in any case. Another gets 409 `taken` if a feature in use has it, or
-if another feature has a rehearsal or growth under it that's dated after this one's adoption. The old
-name is free on the same terms, so a new feature that's dated too early gets 400 for `at`. Otherwise
-a rename could bring back the passes from before a failure.
+if another feature has a rehearsal or growth under it that's dated after this one's adoption. The
+old name is free on the same terms, so a new feature that's dated too early gets 400 for `at`.
+Otherwise a rename could bring back the passes from before a failure.
 
 ## Withdrawing a wrong entry
 
@@ -191,8 +192,8 @@ withdrawn one has no part in a verdict, a drift or a volume, except that it can 
 
 **Proved of a rename:** it gives the feature the name that was sent. It changes no feature's volume,
 rehearsals, growth or retirement, and none of the changes that drift is counted from. A step's
-standing, drift and duration don't depend on its feature's name. Like any entry, though, a rename can
-fill the contract.
+standing, drift and duration don't depend on its feature's name. Like any entry, though, a rename
+can fill the contract.
 
 **Proved of access:** a department's contracts, features and log are opened only for its members and
 the office, and by the rules that check a write. The access check lets members and the office in,
