@@ -151,72 +151,82 @@ and `?from=NEXT`.
 
 ## What's proved, and what's tested
 
-**Proved of the report,** for any policy and any stored log, in whatever order things were logged.
-Here "the log" is all of its entries that aren't withdrawn, so a disputed one counts in full, and a
-withdrawn one has no part in a verdict, a drift or a volume, except that it can fill the contract:
+**Proved of the report,** for any policy, in whatever order things were logged. Here "the log" is
+its entries that aren't withdrawn. A disputed entry counts in full. A withdrawn one has no part in a
+verdict, a drift or a volume, though it can still fill the contract.
 
-- Each feature whose adoption is in the log is in it once: among the retired if its retirement is in
-  the log too, and otherwise among the steps. No rehearsal, growth, upgrade or adoption is dropped,
-  counted twice or given to another feature.
-- A retired feature's `failed_steps` are just those that would have the reason `failed` if it were
-  in use. They include each step that has failed and has had no large enough pass since.
+- Each feature that the log adopts is in the report once: among the retired if the log retires it,
+  and otherwise among the steps. No rehearsal, growth, upgrade or adoption is dropped, counted twice
+  or given to another feature.
+- An exit is proven just when every feature in use has current evidence for export and import, there
+  is at least one, and the contract isn't full.
+- No pass counts if that step failed later, or at the same moment. Of two passes at the same moment,
+  the one that comes earlier in the log never counts.
 - A step's evidence is never a pass that's too small, so neither "proven" nor `fits` rests on one.
-- An exit is proven only when every feature in use has current evidence for export and import, and
-  it is proven then, unless the contract is full or has no features.
-- No success counts if that step failed later, or at the same moment. Of two passes at the same
-  moment, the one that comes earlier in the log never counts.
 - Each step's drift, expiry, duration and reasons are those that "How it decides" describes, and the
   limits on age and drift are applied exactly.
 - Many small changes of one kind give a step exactly the drift and the verdict of one equal large
-  change, unless a rehearsal falls among them. Their order doesn't matter, and only a deletion can
-  lower the drift since a given pass.
-- Leaving fits only if every step has a pass that no failure has overridden, and moving the volumes
-  that the log gives, at those rates, ends within the notice period.
+  change, unless a rehearsal falls among them. The order of logging them doesn't matter.
+- Logging a change never lowers the drift since a pass, unless it's a deletion. Backdated growth
+  can still alter which pass is the evidence, and so improve the verdict.
+- Leaving fits only if every step has a pass that no failure has overridden, and moving today's
+  volumes at those passes' rates ends within the notice period. Those passes may be stale.
+- A retired feature's `failed_steps` are just those that would have the reason `failed` if it were
+  in use. They include each step that has failed and has had no large enough pass since.
 
 **Proved of every route,** and also checked on every write:
 
 - A feature's volume is its adoption plus its logged growth, and it's retired just when its log says
   so. Withdrawn entries count for neither.
-- No log entry is removed, dated in the future or changed in anything but its status, and each says
-  when and by whom it was logged. No pass is logged before it can have ended. A notice period only
-  changes along with an entry that shows the old one and the new.
-- A feature's name only changes along with an entry that shows the old name and the new, and no
-  rename is logged without being made.
-- An entry becomes disputed only by a member's request for that very entry. From there it's
-  withdrawn only by the office's approval, and stands again only by its rejection. A withdrawn entry
-  stays so, and the log has its request and its approval.
-- Only the office changes the policy, departments and members. Only a department's members write its
-  records, except for a decision and what follows from it.
-- No account logs an entry that takes its total for the day over the allowance. Adding up that
-  total is only tested.
+- No log entry is removed, or changed in anything but its status. Each says when and by whom it was
+  logged. None is dated in the future, and no pass is logged before it can have ended.
+- A notice period or a feature's name only changes along with an entry that shows the old one and
+  the new. No such entry is logged without the change being made.
+- An entry is withdrawn only after a member's request for that very entry and the office's approval,
+  which both stay in the log. It then stays withdrawn. Only the office's decision ends a dispute.
+- Only the office changes the policy, the departments and who is a member. Only a department's
+  members write its records, except for the office's decision and what follows from it.
+- No account logs an entry that takes its total for the day over the allowance. The size of the
+  allowance, and adding up that total, are only tested.
 
-**Proved of a rename:** it gives the feature the name that was sent. It changes no feature's volume,
-rehearsals, growth or retirement, and none of the changes that drift is counted from. A step's
-standing, drift and duration don't depend on its feature's name. Like any entry, though, a rename
-can fill the contract.
+**Proved of a rename:** the feature gets the name that was sent. No volume, rehearsal, growth,
+upgrade, adoption or retirement changes, and a step's verdict, drift and duration don't depend on
+its feature's name. Like any entry, though, a rename can fill the contract.
 
-**Proved of access:** a department's contracts, features and log are opened only for its members and
-the office, and by the rules that check a write. The access check lets members and the office in,
-and gives anyone else the same 404 as for a department or a contract that doesn't exist.
-Keys, counts and indexes aren't covered. The log's indexes have each account's daily total, when
-each feature was rehearsed or grew, which entries are disputed or withdrawn, and a hash of each name
-that a feature has given up.
+**Proved of access:** a request can read what's in a department's contracts, features and log only
+if it comes from a member or the office. The access check gives anyone else the same 404 as for a
+department or a contract that doesn't exist. The proof doesn't cover:
 
-**Where the proofs stop.** They take the library's word for its store and its sign-in, and say
-nothing of a request that panics. The report's proofs rely on volumes and retirements agreeing with
-the log. That's proved from an empty store onward, and isn't checked again of the data on disk.
+- Departments' names and members, or the reply that's kept for a retry.
+- The checks on a write, which can read any record but only accept or refuse the write.
+- Ids, counts and the log's indexes. Those hold each account's daily total, the dates of rehearsals
+  and growth, which entries are disputed or withdrawn, and a hash of each former name.
+
+**Where the proofs stop:**
+
+- They're about what's in the log. That an entry has what was sent, such as a change's size or the
+  office's decision, is only tested. A pass's records and seconds are taken on trust.
+- A failure that's refused isn't in the log, so the exit can stay proven. That happens on a full
+  server, or once an account has used its allowance. Check that a failure got 201.
+- They follow a feature by its id, not its name. That a reused name brings back no passes from
+  before a failure is only tested. It doesn't hold of a failure that's logged after another feature
+  has taken the name.
+- The rules on writes are proved from an empty store onward. What's already on disk isn't checked
+  again, so an earlier version's entries may break a newer rule. The report's proofs rely on the
+  stored volumes and retirements agreeing with the log.
+- They take the library's word for its store and its sign-in, and say nothing of a request that
+  panics.
 
 **Only checked on every write:** the quotas, and that no entry which still counts, other than a
 rename, is about a withdrawn feature.
 
 **Only tested:**
 
-- That a valid request is accepted, and logs what was sent. Of that, only the step from a
-  rehearsal's parsed body to its event is proved.
+- That a valid request is accepted, including that members and the office can read a contract.
 - That the report's route uses the present time, and how its figures are written as JSON. Every
   field but `as_of` is compared with a plain model.
-- That a feature which takes a retired or renamed one's name can't bring back the passes from before
-  the failures and growth that one had by then. The proofs follow a feature by its id.
+- That a feature can't take a name whose earlier holder has a rehearsal or growth under it that's
+  dated after this one's adoption.
 - That the report and the list of features show the latest name, in the feature's old place.
 - That the retired features are in the order of their registration, that `failed_steps` has export
   first, and that a retirement can't be dated before its feature's rehearsals and growth.
@@ -226,11 +236,13 @@ rename, is about a withdrawn feature.
   withdrawn ones.
 - That a `PUT /policy` sets what was sent, and keeps a `min_sample_percent` that's left out.
 - That one account's flood leaves room for other departments on a 256 MB server, for that day.
-  A flood of the longest renames, each with a retry key, needs 384 MB, as measured by hand.
+  The exception is a flood of the longest renames, each with a retry key, since names don't count
+  toward the allowance. That fills 256 MB and needs 384 MB, as measured by hand.
 - That the log's order is the order of logging, even across a restart.
 - When a contract counts as full, and that names and dates are refused as NOTES.md says.
 - That entries survive crashes, and aren't counted twice by a retry with the same key.
 - That each route checks access before anything that's private could affect its reply, and that no
   list or count gives away another department's records. Timing isn't tested.
+- That a removed member can't read an earlier reply by repeating its request.
 
 The report on a full contract takes about half a second.
