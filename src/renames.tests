@@ -1,9 +1,9 @@
 import tasks
-import server/scenarios { Reply, TestClient, kill, start, wait }
+import server/scenarios { Reply, TestClient, kill, move_clock, start, wait }
 import ./scene {
   Team, ask, dated, drifts, failure, growth, is_conflict, is_proven, large_mail, last_entry,
   log_entry, new_contract, new_feature, new_team, pass, proven_mail, rename, rule_on, start_of,
-  with_server, withdraw,
+  with_server, withdraw, failure_at, is_bad, time_at, timed,
 }
 
 with scenarios
@@ -17,7 +17,11 @@ fn log_size(team: Team, contract: Str) -> Int {
 }
 
 fn adopt(team: Team, contract: Str, name: Str, day: Int) -> Reply {
-  team.member.post("{contract}/features", dated(day).put("name", name).put("records", 500).finish())
+  adopt_at(team, contract, name, start_of(day))
+}
+
+fn adopt_at(team: Team, contract: Str, name: Str, at: Moment) -> Reply {
+  team.member.post("{contract}/features", timed(at).put("name", name).put("records", 500).finish())
 }
 
 test "a renamed feature keeps its id and its evidence, and the log shows both names" {
@@ -285,6 +289,68 @@ test "renaming a namesake that failed doesn't bring back the passes from before 
 
     withdraw(team, failed)
     expect rule_on(team.office, retirement, "approved").status() == 201
+  })
+}
+
+test "a failure that's logged after a rename can't be shed by adopting the old name" {
+  with_server(() => {
+    (team, contract, old_mail) = large_mail()
+    renamed_at = time_at(rename(team.member, old_mail, "old"), "at")
+    for at in [start_of(-200), start_of(-1), renamed_at - 1us] {
+      expect is_bad(adopt_at(team, contract, "mail", at), "at")
+    }
+
+    adopted = adopt_at(team, contract, "mail", renamed_at)
+    expect adopted.status() == 201
+    mail = "{contract}/features/{adopted.text_at("id")}"
+    expect is_bad(team.member.post("{mail}/rehearsals", pass(-20, "export", 500, 60)), "at")
+    _ = log_entry(team, contract, "{old_mail}/rehearsals", failure(-10, "export"))
+    _ = log_entry(team, contract, "{old_mail}/retirement", dated(-5).finish())
+
+    report = team.office.get("{contract}/report")
+    expect not is_proven(report) and step_names(report) == ["mail", "mail"]
+    for step in 0..2 {
+      expect report.json_at("steps.{step}.reasons") == `["never_rehearsed"]`
+    }
+
+    expect report.text_at("retired.0.name") == "old"
+    expect report.json_at("retired.0.failed_steps") == `["export"]`
+  })
+}
+
+test "an older feature gets a name that another gave up by neither a rename nor an approval" {
+  with_server(() => {
+    (team, contract, mail) = large_mail()
+    files = new_feature(team, contract, "files", 500, day: -100)
+    expect rename(team.member, mail, "old").status() == 201
+    expect is_conflict(rename(team.member, files, "MAIL"), "taken")
+    expect rename(team.member, mail, "mail").status() == 201
+
+    // It has taken the name back, so that's now free as any retired feature's is.
+    retirement = log_entry(team, contract, "{mail}/retirement", dated(-50).finish())
+    second = new_feature(team, contract, "mail", 500, day: -40)
+    adoption = last_entry(team, contract)
+    expect rename(team.member, second, "post").status() == 201
+    expect ask(team.member, retirement).status() == 201
+    expect is_conflict(rule_on(team.office, retirement, "approved"), "taken")
+    withdraw(team, adoption)
+    expect rule_on(team.office, retirement, "approved").status() == 201
+  })
+}
+
+test "setting the clock back before a rename doesn't shed a failure" {
+  with_server(() => {
+    (team, contract, mail) = large_mail()
+    failed_at = Clock.now() - 1m
+    _ = log_entry(team, contract, "{mail}/rehearsals", failure_at(failed_at, "export"))
+    move_clock(-10m)
+    renamed_at = time_at(rename(team.member, mail, "old"), "at")
+    move_clock(1h)
+    for at in [start_of(-200), renamed_at + 1m, failed_at - 1us] {
+      expect is_bad(adopt_at(team, contract, "mail", at), "at")
+    }
+
+    expect adopt_at(team, contract, "mail", failed_at).status() == 201
   })
 }
 

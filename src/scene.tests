@@ -48,8 +48,14 @@ pub fn start_of(day: Int) -> Moment {
   (time.parse("2027-03-01T00:00:00Z") else panic("that's a time")) + 24h * day
 }
 
-// Begins the body of an entry.
-pub fn dated(day: Int) -> json.Writer { json.object().put("at", "{start_of(day)}") }
+// These two begin the body of an entry.
+pub fn timed(at: Moment) -> json.Writer { json.object().put("at", "{at}") }
+
+pub fn dated(day: Int) -> json.Writer { timed(start_of(day)) }
+
+pub fn time_at(reply: Reply, path: Str) -> Moment {
+  time.parse(reply.text_at(path)) else panic("that field is a time")
+}
 
 // Returns the path of a new feature.
 pub fn new_feature(team: Team, contract: Str, name: Str, records: Int, day: Int = -1_000) -> Text {
@@ -57,7 +63,7 @@ pub fn new_feature(team: Team, contract: Str, name: Str, records: Int, day: Int 
   "{contract}/features/{team.member.post("{contract}/features", body).text_at("id")}"
 }
 
-// These two return the body of a rehearsal.
+// These return the body of a rehearsal.
 pub fn pass(day: Int, direction: Str, records: Int, seconds: Int) -> Text {
   dated(day)
     .put("direction", direction)
@@ -67,8 +73,10 @@ pub fn pass(day: Int, direction: Str, records: Int, seconds: Int) -> Text {
     .finish()
 }
 
-pub fn failure(day: Int, direction: Str) -> Text {
-  dated(day).put("direction", direction).put("outcome", "failed").finish()
+pub fn failure(day: Int, direction: Str) -> Text { failure_at(start_of(day), direction) }
+
+pub fn failure_at(at: Moment, direction: Str) -> Text {
+  timed(at).put("direction", direction).put("outcome", "failed").finish()
 }
 
 pub fn growth(day: Int, records: Int) -> Text { dated(day).put("records", records).finish() }
@@ -127,6 +135,10 @@ pub fn withdraw(team: Team, entry: Str) {
 
 pub fn is_conflict(reply: Reply, code: Str) -> Bool {
   reply.status() == 409 and reply.text_at("error") == code
+}
+
+pub fn is_bad(reply: Reply, field: Str) -> Bool {
+  reply.status() == 400 and reply.text_at("field") == field
 }
 
 // Renames the feature that has this path.
