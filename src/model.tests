@@ -151,30 +151,25 @@ fn Model.can_retire(self, slot: Int, day: Int) -> Bool {
   @accepts(slot, day) and @is_quiet_after(slot, day)
 }
 
+fn ModelFeature.gave_up(self, name: Str) -> Bool { @name != name and @former_names.has(name) }
+
 // Says whether a feature that was adopted on this day can take the name. Every rename here is dated
-// after all other entries, so all that a feature has counts under each of its names.
+// after all adoptions, so a name that another feature gave up is never free.
 fn Model.can_take(self, name: Str, day: Int, own_slot: Int? = none) -> Bool {
   for slot, feature in @features {
-    if slot == own_slot or (feature.name != name and not feature.former_names.has(name)) {
-      continue
+    if slot == own_slot { continue }
+    if feature.gave_up(name) { return false }
+    if feature.name == name and (feature.retired_on is none or not @is_quiet_after(slot, day)) {
+      return false
     }
-
-    if feature.name == name and feature.retired_on is none { return false }
-    if not @is_quiet_after(slot, day) { return false }
   }
 
   true
 }
 
-// Says whether no other feature was active since this one's adoption, and has given up its name.
 fn Model.can_bring_back(self, path: Str) -> Bool {
   feature = @features[@slot_of(path) else panic("a retired feature was adopted")]
-  for slot, other in @features {
-    was_namesake = other.path != path and other.former_names.has(feature.name)
-    if was_namesake and not @is_quiet_after(slot, feature.since) { return false }
-  }
-
-  true
+  not @features.any(other => other.gave_up(feature.name))
 }
 
 fn Model.is_quiet_after(self, slot: Int, day: Int) -> Bool {

@@ -356,7 +356,7 @@ test "setting the clock back before a rename doesn't shed a failure" {
 
 type Label = mail | post
 type Slot = Int where 0 <= it <= 2
-type Day = Int where -6 <= it <= -1
+type Day = Int where -6 <= it <= 0
 
 // Any of these may be refused.
 type Move =
@@ -367,21 +367,34 @@ type Move =
   | pass(Slot, Day)
   | retire(Slot)
   | bring_back(Slot)
+  | set_clock(Day)
 
 type Moves = List<Move> where it.size <= 30
 
-// The claims follow a feature by its id, but the office knows it by its name. So this remembers
-// each failure that a report has shown under a name, and looks at nothing else.
-test "no pass counts under a name that the office has seen fail since" (moves: Moves) {
+// Returns each failure's date, with the name that the log says its feature had until then, if it
+// has been renamed since.
+fn failures_by_former_name(log: Reply) -> List<(Text, Moment)> {
+  items = List.filled_by(log.int_at("items.size"), i => "items.{i}")
+  renames = items.filter(item => log.text_at("{item}.event.type") == "rename")
+  items.filter(item => log.text_at("{item}.event.type") == "rehearsal_failed").filter_map(item => {
+    (feature, at) = (log.text_at("{item}.event.feature"), time_at(log, "{item}.at"))
+    next = try renames.first_where(other => {
+      log.text_at("{other}.event.feature") == feature and time_at(log, "{other}.at") >= at
+    })
+
+    (log.text_at("{next}.event.from_name"), at)
+  })
+}
+
+// The claims follow a feature by its id, but the office knows it by its name. A failure is under
+// each name that a report has shown it with, and under the one that its feature had at the time.
+fn expect_no_failure_shed(moves: [Move]) {
   with_server(() => {
     team = new_team("ann")
     contract = new_contract(team)
     var paths = List.filled_by(3, i => new_feature(team, contract, ["mail", "post", "fax"][i], 500))
-    var retirements = Map<Text, Text>(), failures = List<(Text, Text)>()
-
-    // With these, the harm is only two moves away.
-    opening: List<Move> = [:fail_step(0, -3), :pass(1, -5), :pass(2, -5)]
-    for i, move in opening + moves {
+    var retirements = Map<Text, Text>(), shown = List<(Text, Moment)>(), today = 0
+    for i, move in moves {
       match move {
         :adopt(label, day) => {
           reply = adopt(team, contract, label.name, day)
@@ -394,28 +407,56 @@ test "no pass counts under a name that the office has seen fail since" (moves: M
         :pass(slot, day) =>
           _ = team.member.post("{paths[slot]}/rehearsals", pass(day, "export", 500, 60))
         :retire(slot) => {
-          reply = team.member.post("{paths[slot]}/retirement", dated(0).finish())
+          reply = team.member.post("{paths[slot]}/retirement", dated(today).finish())
           if reply.status() == 201 { retirements[paths[slot]] = last_entry(team, contract) }
         }
         :bring_back(slot) => if retirements.get(paths[slot]) is some(entry) {
           _ = ask(team.member, entry)
           _ = rule_on(team.office, entry, "approved")
         }
+        :set_clock(day) => {
+          move_clock(24h * (day - today))
+          today = day
+        }
       }
 
       report = team.office.get("{contract}/report")
+      earlier = failures_by_former_name(team.office.get("{contract}/log?limit=200"))
       names = step_names(report)
       for step, name in names {
         expect names.count(other => other == name) == 2
         if report.json_at("steps.{step}.failed_at") != "null" {
-          failures.push((name, report.text_at("steps.{step}.failed_at")))
+          shown.push((name, time_at(report, "steps.{step}.failed_at")))
         } else if report.json_at("steps.{step}.evidence") != "null" {
-          passed_at = report.text_at("steps.{step}.evidence.rehearsed_at")
-          expect failures.all(((under, failed_at)) => under != name or failed_at < passed_at)
+          passed_at = time_at(report, "steps.{step}.evidence.rehearsed_at")
+          expect (shown + earlier).all(((under, at)) => under != name or at < passed_at)
         }
       }
     }
   })
+}
+
+test "no pass counts under a name that has failed since" (fails_first: Bool, moves: Moves) {
+  // With these, the harm is only two or three moves away.
+  failing: List<Move> = if fails_first { [:fail_step(0, -3)] } else { [] }
+  expect_no_failure_shed(failing + [:pass(1, -5), :pass(2, -5)] + moves)
+}
+
+// Drawn moves seldom line up like this.
+test "no failure is shed, wherever it's logged among renames and changes of the clock" {
+  set_time_limit(120s)
+  var moves: List<Move> = [
+    :pass(1, -4),
+    :set_clock(each(0, -6)),
+    :move_aside(0),
+    :rename(0, :mail),
+    :set_clock(each(0, -6)),
+    :move_aside(0),
+    :set_clock(0),
+    each(:rename(1, :mail), :adopt(:mail, -5)),
+  ]
+  moves.insert(each(0..=moves.size), :fail_step(0, -3))
+  expect_no_failure_shed(moves + [:pass(1, -4), :pass(2, -4)])
 }
 
 test "of several features that ask for a name at the same time, just one gets it" {
