@@ -1,12 +1,6 @@
 # Notes
 
 ## Open questions about the spec
-- Should a rename be able to fill a contract? It counts toward the quota like any entry, so as the
-  100,000th it ends "proven" and `fits`. That's the one exception to rule 15, and the other way out
-  is to refuse that rename.
-- Should a failure that's logged after a rename count against another feature that has meanwhile
-  taken the old name? Today it counts only for its own feature, under the new name, even if it's
-  dated before the rename.
 - Should a rename's two names count toward the daily allowance? The ticket has it count as any entry
   does, so they don't. One account can then fill a 256 MB server in a day, with about 80,000 renames
   to the longest names, each with a retry key.
@@ -17,7 +11,8 @@ Where a rule speaks of rehearsals, changes or features, it means those that aren
 1. An exit is called proven only when every feature in use has current evidence for both export and
    import.
 2. Once a rehearsal has failed, no earlier success of that step counts, whichever was logged first,
-   even if the feature is retired or renamed and its name is used again.
+   even if the feature is retired or renamed and its name is used again. Reusing a name never brings
+   back passes from before a failure under it, whenever that failure was logged.
 3. Many small changes add up to exactly the same drift as one equal large change.
 4. Evidence that is older, or has drifted further, than the office's policy allows is never current.
 5. We're never told that leaving fits the notice period if, at today's volume, it doesn't.
@@ -60,8 +55,8 @@ Where a rule speaks of rehearsals, changes or features, it means those that aren
   the office's decision closes it.
 - Withdrawing growth is checked against today's volume alone, or a retired feature's last one.
 - A namesake blocks the withdrawal of a retirement if the adoption or rename that gave it the name
-  was logged later, whatever its `at`. A feature that has given the name up blocks it only if it has
-  a rehearsal or growth under the name that's dated after the retired feature's adoption.
+  was logged later, whatever its `at`. A feature that has given the name up blocks it unless the
+  name is free for the retired feature's adoption, as below.
 - A contract that has 100,000 entries takes decisions, but no more requests. A decision counts
   toward the allowance of the office's account, and its other refusals come before that 429.
 - Where times tie, the cautious reading wins: a failure overrides a pass at the same moment, and a
@@ -78,11 +73,13 @@ Where a rule speaks of rehearsals, changes or features, it means those that aren
   growth of its feature gets 400 for `at`. The same moment is allowed.
 - A retired feature takes no more entries and has no effect on the verdict, except that its adoption
   still counts as drift. Its name can be used again, for a new feature that starts without evidence.
-  That one's `at` can't be before any rehearsal or growth that the contract has under the name.
-- A rename frees the old name on the same terms. What a feature has under a former name is each
-  rehearsal and growth that's dated no later than when it last gave that name up.
-- A feature can't be renamed to a name under which another has a rehearsal or growth that's dated
-  after this one's adoption. That gets 409 `taken`. Its own present name is always allowed.
+  That one's `at` can't be before any rehearsal or growth of the retired one.
+- A name that a feature gave up is free only for a feature adopted no earlier than that rename, and
+  no earlier than any rehearsal or growth logged for the former holder before it. If it gave the name
+  up more than once, each rename counts.
+- A feature hasn't given up a name if it only changed the case, or has since taken the name back.
+- A feature can't be renamed to a name that it couldn't have been adopted with, at its own `at`.
+  That gets 409 `taken`. Its own present name is never taken.
 - A rename can't be withdrawn, doesn't hold up the withdrawal of its feature's adoption, and its
   date doesn't limit those of the feature's other entries. A retired feature can't be renamed.
 - Two features in use under one contract can't share a name, whatever its case.

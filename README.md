@@ -86,10 +86,16 @@ A member can rename a feature that's in use. That logs the event `rename`, dated
 with `feature` (its id), `from_name` and `to_name`. The feature keeps its id, its place and its
 history.
 
-Its own name is always allowed, in any case. Another gets 409 `taken` if a feature in use has it, or
-if another feature has a rehearsal or growth under it that's dated after this one's adoption. The
-old name is free on the same terms, so a new feature that's dated too early gets 400 for `at`.
-Otherwise a rename could bring back the passes from before a failure.
+It can keep its own name, in any case. Another name has to be free, so that reusing one can't bring
+back the passes from before a failure:
+
+- A name that a feature in use has isn't free. Asking for it gets 409 `taken`.
+- A retired feature's name is free for a feature adopted no earlier than its last rehearsal or growth.
+- A name that another feature gave up, and hasn't taken back, is free for a feature adopted no
+  earlier than that rename, and no earlier than any rehearsal or growth logged for the other before it.
+
+An adoption that's dated too early gets 400 for `at`, and renaming a feature that was adopted too
+early gets 409 `taken`. Withdrawn features and entries don't count.
 
 ## Withdrawing a wrong entry
 
@@ -111,8 +117,8 @@ An approval gets 409, logs nothing and leaves the request open in three cases:
 
 - `bad_volume`: without that growth, today's volume would be outside its limits.
 - `taken`: it's a retirement, and another feature took the name later. That one counts even if it's
-  retired, unless its adoption is withdrawn. A feature that has given the name up counts if it has a
-  rehearsal or growth under it that's dated after this one's adoption.
+  retired, unless its adoption is withdrawn. A feature that has given the name up counts unless the
+  name is free for this one, as above.
 - `has_entries`: it's an adoption, and a rehearsal, growth or retirement of the feature still counts.
 
 `GET /withdrawals` lists every department's open requests, in the order asked. Each has the ids
@@ -209,8 +215,7 @@ department or a contract that doesn't exist. The proof doesn't cover:
 - A failure that's refused isn't in the log, so the exit can stay proven. That happens on a full
   server, or once an account has used its allowance. Check that a failure got 201.
 - They follow a feature by its id, not its name. That a reused name brings back no passes from
-  before a failure is only tested. It doesn't hold of a failure that's logged after another feature
-  has taken the name.
+  before a failure is only tested.
 - The rules on writes are proved from an empty store onward. What's already on disk isn't checked
   again, so an earlier version's entries may break a newer rule. The report's proofs rely on the
   stored volumes and retirements agreeing with the log.
@@ -225,8 +230,7 @@ rename, is about a withdrawn feature.
 - That a valid request is accepted, including that members and the office can read a contract.
 - That the report's route uses the present time, and how its figures are written as JSON. Every
   field but `as_of` is compared with a plain model.
-- That a feature can't take a name whose earlier holder has a rehearsal or growth under it that's
-  dated after this one's adoption.
+- That a feature only takes a name that's free for it, even if the server's clock was set back.
 - That the report and the list of features show the latest name, in the feature's old place.
 - That the retired features are in the order of their registration, that `failed_steps` has export
   first, and that a retirement can't be dated before its feature's rehearsals and growth.

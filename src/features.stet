@@ -14,7 +14,7 @@ import ./log_spec { log_of, new_rename_says_nothing, say_the_same }
 import ./logbook { bad_field, EntryView }
 import ./paging { Page, Wanted }
 import ./state {
-  content, database, Feature, keeps_names, Name, name_hash, row_moves_with_log, State,
+  content, database, Feature, keeps_names, Name, name_hash, NameHash, row_moves_with_log, State,
 }
 
 pub fn add_routes(edit router: http.Router<Text>) {
@@ -39,6 +39,10 @@ data FeatureView is Json {
 fn view_of(id: Str, feature: Feature) -> FeatureView {
   Feature { name, records, adopted_at, is_retired, .. } = feature
   FeatureView { id, name, records, adopted_at, is_retired }
+}
+
+fn row_of(state: State, viewer: Viewer, contract: Str, id: Str) -> Feature {
+  viewer.open(state.features.get((contract, id)) else panic("a feature keeps its row"))
 }
 
 fn in_use(state: State, writer: Viewer, contract: Str, id: Str) -> Feature {
@@ -66,9 +70,22 @@ pub fn checked_volume(records: Int) -> Records {
     else fail error.conflict("A feature holds 0 to {max_records} records.", code: "bad_volume")
 }
 
-// Says whether a feature other than `id` has given up the name, and has a rehearsal or growth from
-// before then that's dated after `at`.
-fn was_active_as(
+// Says whether the feature gave up the name after `at`. If the clock was set back, a rename's date
+// may be too early, but the log's order still shows what came before it.
+fn gave_up_after(state: State, contract: Str, hash: NameHash, feature: Str, at: Moment) -> Bool {
+  renames = state.log.all_by(it => it.former_names).under((contract, hash, feature))
+  if (copy renames).after((contract, hash, feature, at)).limit(1).count() > 0 { return true }
+  activity = state.first_activity_after(feature, at) else return false
+  for row in renames {
+    if row.key().1 > activity { return true }
+  }
+
+  false
+}
+
+// Says whether a feature other than `id` gave up the name after `at`, and hasn't taken it back.
+// Such a feature may yet log a failure from when it had the name.
+fn was_held_after(
   state: State,
   viewer: Viewer,
   contract: Str,
@@ -80,11 +97,13 @@ fn was_active_as(
   var renames = state.log.all_by(it => it.former_names).under((contract, hash)).reversed()
   loop {
     latest = viewer.open((copy renames).limit(1).values().first() else return false)
-    other = latest.event.feature() else panic("a rename has a feature")
-    if other != id and state.has_activity_between(other, at, latest.at) { return true }
+    other_id = latest.event.feature() else panic("a rename has a feature")
+    other = row_of(state, viewer, contract, other_id)
+    is_former_holder = other_id != id and not other.is_withdrawn and name_hash(other.name) != hash
+    if is_former_holder and gave_up_after(state, contract, hash, other_id, at) { return true }
 
-    // It may have given the name up thousands of times, and only the last one matters.
-    renames = renames.before((contract, hash, other))
+    // It may have given the name up thousands of times, so go straight to the next feature.
+    renames = renames.before((contract, hash, other_id))
   }
 }
 
@@ -113,11 +132,11 @@ fn check_name_is_free(
     if state.has_activity_after(other_id, at) { fail too_early }
   }
 
-  if was_active_as(state, viewer, contract, id, name, at) { fail too_early }
+  if was_held_after(state, viewer, contract, id, name, at) { fail too_early }
 }
 
 // Even a retired one counts, since bringing this feature back would revive the passes from before
-// that one's failures. So does one that was renamed, if it was active under the name.
+// that one's failures. So does one that still had the name after this one's adoption.
 fn has_later_namesake(
   state: State,
   viewer: Viewer,
@@ -134,13 +153,12 @@ fn has_later_namesake(
     if is_later and not other.is_withdrawn and unicode.name_key(other.name) == key { return true }
   }
 
-  was_active_as(state, viewer, contract, id, feature.name, feature.adopted_at)
+  was_held_after(state, viewer, contract, id, feature.name, feature.adopted_at)
 }
 
 // Returns the feature as it would be without this event of its log, or fails if it can't be.
 pub fn without(state: State, viewer: Viewer, contract: Str, id: Str, event: Event) -> Feature {
-  var feature =
-    viewer.open(state.features.get((contract, id)) else panic("a feature keeps its row"))
+  var feature = row_of(state, viewer, contract, id)
   match event {
     :growth(growth) => feature.records = checked_volume(feature.records - growth.records)
     :retirement(_) => {
@@ -170,7 +188,7 @@ fn add_feature(edit state: State, edit tx: Tx, contract: Str, new: NewFeature) -
 
   writer = access.contract_writer(state, tx, contract)
   id = tx.new_id()
-  too_early = bad_field("at", "can't be before a rehearsal or growth that's logged under that name")
+  too_early = bad_field("at", "can't be before another feature's last use of that name")
   check_name_is_free(state, writer, contract, id, new.name, new.at, too_early)
 
   event = Event.adoption(Adoption { feature: id, records: new.records })
@@ -248,10 +266,8 @@ fn rename_feature(
   writer = access.contract_writer(state, tx, contract)
   was = in_use(state, writer, contract, feature)
   if unicode.name_key(new.name) != unicode.name_key(was.name) {
-    too_early = error.conflict(
-      "That name has a rehearsal or growth from after this feature's adoption.",
-      code: "taken",
-    )
+    too_early =
+      error.conflict("Another feature used that name after this one's adoption.", code: "taken")
     check_name_is_free(state, writer, contract, feature, new.name, was.adopted_at, too_early)
   }
 

@@ -28,7 +28,7 @@ fn State.names_follow_log(self, before: State) -> Bool {
 }
 
 // An index isn't private, and a name can be long. Names that count as the same have the same hash.
-type NameHash = [u8; 32]
+pub type NameHash = [u8; 32]
 
 pub fn name_hash(name: Str) -> NameHash { sha256.sha256(unicode.name_key(name)) }
 

@@ -24,6 +24,13 @@ fn adopt_at(team: Team, contract: Str, name: Str, at: Moment) -> Reply {
   team.member.post("{contract}/features", timed(at).put("name", name).put("records", 500).finish())
 }
 
+// Renames the feature with the server's clock set back to this day, some hours after its start.
+fn rename_on(team: Team, day: Int, feature: Str, name: Str) {
+  move_clock(24h * day)
+  expect rename(team.member, feature, name).status() == 201
+  move_clock(24h * -day)
+}
+
 test "a renamed feature keeps its id and its evidence, and the log shows both names" {
   with_server(() => {
     (team, contract, mail) = proven_mail()
@@ -89,9 +96,9 @@ test "a feature can take its own name in any case, but not that of another in us
 test "a rename frees the old name for a new feature, which starts without evidence" {
   with_server(() => {
     (team, contract, mail) = proven_mail()
-    expect rename(team.member, mail, "post").status() == 201
+    renamed_at = time_at(rename(team.member, mail, "post"), "at")
     expect is_conflict(adopt(team, contract, "Post", -1), "taken")
-    adopted = adopt(team, contract, "mail", -1)
+    adopted = adopt_at(team, contract, "mail", renamed_at)
     expect adopted.status() == 201 and not mail.ends_with(adopted.text_at("id"))
 
     report = team.office.get("{contract}/report")
@@ -146,7 +153,7 @@ test "a rename doesn't hold up the withdrawal of its feature's adoption" {
     report = team.office.get("{contract}/report")
     expect is_proven(report) and drifts(report) == [0, 0]
     expect rename(team.member, files, "documents").status() == 404
-    expect adopt(team, contract, "files", -1).status() == 201
+    for name in ["files", "fiels"] { expect adopt(team, contract, name, -1).status() == 201 }
   })
 }
 
@@ -162,12 +169,11 @@ test "a retired feature's name isn't given to one that could have passed before 
   })
 }
 
-test "an old name is free again from its last rehearsal or growth, even after a restart" {
+test "an old name is free from the rename, and from each rehearsal or growth logged before that" {
   with_server(() => {
     team = new_team("ann")
     contract = new_contract(team)
     mail = new_feature(team, contract, "mail", 1_000)
-    early = new_feature(team, contract, "early", 1_000, day: -11)
     (path, body) = each(
       ("rehearsals", pass(-10, "export", 1_000, 60)),
       ("rehearsals", failure(-10, "import")),
@@ -175,7 +181,7 @@ test "an old name is free again from its last rehearsal or growth, even after a 
     )
     is_logged_first = each(true, false)
     if is_logged_first { _ = log_entry(team, contract, "{mail}/{path}", body) }
-    for name in ["post", "letters"] { expect rename(team.member, mail, name).status() == 201 }
+    for name in ["post", "letters"] { rename_on(team, -15, mail, name) }
     if not is_logged_first { _ = log_entry(team, contract, "{mail}/{path}", body) }
     if each(false, true) {
       _ = log_entry(team, contract, "{mail}/retirement", dated(-9).finish())
@@ -184,14 +190,15 @@ test "an old name is free again from its last rehearsal or growth, even after a 
     kill()
     start([])
 
+    first_day = if is_logged_first { -10 } else { -14 }
+    early = new_feature(team, contract, "early", 1_000, day: first_day - 1)
     for name in [" Mail", "POST"] {
-      refused = adopt(team, contract, name, -11)
-      expect refused.status() == 400 and refused.text_at("field") == "at"
+      expect is_bad(adopt(team, contract, name, first_day - 1), "at")
       expect is_conflict(rename(team.member, early, name), "taken")
     }
 
-    expect adopt(team, new_contract(team), "mail", -11).status() == 201
-    in_time = new_feature(team, contract, "Mail", 1_000, day: -10)
+    expect adopt(team, new_contract(team), "mail", first_day - 1).status() == 201
+    in_time = new_feature(team, contract, "Mail", 1_000, day: first_day)
     expect rename(team.member, in_time, "post").status() == 201
   })
 }
@@ -200,52 +207,61 @@ test "each feature that has given up a name is looked at, and not just the lates
   with_server(() => {
     team = new_team("ann")
     contract = new_contract(team)
-    paths = List.filled_by(3, i => new_feature(team, contract, "{i}", 1_000))
+    paths = List.filled_by(3, i => new_feature(team, contract, "{i}", 1_000, day: -20))
     for i, path in paths {
-      for name in ["mail", "{i}", "Mail", "{i}"] {
-        expect rename(team.member, path, name).status() == 201
-      }
+      for name in ["mail", "{i}", "Mail", "{i}"] { rename_on(team, -21, path, name) }
     }
 
-    _ = log_entry(team, contract, "{paths[each(0..3)]}/rehearsals", failure(-10, "export"))
+    last_holder = paths[each(0..3)]
+    rename_on(team, -21, last_holder, "mail")
+    rename_on(team, -11, last_holder, "post")
     expect adopt(team, contract, "mail", -11).status() == 400
     expect adopt(team, contract, "mail", -10).status() == 201
   })
 }
 
-test "what's dated after a feature last gave up a name isn't under that name" {
+test "each time that a feature gave up a name counts, in whatever order they're dated" {
   with_server(() => {
     (team, contract, mail) = proven_mail()
-    expect rename(team.member, mail, "post").status() == 201
-    wait(48h)
-    _ = log_entry(team, contract, "{mail}/rehearsals", failure(1, "export"))
-    went_back = each(false, true)
-    if went_back {
-      for name in ["mail", "post"] { expect rename(team.member, mail, name).status() == 201 }
+    (first, second, has_failed) = (each(-15, -11), each(-15, -11), each(false, true))
+    rename_on(team, first, mail, "post")
+    if has_failed {
+      _ = log_entry(team, contract, "{mail}/rehearsals", failure(-5, "export"))
     }
 
-    day = each(-1, 1, 2)
-    expect adopt(team, contract, "mail", day).status()
-      == if went_back and day < 1 { 400 } else { 201 }
+    for name in ["mail", "post"] { rename_on(team, second, mail, name) }
+
+    first_day = if has_failed { -5 } else { max(first, second) + 1 }
+    expect adopt(team, contract, "mail", first_day - 1).status() == 400
+    expect adopt(team, contract, "mail", first_day).status() == 201
   })
 }
 
-test "a failure at the very moment of a rename is under the old name, until it's withdrawn" {
+test "a change of case doesn't give up a name" {
+  with_server(() => {
+    (team, contract, mail) = large_mail()
+    expect rename(team.member, mail, "Mail").status() == 201
+    rename_on(team, -11, mail, "post")
+    expect adopt(team, contract, "mail", -10).status() == 201
+  })
+}
+
+test "a failure that was logged before a rename holds the old name, until it's withdrawn" {
   with_server(() => {
     (team, contract, mail) = proven_mail()
-    at = rename(team.member, mail, "post").text_at("at")
-    body = failure(0, "export").replace("{start_of(0)}", at)
-    failed = log_entry(team, contract, "{mail}/rehearsals", body)
-    expect adopt(team, contract, "mail", -1).status() == 400
+    failed = log_entry(team, contract, "{mail}/rehearsals", failure(-5, "export"))
+    rename_on(team, -11, mail, "post")
+    _ = log_entry(team, contract, "{mail}/growth", growth(-7, 1))
+    expect adopt(team, contract, "mail", -10).status() == 400
     withdraw(team, failed)
-    expect adopt(team, contract, "mail", -1).status() == 201
+    expect adopt(team, contract, "mail", -10).status() == 201
   })
 }
 
 test "a feature can't go back to a name under which another has failed, but can keep its own" {
   with_server(() => {
     (team, contract, first) = proven_mail()
-    expect rename(team.member, first, "post").status() == 201
+    rename_on(team, -20, first, "post")
     second = new_feature(team, contract, "mail", 1_000, day: -19)
     _ = log_entry(team, contract, "{second}/rehearsals", failure(-10, "export"))
     _ = log_entry(team, contract, "{first}/growth", growth(-5, 1))
@@ -260,7 +276,7 @@ test "a retirement isn't withdrawn while an older feature has taken its name" {
     team = new_team("ann")
     contract = new_contract(team)
     older = new_feature(team, contract, "post", 1_000)
-    mail = new_feature(team, contract, "mail", 1_000)
+    mail = new_feature(team, contract, "mail", 1_000, day: -20)
     retirement = log_entry(team, contract, "{mail}/retirement", dated(-9).finish())
     expect rename(team.member, older, "Mail").status() == 201
     expect ask(team.member, retirement).status() == 201
@@ -271,9 +287,16 @@ test "a retirement isn't withdrawn while an older feature has taken its name" {
     expect is_conflict(rule_on(team.office, retirement, "approved"), "taken")
     withdraw(team, second_retirement)
 
-    expect rename(team.member, older, "post").status() == 201
-    expect rule_on(team.office, retirement, "approved").status() == 201
-    expect step_names(team.office.get("{contract}/report")) == ["post", "post", "mail", "mail"]
+    // Giving the name up only helps if that's dated no later than mail's adoption.
+    day = each(-21, -20)
+    rename_on(team, day, older, "post")
+    approval = rule_on(team.office, retirement, "approved")
+    if day == -21 {
+      expect approval.status() == 201
+      expect step_names(team.office.get("{contract}/report")) == ["post", "post", "mail", "mail"]
+    } else {
+      expect is_conflict(approval, "taken")
+    }
   })
 }
 
@@ -282,12 +305,15 @@ test "renaming a namesake that failed doesn't bring back the passes from before 
     (team, contract, mail) = proven_mail()
     retirement = log_entry(team, contract, "{mail}/retirement", dated(-15).finish())
     namesake = new_feature(team, contract, "mail", 1_000_000, day: -14)
+    adoption = last_entry(team, contract)
     failed = log_entry(team, contract, "{namesake}/rehearsals", failure(-10, "export"))
     expect rename(team.member, namesake, "post").status() == 201
     expect ask(team.member, retirement).status() == 201
-    expect is_conflict(rule_on(team.office, retirement, "approved"), "taken")
+    for entry in [failed, adoption] {
+      expect is_conflict(rule_on(team.office, retirement, "approved"), "taken")
+      withdraw(team, entry)
+    }
 
-    withdraw(team, failed)
     expect rule_on(team.office, retirement, "approved").status() == 201
   })
 }

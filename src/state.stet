@@ -55,8 +55,8 @@ pub data LogIndexes {
   statuses: store.Index<(Text, Text)>,    // entries that don't stand, by contract and status
   open_requests: store.Index<Text>,       // disputed entries, by the id of their request
 
-  // Renames, by contract, the name that was given up, and feature.
-  former_names: store.Index<(Text, NameHash, Text)>,
+  // Renames to another name, by contract, the name that was given up, feature and `at`.
+  former_names: store.Index<(Text, NameHash, Text, Moment)>,
 }
 
 pub LogIndexes is store.Indexes<(Text, Text), Private<Entry>> {
@@ -76,7 +76,10 @@ pub LogIndexes is store.Indexes<(Text, Text), Private<Entry>> {
     }
 
     if entry.event is :rename(rename) {
-      @former_names.add((key.0, name_hash(rename.from_name), rename.feature))
+      given_up = name_hash(rename.from_name)
+      if given_up != name_hash(rename.to_name) {
+        @former_names.add((key.0, given_up, rename.feature, entry.at))
+      }
     }
   }
 }
@@ -105,10 +108,15 @@ pub fn State.has_activity_after(self, feature: Str, at: Moment) -> Bool {
   @log.all_by(it => it.activity).under(feature).after((feature, at)).limit(1).count() > 0
 }
 
-// Says whether one is dated after `at`, and no later than `until`.
-pub fn State.has_activity_between(self, feature: Str, at: Moment, until: Moment) -> Bool {
-  rows = @log.all_by(it => it.activity).after((feature, at)).through((feature, until))
-  rows.limit(1).count() > 0
+// Of those that are, returns the id of the one that was logged first.
+pub fn State.first_activity_after(self, feature: Str, at: Moment) -> Text? {
+  var first: Text? = none
+  for row in @log.all_by(it => it.activity).under(feature).after((feature, at)) {
+    id = row.key().1
+    if first is not some(earliest) or id < earliest { first = id }
+  }
+
+  first
 }
 
 // Says whether a rehearsal, growth or a retirement of the feature still counts.
