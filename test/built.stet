@@ -13,7 +13,7 @@ pub Made is Json
 const office_login = Login { name: "office", password: "a long password" }
 
 // Starts the server, and waits until it says that it's ready.
-pub fn start(memory: Str = "1G") -> exec.Child {
+pub fn start(memory: Str = "1G", folder: Str = "data") -> exec.Child {
   program = settings.program("PROGRAM") else panic("PROGRAM isn't set")
   options = exec.Start {
     output: :pipe,
@@ -22,6 +22,7 @@ pub fn start(memory: Str = "1G") -> exec.Child {
       exec.Variable { name: "OFFICE_NAME", value: office_login.name },
       exec.Variable { name: "OFFICE_PASSWORD", value: office_login.password },
       exec.Variable { name: "STET_MEMORY", value: "{memory}" },
+      exec.Variable { name: "DATA", value: "{folder}" },
     ],
   }
 
@@ -41,14 +42,30 @@ fn sign_in(path: Url, login: Login) -> (web.Client, Text) {
 
 pub fn log_in_office() -> web.Client { sign_in("/login", office_login).0 }
 
-// Makes a department with one member and one contract. Returns the member and the contract's id.
-pub fn new_contract(office: web.Client, name: Str) -> (web.Client, Text) {
+// Makes a department with one member. Returns the member and the department's id.
+pub fn new_department(office: web.Client, name: Str) -> (web.Client, Text) {
   (member, account) = sign_in("/join", Login { name, password: "another long password" })
   department = office.post_json<Made>("/departments", `{"name":"Tax"}`).id
   _ = office.request("/departments/{department}/members/{account}", web.Request { method: "PUT" })
+  (member, department)
+}
+
+// Returns the new contract's id.
+pub fn add_contract(member: web.Client, department: Str) -> Text {
   terms = `{"supplier":"Acme","notice_days":30}`
-  contract = member.post_json<Made>("/departments/{department}/contracts", terms).id
-  (member, contract)
+  member.post_json<Made>("/departments/{department}/contracts", terms).id
+}
+
+// Makes a department with one member and one contract. Returns the member and the contract's id.
+pub fn new_contract(office: web.Client, name: Str) -> (web.Client, Text) {
+  (member, department) = new_department(office, name)
+  (member, add_contract(member, department))
+}
+
+// Returns the id of a new feature, which has had 1,000 records for three days.
+pub fn adopt(member: web.Client, contract: Str, name: Str) -> Text {
+  new = days_ago(3).put("name", name).put("records", 1_000).finish()
+  member.post_json<Made>("/contracts/{contract}/features", new).id
 }
 
 pub fn days_ago(days: Int) -> json.Writer { json.object().put("at", "{Clock.now() - 24h * days}") }

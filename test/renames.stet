@@ -4,7 +4,7 @@ import exec
 import json { Json }
 import tasks
 import web
-import ./built { days_ago, is_conflict, log_in_office, Made, new_contract, start }
+import ./built { adopt, is_conflict, log_in_office, Made, new_contract, start }
 
 data Step is Json { name: Text }
 data Report is Json { is_full: Bool, steps: List<Step> }
@@ -16,11 +16,6 @@ const round_count = 4_950  // With each feature's adoption and last rename, that
 fn name_of(number: Int, round: Int) -> Text { "{number} {round} ".pad_end(200, 'X') }
 
 fn new_name(name: Str) -> Text { json.object().put("name", name).finish() }
-
-fn adopt(member: web.Client, contract: Str, name: Str) -> Text {
-  new = days_ago(3).put("name", name).put("records", 1_000).finish()
-  member.post_json<Made>("/contracts/{contract}/features", new).id
-}
 
 fn rename(member: web.Client, contract: Str, feature: Str, name: Str) {
   _ = member.post_json<Made>("/contracts/{contract}/features/{feature}/name", new_name(name))
