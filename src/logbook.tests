@@ -2,7 +2,7 @@ import json
 import server/saved_state
 import server/scenarios { kill, start, wait }
 import ./scene { dated, growth, new_contract, new_feature, new_team, start_of, with_server }
-import ./entry { Pass, Upgrade }
+import ./entry { Pass, Rename, Upgrade }
 import ./state { Contract, Seat }
 
 fn try_to_log(edit state: State, edit tx: Tx, note: Note) -> error.Error? {
@@ -70,6 +70,30 @@ test "an account that has used its allowance is told to wait until midnight" {
 
   tx = saved_state.fake_tx("ann", Moment.epoch() + 24h, 0)
   expect try_to_log(edit state, edit tx, "") is none
+}
+
+type Count = Int where 1 <= it <= 2_000
+
+// A text that has one character over and over.
+data Filler { char: Char, count: Count }
+
+fn Filler.text(self, max_size: Size) -> Text { "{@char}".repeat(@count).first_bytes(max_size) }
+
+// The server keeps that reply for a day if the request had a retry key. So any text that the
+// allowance overlooks, or that grows in JSON, would let one account fill the server.
+test "an entry counts for at least its reply" (note: Filler?, names: (Filler, Filler)?) {
+  id = "0".repeat(32)
+  event: Event = if names is some((from, to)) {
+    :rename(Rename { feature: id, from_name: from.text(200), to_name: to.text(200) })
+  } else {
+    :rehearsal_passed(Pass { feature: id, direction: :export, records: 1, seconds: 1 })
+  }
+
+  at = Moment.epoch()
+  added = Entry { at, event, note: note?.text(2_000) else "", logged_at: at, logged_by: id }
+  var state = State {}
+  state.log.put(("acme", id), Private("tax", added))
+  expect state.log.sum_by(it => it.bytes, (id, at)) >= json.encode(view_of(id, added)).size
 }
 
 test "each route logs just what was sent, even after a restart" with scenarios {

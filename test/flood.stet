@@ -1,6 +1,10 @@
-// Floods a small server with notes.
+// Floods a small server with notes, and with adoptions. These are the worst that were found by
+// hand.
 import ./flooding { expect_room_after, longest_note }
 
 fn main() {
   expect_room_after("long notes", :upgrades(longest_note), has_keys: false)
+  expect_room_after("kept notes", :passes("x".repeat(1_100)))
+  expect_room_after("control characters", :passes("\u{1}".repeat(270)))
+  expect_room_after("adoptions", :adoptions(`"`.repeat(200)))
 }

@@ -9,9 +9,12 @@ import ./built { add_contract, adopt, days_ago, log_in_office, Made, new_departm
 pub const longest_note = "x".repeat(2_000)
 
 // Each text is a name or a note. A name is varied, so that it's new.
-pub type Flood = renames(Text) | upgrades(Text)
+pub type Flood = adoptions(Text) | renames(Text) | passes(Text) | upgrades(Text)
 
 const task_count = 32
+
+// With this, the allowance ends a flood just before the limit of 100,000 retry keys would.
+const short_note = "x".repeat(101)
 
 // Returns a name of the same size, which differs from the last one's.
 fn varied(name: Str, number: Int) -> Text {
@@ -21,15 +24,28 @@ fn varied(name: Str, number: Int) -> Text {
 
 // Returns the error that ended it, such as "429 daily_allowance".
 fn keep_logging(member: web.Client, department: Str, flood: Flood, key: Str?) -> Text {
-  contract = add_contract(member, department)
+  var contract = add_contract(member, department), number = 0
   mail = adopt(member, contract, "mail")
-  var number = 0
   loop {
     number += 1
+    if flood is :adoptions(_) and number % 400 == 0 { contract = add_contract(member, department) }
     (path, body): (Url, json.Writer) = match flood {
+      :adoptions(name) => (
+        "/contracts/{contract}/features",
+        days_ago(1).put("name", varied(name, number)).put("records", 1_000).put("note", short_note),
+      )
       :renames(name) => (
         "/contracts/{contract}/features/{mail}/name",
         json.object().put("name", varied(name, number)),
+      )
+      :passes(note) => (
+        "/contracts/{contract}/features/{mail}/rehearsals",
+        days_ago(1)
+          .put("direction", "export")
+          .put("outcome", "passed")
+          .put("records", 1_000)
+          .put("seconds", 60)
+          .put("note", note),
       )
       :upgrades(note) => (
         "/contracts/{contract}/upgrades",
