@@ -1,9 +1,7 @@
 # Notes
 
 ## Open questions about the spec
-- Should a rename's two names count toward the daily allowance? The ticket has it count as any entry
-  does, so they don't. One account can then fill a 256 MB server in a day, with about 80,000 renames
-  to the longest names, each with a retry key.
+None.
 
 ## Rules that must always hold
 Where a rule speaks of rehearsals, changes or features, it means those that aren't withdrawn.
@@ -26,7 +24,8 @@ Where a rule speaks of rehearsals, changes or features, it means those that aren
 9. No entry is dated in the future, no pass is logged before it can have ended, and each entry says
    when and by whom it was logged.
 10. No account adds more than 60 MB to the logs in a day, by UTC. An entry counts as its note plus
-    500 bytes.
+    500 bytes, and a rename also as its two names plus 100 bytes each. Each text counts as JSON writes
+    it, so a quotation mark is two bytes.
 11. Every feature that we ever registered is in the report, either among the steps or among the
     retired, and never in both. Retiring a feature never hides that a step of it stood failed.
 12. A pass on too small a sample is never a step's evidence, so neither "proven" nor `fits` ever
@@ -38,6 +37,8 @@ Where a rule speaks of rehearsals, changes or features, it means those that aren
 15. A rename changes no verdict, drift, duration or volume, except that like any entry it can fill
     the contract.
 16. A feature's name never changes without an entry in the log that shows the old name and the new.
+17. One account's flood of any entries leaves other departments room for that day on a 256 MB
+    server.
 
 ## Other rules
 - Drift is points for the changes since a rehearsal, by README.md's formula. The office sets the
@@ -88,6 +89,7 @@ Where a rule speaks of rehearsals, changes or features, it means those that aren
 - Someone outside a department gets 404 for its records. Nothing but a membership is ever deleted.
 - An entry beyond the account's daily allowance gets 429 `daily_allowance`, with a `Retry-After` for
   midnight UTC. A colleague can still log it.
+- A 100,001st retry key within a day gets 429 `too_many`, even within the allowance.
 - Anyone may make an account, and there's no total for what a department stores.
 - From its 500th feature or 100,000th entry on, a contract is never proven, even if nothing was
   refused.

@@ -239,9 +239,8 @@ rename, is about a withdrawn feature.
 - The report's two counts, the list of open requests, and that the list of features leaves out the
   withdrawn ones.
 - That a `PUT /policy` sets what was sent, and keeps a `min_sample_percent` that's left out.
-- That one account's flood leaves room for other departments on a 256 MB server, for that day.
-  The exception is a flood of the longest renames, each with a retry key, since names don't count
-  toward the allowance. That fills 256 MB and needs 384 MB, as measured by hand.
+- That one account's flood of any entries, with retry keys or without, leaves room for other
+  departments on a 256 MB server, for that day.
 - That the log's order is the order of logging, even across a restart.
 - When a contract counts as full, and that names and dates are refused as NOTES.md says.
 - That entries survive crashes, and aren't counted twice by a retry with the same key.

@@ -1,6 +1,7 @@
 // The stored data, and the rules that every change to it follows.
 part names, statuses, tallies
 
+import json
 import sha256
 import unicode
 import server/private_rows { Private }
@@ -22,6 +23,22 @@ pub const over_quota: Literal = "The contract has too many features or log entri
 // it takes there, so one account can log a whole contract afresh in a day, with short notes.
 const max_daily_bytes_per_account = 60_000_000
 const bytes_per_entry = 500
+
+// With this, even the shortest renames use up the allowance before an account's 100,000 retry keys.
+const bytes_per_name = 100
+
+// The reply that's kept for a retry has each text again, with JSON's escapes.
+fn size_in_json(text: Str) -> Size { json.quote(text).size - 2 }
+
+fn counted_bytes(entry: Entry) -> Size {
+  names = match entry.event {
+    :rename(Rename { from_name, to_name, .. }) =>
+      2 * bytes_per_name + size_in_json(from_name) + size_in_json(to_name)
+    else => 0
+  }
+
+  bytes_per_entry + size_in_json(entry.note) + names
+}
 
 pub type Name = Text
   where it.size <= 200, "can have at most 200 bytes", not it.is_blank(), "can't be blank"
@@ -63,7 +80,7 @@ pub LogIndexes is store.Indexes<(Text, Text), Private<Entry>> {
   fn add_keys(edit self, key: (Text, Text), row: Private<Entry>) {
     entry = row.read_for_index(@activity)
     day = entry.logged_at.round_down(24h)
-    @bytes.add_amount((entry.logged_by, day), bytes_per_entry + entry.note.size)
+    @bytes.add_amount((entry.logged_by, day), counted_bytes(entry))
     if entry.status is not :stands { @statuses.add((key.0, entry.status.name)) }
     if entry.status is :disputed and entry.status_source is some(request) {
       @open_requests.add(request)

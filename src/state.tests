@@ -375,6 +375,18 @@ test "a contract is full once it has reached either quota" {
   expect filled(features, entries).is_full("acme") == is_full
 }
 
+test "a rename counts both of its names, and each text counts as JSON has it" {
+  var state = State {}
+  log_event(
+    edit state,
+    "rename",
+    :rename(Rename { feature: "0", from_name: "Bür", to_name: `"a"` }),
+    note: "1\n",
+  )
+
+  expect state.log.sum_by(it => it.bytes, ("ann", Moment.epoch())) == 500 + 104 + 105 + 3
+}
+
 test "an account logs at most 60 MB in a day" {
   set_time_limit(120s)
 

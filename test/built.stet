@@ -42,12 +42,17 @@ fn sign_in(path: Url, login: Login) -> (web.Client, Text) {
 
 pub fn log_in_office() -> web.Client { sign_in("/login", office_login).0 }
 
+// Makes an account, and gives it a seat in the department.
+pub fn new_member(office: web.Client, department: Str, name: Str) -> web.Client {
+  (member, account) = sign_in("/join", Login { name, password: "another long password" })
+  _ = office.request("/departments/{department}/members/{account}", web.Request { method: "PUT" })
+  member
+}
+
 // Makes a department with one member. Returns the member and the department's id.
 pub fn new_department(office: web.Client, name: Str) -> (web.Client, Text) {
-  (member, account) = sign_in("/join", Login { name, password: "another long password" })
   department = office.post_json<Made>("/departments", `{"name":"Tax"}`).id
-  _ = office.request("/departments/{department}/members/{account}", web.Request { method: "PUT" })
-  (member, department)
+  (new_member(office, department, name), department)
 }
 
 // Returns the new contract's id.

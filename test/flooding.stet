@@ -47,14 +47,15 @@ fn keep_logging(member: web.Client, department: Str, flood: Flood, key: Str?) ->
           .put("seconds", 60)
           .put("note", note),
       )
-      :upgrades(note) => (
-        "/contracts/{contract}/upgrades",
-        days_ago(1).put("size", 1).put("note", note),
-      )
+      :upgrades(note) =>
+        ("/contracts/{contract}/upgrades", days_ago(1).put("size", 1).put("note", note))
     }
 
     var sender = copy member
-    if key is some(prefix) { sender.headers.push(("idempotency-key", "{prefix}-{number}")) }
+    if key is some(prefix) {
+      sender.headers.push(("idempotency-key", "{prefix}-{number}"))
+    }
+
     :response(reply) = sender.send(path, web.Request { method: "POST", body: :json(body.finish()) })
       else panic("the server didn't answer")
     if reply.status != 201 {

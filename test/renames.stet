@@ -1,10 +1,13 @@
 // Fills a contract of a small server with renames to the longest names, none of them used before.
-// Another department then has to be able to log its entries.
+// That takes two members' allowances. Another department then has to be able to log its entries.
 import exec
 import json { Json }
 import tasks
 import web
-import ./built { adopt, is_conflict, log_in_office, Made, new_contract, start }
+import ./built {
+  add_contract, adopt, is_conflict, log_in_office, Made, new_contract, new_department, new_member,
+  start,
+}
 
 data Step is Json { name: Text }
 data Report is Json { is_full: Bool, steps: List<Step> }
@@ -24,12 +27,14 @@ fn rename(member: web.Client, contract: Str, feature: Str, name: Str) {
 fn main() {
   var server = start(memory: "256M")
   office = log_in_office()
-  (ann, contract) = new_contract(office, "ann")
+  (ann, department) = new_department(office, "ann")
+  (cy, contract) = (new_member(office, department, "cy"), add_contract(ann, department))
   (bo, other_contract) = new_contract(office, "bo")
   var ids = List<Text>()
   for i in 0..busy_count { ids.push(adopt(ann, contract, "{i}")) }
   tasks.each_index(busy_count * round_count, max_tasks: 64, i => {
-    rename(ann, contract, ids[i % busy_count], name_of(i % busy_count, i))
+    member = if i % 2 == 0 { ann } else { cy }
+    rename(member, contract, ids[i % busy_count], name_of(i % busy_count, i))
   })
 
   // The other features come late, since a rename looks at every one.
