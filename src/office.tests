@@ -1,7 +1,11 @@
 import json
-import server/scenarios { anonymous, Reply, start }
+import server/members
+import server/saved_state
+import server/scenarios { anonymous, fill_in_path, Reply, served_routes, start, TestClient }
+import ./main
 import ./policy { initial_policy }
-import ./scene { log_entry, log_in, proven_mail, upgrade, with_server, withdraw }
+import ./scene { log_entry, log_in, proven_mail, upgrade, with_server, withdraw, sign_up }
+import ./state { database, office_role }
 
 with scenarios
 
@@ -27,6 +31,73 @@ test "a new office account shuts out the old one, whose decisions stand" {
       expect log_in("office2").put("/policy", policy).status() == 200
       expect team.member.get("{contract}/log").text_at("items.3.status") == "withdrawn"
       expect team.member.put("/policy", policy).status() == 403
+    }
+  })
+}
+
+// An earlier release left every office account working.
+fn store_two_offices() {
+  with saved_state.Store = database.open() {
+    members.add_admin_from_env("FIRST_NAME", "FIRST_PASSWORD", database, office_role)
+    members.add_admin_from_env("SECOND_NAME", "SECOND_PASSWORD", database, office_role)
+    database.close()
+  }
+}
+
+fn main_after_two_offices() -> u8 {
+  store_two_offices() catch _ { return 1 }
+  main.main()
+}
+
+const two_offices: List<Str> = [
+  "FIRST_NAME=first",
+  "FIRST_PASSWORD=first password",
+  "SECOND_NAME=second",
+  "SECOND_PASSWORD=second password",
+]
+
+fn expect_shut_out(client: TestClient) {
+  for (method, pattern) in served_routes() {
+    if pattern is "/join" | "/login" | "/healthz" { continue }
+    for path in fill_in_path(pattern, ["any"]) {
+      expect client.call(method, path, "").status() == 401
+    }
+  }
+}
+
+type Account = first | second | third | fourth | ann
+type Start = named(Account) | in_capitals(Account) | without_password(Account) | unnamed
+type Starts = List<Start> where it.size <= 6
+
+test "after any restarts, just the office that was last named has any rights" (starts: Starts) {
+  scenarios.run(main_after_two_offices, settings: two_offices, () => {
+    ann = sign_up("ann").0
+    var working: List<Account> = [:first, :second]
+    var sessions = Map.of(working, office => (office, log_in(office.name)))
+    for next in starts {
+      (name, password) = match next {
+        :named(account) => ("{account.name}", "{account.name} password")
+        :in_capitals(account) => (account.name.upper_ascii(), "{account.name} password")
+        :without_password(account) => ("{account.name}", "")
+        :unnamed => ("", "")
+      }
+
+      start(["OFFICE_NAME={name}", "OFFICE_PASSWORD={password}"])
+      if Account.from_name(name.lower_ascii()) is some(account) {
+        is_new = account is not :ann and not sessions.has(account) and not password.is_empty()
+        if is_new { sessions[account] = log_in(account.name) }
+        if is_new or working.has(account) { working = [account] }
+      }
+
+      expect ann.get("/policy").status() == 200 and ann.get("/withdrawals").status() == 403
+      for account, session in sessions {
+        expect (try_to_log_in(account.name).status() == 200) == working.has(account)
+        if working.has(account) {
+          expect session.get("/withdrawals").status() == 200
+        } else {
+          expect_shut_out(session)
+        }
+      }
     }
   })
 }
