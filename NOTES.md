@@ -39,6 +39,7 @@ Where a rule speaks of rehearsals, changes or features, it means those that aren
 16. A feature's name never changes without an entry in the log that shows the old name and the new.
 17. One account's flood of any entries leaves other departments room for that day on a 256 MB
     server.
+18. A replaced office account can read and change nothing. Its decisions stand.
 
 ## Other rules
 - Drift is points for the changes since a rehearsal, by README.md's formula. The office sets the
@@ -93,8 +94,9 @@ Where a rule speaks of rehearsals, changes or features, it means those that aren
 - Anyone may make an account, and there's no total for what a department stores.
 - From its 500th feature or 100,000th entry on, a contract is never proven, even if nothing was
   refused.
-- No history of policies is kept for departments to read, and no route removes an office's account
-  or resets a password.
+- No history of policies is kept for departments to read, and no route resets a password.
+- A replaced office account keeps its name, so nobody can use that again. Its login gets 403
+  `shut_out`. A new `OFFICE_NAME` without a valid password adds no account, and so replaces none.
 - Limits: 1,000 contracts in a department, 10^12 records in a feature, 10^9 seconds in a rehearsal,
   36,500 days in a period, 10^6 for points and an upgrade's size, 200 bytes in a name and 2,000 in a
   note. Retired and withdrawn features count toward a contract's 500, and withdrawn entries toward

@@ -15,6 +15,10 @@ it). The data is kept in `data/`, or in the folder that `DATA` names. All of it 
 too, so keep it under half of `STET_MEMORY`, which by default is the machine's. The quotas only
 slow its growth, and a full server refuses every department's entries, failures included.
 
+To replace the office's account, restart with a new `OFFICE_NAME` and a password. That account, or a
+working office account that has the name, becomes the only office. The others' sessions get 401 and
+they can never log in again, but their decisions stand. Any other name, or none, changes nothing.
+
 In a second shell:
 
 ```sh
@@ -246,6 +250,7 @@ rename, is about a withdrawn feature.
 - That entries survive crashes, and aren't counted twice by a retry with the same key.
 - That each route checks access before anything that's private could affect its reply, and that no
   list or count gives away another department's records. Timing isn't tested.
+- That a restart replaces the office as described, and that a replaced account gets 401 everywhere.
 - That a removed member can't read an earlier reply by repeating its request.
 
 The report on a full contract takes about half a second.

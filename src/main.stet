@@ -58,7 +58,7 @@ fn main() {
   // Check the settings first, since opening the data may upgrade it, and that can't be undone.
   http_config.validate(host)
   with saved_state.Store = database.open() {
-    members.add_admin_from_env("OFFICE_NAME", "OFFICE_PASSWORD", database, office_role)
+    accounts.appoint_office()
     cores.each(config.core_count(port), _ => {
       http.serve(
         host,
