@@ -1,0 +1,55 @@
+// Logs entries that are dated with this machine's clock, the moment that it has been read.
+import exec
+import json { Json }
+import tasks
+import web
+import ./built { adopt, log_in_office, new_contract, start }
+
+data Logged is Json { at: Moment }
+data Report is Json { as_of: Moment }
+
+fn timed(at: Moment) -> json.Writer { json.object().put("at", "{at}") }
+
+fn log(member: web.Client, path: Url, at: Moment, body: Str) {
+  logged = member.post_json<Logged>(path, body) catch _ { panic("a past moment was refused") }
+  if logged.at != at { panic("a time lost its precision") }
+}
+
+fn log_each_kind(member: web.Client, contract: Str, mail: Str) {
+  rehearsals: Url = "/contracts/{contract}/features/{mail}/rehearsals"
+  now = Clock.now()
+  log(
+    member,
+    rehearsals,
+    now,
+    timed(now).put("direction", "export").put("outcome", "failed").finish(),
+  )
+
+  began = Clock.now() - 60s
+  pass = timed(began)
+    .put("direction", "import")
+    .put("outcome", "passed")
+    .put("records", 1_000)
+    .put("seconds", 60)
+  log(member, rehearsals, began, pass.finish())
+
+  as_of = member.get_json<Report>("/contracts/{contract}/report").as_of
+  log(member, "/contracts/{contract}/upgrades", as_of, timed(as_of).put("size", 1).finish())
+}
+
+fn main() {
+  server = start()
+  (member, contract) = new_contract(log_in_office(), "ann")
+  mail = adopt(member, contract, "mail")
+  for max_tasks in [1, 16] {
+    tasks.each_index(300, max_tasks: max_tasks, _ => log_each_kind(member, contract, mail))
+  }
+
+  ahead = timed(Clock.now() + 5s).put("size", 1).finish()
+  call = web.Request { method: "POST", body: :json(ahead) }
+  if member.send("/contracts/{contract}/upgrades", call).status() != 400 {
+    panic("the future wasn't refused")
+  }
+
+  if exec.stop(server, :term, 10s) is not :exited(0) { panic("the server didn't stop cleanly") }
+}
