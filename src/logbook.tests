@@ -1,7 +1,10 @@
 import json
 import server/saved_state
 import server/scenarios { kill, start, wait }
-import ./scene { dated, growth, new_contract, new_feature, new_team, start_of, with_server }
+import ./scene {
+  dated, growth, new_contract, new_feature, new_team, start_of, with_server, failure_at, is_bad,
+  large_mail, time_at, timed, pass_at,
+}
 import ./entry { Pass, Rename, Upgrade }
 import ./state { Contract, Seat }
 
@@ -140,6 +143,53 @@ test "each route logs just what was sent, even after a restart" with scenarios {
     }
 
     expect team.office.get("{contract}/report").text_at("as_of").starts_with("2027-03-01T09:0")
+  })
+}
+
+type Dated = adoption | retirement | growth | upgrade | failure | pass
+type Micros = Int where -1_000 <= it <= 12_000  // A request takes up to 10 ms here.
+type Attempts = List<(Dated, Micros)> where it.size <= 20
+
+// Each entry ends this long after its request is sent.
+test "to the microsecond, the past is accepted and the future isn't" (attempts: Attempts)
+    with scenarios {
+  with_server(() => {
+    team = new_team("ann")
+    for (kind, ahead) in attempts {
+      contract = new_contract(team)
+      mail = new_feature(team, contract, "mail", 1)
+      end = Clock.now() + 1us * ahead
+      at = if kind is :pass { end - 60s } else { end }
+      (path, body): (Text, Text) = match kind {
+        :adoption =>
+          ("{contract}/features", timed(at).put("name", "fax").put("records", 1).finish())
+        :retirement => ("{mail}/retirement", timed(at).finish())
+        :growth => ("{mail}/growth", timed(at).put("records", 1).finish())
+        :upgrade => ("{contract}/upgrades", timed(at).put("size", 1).finish())
+        :failure => ("{mail}/rehearsals", failure_at(at, "export"))
+        :pass => ("{mail}/rehearsals", pass_at(at, "export", 1, 60))
+      }
+
+      reply = team.member.post(path, body)
+      answered_at = Clock.now()
+      if reply.status() == 201 {
+        log = team.member.get("{contract}/log")
+        expect time_at(log, "items.1.at") == at
+        expect end <= time_at(log, "items.1.logged_at") <= answered_at
+      } else {
+        expect ahead > 0 and is_bad(reply, if kind is :pass { "seconds" } else { "at" })
+      }
+    }
+  })
+}
+
+test "a pass that has just begun is refused for its length, and not its date" with scenarios {
+  with_server(() => {
+    (team, _, mail) = large_mail()
+    for _ in 0..20 {
+      body = pass_at(Clock.now(), "export", 1, 60)
+      expect is_bad(team.member.post("{mail}/rehearsals", body), "seconds")
+    }
   })
 }
 

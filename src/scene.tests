@@ -65,7 +65,11 @@ pub fn new_feature(team: Team, contract: Str, name: Str, records: Int, day: Int 
 
 // These return the body of a rehearsal.
 pub fn pass(day: Int, direction: Str, records: Int, seconds: Int) -> Text {
-  dated(day)
+  pass_at(start_of(day), direction, records, seconds)
+}
+
+pub fn pass_at(at: Moment, direction: Str, records: Int, seconds: Int) -> Text {
+  timed(at)
     .put("direction", direction)
     .put("outcome", "passed")
     .put("records", records)
