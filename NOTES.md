@@ -22,7 +22,7 @@ Where a rule speaks of rehearsals, changes or features, it means those that aren
 8. A feature's volume is its adoption plus its logged growth, and it's retired just when its log
    says so. A notice period never changes without an entry in the log.
 9. No entry is dated in the future, no pass is logged before it can have ended, and each entry says
-   when and by whom it was logged.
+   when and by whom it was logged. A moment that has passed is never refused as the future.
 10. No account adds more than 60 MB to the logs in a day, by UTC. An entry counts as its note plus
     500 bytes, and a rename also as its two names plus 100 bytes each. Each text counts as JSON writes
     it, so a quotation mark is two bytes.
@@ -65,6 +65,7 @@ Where a rule speaks of rehearsals, changes or features, it means those that aren
   change at the moment of a rehearsal counts as drift.
 - Of two passes at the same moment, the one logged later counts, so a measurement can be corrected.
   The first stays corrected even if the second is too small.
+- `at` is kept to the microsecond, and `logged_at` to the millisecond.
 - `at` can't be before 1970. For a rehearsal, growth or a retirement, it has to be after the
   feature's own `at`.
 - A pass whose `at` plus `seconds` is after the present gets 400 for `seconds`, unless anything else

@@ -232,6 +232,7 @@ rename, is about a withdrawn feature.
 **Only tested:**
 
 - That a valid request is accepted, including that members and the office can read a contract.
+- That a time which has only just passed, by the server's clock, isn't refused as the future.
 - That the report's route uses the present time, and how its figures are written as JSON. Every
   field but `as_of` is compared with a plain model.
 - That a feature only takes a name that's free for it, even if the server's clock was set back.

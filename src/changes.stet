@@ -45,6 +45,7 @@ fn log_growth(
   feature: Str,
   new: NewGrowth,
 ) -> Response {
+  logbook.catch_up_with(new.at)
   database.write(request, caller, (state, tx) => {
     Created(grow(edit state, edit tx, contract, feature, new)).respond()
   })
@@ -56,6 +57,7 @@ fn log_upgrade(
   contract: Str,
   new: NewUpgrade,
 ) -> Response {
+  logbook.catch_up_with(new.at)
   database.write(request, caller, (state, tx) => {
     writer = access.contract_writer(state, tx, contract)
     event = Event.upgrade(Upgrade { size: new.size })

@@ -200,6 +200,7 @@ fn add_feature(edit state: State, edit tx: Tx, contract: Str, new: NewFeature) -
 }
 
 fn adopt(caller: SignedIn<Text>, request: Request, contract: Str, new: NewFeature) -> Response {
+  logbook.catch_up_with(new.at)
   database.write(request, caller, (state, tx) => {
     Created(add_feature(edit state, edit tx, contract, new)).respond()
   })
@@ -235,6 +236,7 @@ fn retire(
   feature: Str,
   new: NewRetirement,
 ) -> Response {
+  logbook.catch_up_with(new.at)
   database.write(request, caller, (state, tx) => {
     Created(retire_feature(edit state, edit tx, contract, feature, new)).respond()
   })

@@ -1,6 +1,7 @@
 // Adding to a contract's log, and reading it.
 import error
 import json { Json }
+import tasks
 import server/http { Request, SignedIn }
 import server/private_rows { Private }
 import server/saved_state { Tx }
@@ -39,6 +40,19 @@ fn over_allowance(now: Moment) -> error.Error {
   refusal =
     error.new(429, "This account has logged all that it may today.", code: "daily_allowance")
   error.with_retry_after(refusal, now.round_down(24h) + 24h - now)
+}
+
+// A change's `tx.now` is in whole milliseconds, so a moment that has only just passed can be after
+// it. This then waits for the next millisecond. Call it before the write, for each time that's
+// sent.
+pub fn catch_up_with(moment: Moment) {
+  loop {
+    now = Clock.now()
+    if not (now.round_down(1ms) < moment <= now) { return }
+
+    // The write saves nothing if the request has been canceled.
+    if tasks.sleep(now.round_up(1ms) - now) is not :woke { return }
+  }
 }
 
 pub fn append(

@@ -63,6 +63,8 @@ fn log_rehearsal(
   feature: Str,
   new: NewRehearsal,
 ) -> Response {
+  logbook.catch_up_with(new.at)
+  if new.seconds is some(seconds) { logbook.catch_up_with(new.at + 1s * seconds) }
   database.write(request, caller, (state, tx) => {
     event = new.event(feature)
     writer = access.contract_writer(state, tx, contract)
