@@ -27,6 +27,25 @@ fn State.names_follow_log(self, before: State) -> Bool {
     })
 }
 
+// Says whether a reader sees all of the name, on one line. Otherwise it could pass for another.
+fn is_legible(name: Str) -> Bool { not name.char_list().any(c => is_unseen(c)) }
+
+fn is_unseen(c: Char) -> Bool {
+  unicode.category(c) is :control | :line_separator | :paragraph_separator
+    or unicode.is_default_ignorable(c)
+}
+
+// A name that's already stored may stay as it is.
+fn State.new_names_are_legible(self, before: State) -> Bool {
+  @departments.all_new_values(before.departments, row => row.name, name => is_legible(name))
+    and @contracts.all_new_values(
+      before.contracts,
+      row => opened(row).supplier,
+      name => is_legible(name),
+    )
+    and @features.all_new_values(before.features, row => opened(row).name, name => is_legible(name))
+}
+
 // An index isn't private, and a name can be long. Names that count as the same have the same hash.
 pub type NameHash = [u8; 32]
 

@@ -313,6 +313,9 @@ pub State is saved_state.Stored {
     kept_names = tx.keeps_rule("a feature's name follows its log", after.names_follow_log(before))
     proved require kept_names
 
+    kept_legible = tx.keeps_rule("a new name is legible", after.new_names_are_legible(before))
+    proved require kept_legible
+
     tx.guard_rule(
       "a feature's volume and retirement follow its log",
       after.features_follow_log(before),

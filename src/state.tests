@@ -338,6 +338,68 @@ test "no rename is logged without being made, and an earlier one can't be used a
   expect not is_allowed_from(before, "ann", state => put_feature(edit state, "0", renamed))
 }
 
+test "a new name has to be legible, and a stored one may stay" {
+  name = each("post", "post\u{200b}")
+  is_valid = name == "post"
+  expect is_allowed("office", state => state.departments.put("tax", Department { name }))
+    == is_valid
+  terms = Private("tax", Contract { supplier: name, notice_days: 30 })
+  expect is_allowed("ann", state => state.contracts.put("new", terms)) == is_valid
+  renamed = Feature { ..mail, name, name_source: "rename" }
+  allowed = is_allowed("ann", state => {
+    put_feature(edit state, "0", renamed)
+    log_rename(edit state, "0", "mail", name)
+  })
+
+  expect allowed == is_valid
+
+  var before = sample_state()
+  put_feature(edit before, "0", renamed)
+  before.contracts.put("acme", terms)
+  expect is_allowed_from(before, "ann", state => {
+    put_feature(edit state, "0", Feature { ..renamed, records: 11 })
+    log_event(edit state, "growth", :growth(Growth { feature: "0", records: 1 }))
+  })
+
+  expect is_allowed_from(before, "ann", state => {
+    state.contracts.put("acme", Private("tax", Contract { supplier: name, notice_days: 90 }))
+    log_event(edit state, "notice", :notice_change(NoticeChange { from_days: 30, to_days: 90 }))
+  })
+}
+
+// The controls, the two separators, and Unicode's list of Default_Ignorable_Code_Point.
+const unseen_ranges: List<(Int, Int)> = [
+  (0x0, 0x1f),
+  (0x7f, 0x9f),
+  (0x2028, 0x2029),
+  (0xad, 0xad),
+  (0x34f, 0x34f),
+  (0x61c, 0x61c),
+  (0x115f, 0x1160),
+  (0x17b4, 0x17b5),
+  (0x180b, 0x180f),
+  (0x200b, 0x200f),
+  (0x202a, 0x202e),
+  (0x2060, 0x206f),
+  (0x3164, 0x3164),
+  (0xfe00, 0xfe0f),
+  (0xfeff, 0xfeff),
+  (0xffa0, 0xffa0),
+  (0xfff0, 0xfff8),
+  (0x1bca0, 0x1bca3),
+  (0x1d173, 0x1d17a),
+  (0xe0000, 0xe0fff),
+]
+
+test "of all the characters, just the unseen ones make a name illegible" {
+  set_time_limit(120s)
+  for code in 0..=0x10ffff {
+    c = Char.of(u32(code)) else continue
+    is_listed = unseen_ranges.any(((first, last)) => first <= code <= last)
+    expect is_legible("a{c}b") == not is_listed
+  }
+}
+
 // Returns the sample, with this many features and entries in all.
 fn filled(features: Int, entries: Int) -> State {
   var state = sample_state()
