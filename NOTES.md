@@ -40,6 +40,8 @@ Where a rule speaks of rehearsals, changes or features, it means those that aren
 17. One account's flood of any entries leaves other departments room for that day on a 256 MB
     server.
 18. A replaced office account can read and change nothing. Its decisions stand.
+19. No new name for a feature, supplier or department has a control character, a line or paragraph
+    separator, or a character that Unicode calls default ignorable.
 
 ## Other rules
 - Drift is points for the changes since a rehearsal, by README.md's formula. The office sets the
@@ -85,6 +87,8 @@ Where a rule speaks of rehearsals, changes or features, it means those that aren
   That gets 409 `taken`. Its own present name is never taken.
 - A rename can't be withdrawn, doesn't hold up the withdrawal of its feature's adoption, and its
   date doesn't limit those of the feature's other entries. A retired feature can't be renamed.
+- A stored name that isn't legible stays until its feature is renamed. Sending it again gets 400, even
+  as the feature's own name. Accounts' names aren't checked.
 - Two features in use under one contract can't share a name, whatever its case.
 - A new policy or notice period applies at once, to old evidence too.
 - The office can't be a member of a department. An account may be a member of several.

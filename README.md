@@ -154,6 +154,9 @@ An approval gets 409, logs nothing and leaves the request open in three cases:
 | `GET /departments/:id/contracts`, `GET /contracts/:id` | member, office | |
 | `GET /contracts/:id/report`, `…/features`, `…/log` | member, office | |
 
+A new name for a feature, supplier or department gets 400 if it has a control character, a line or
+paragraph separator, or a character that Unicode calls default ignorable, such as a zero-width space.
+
 `at` is an RFC 3339 time that says when something happened, or when a rehearsal began. Each POST
 under `/contracts` adds a log entry, and may have a `note`. Send an `Idempotency-Key` header, so
 that a retry within a day isn't counted twice. A list has `items` and `next`, and takes `?limit=`
@@ -192,6 +195,8 @@ verdict, a drift or a volume, though it can still fill the contract.
   logged. None is dated in the future, and no pass is logged before it can have ended.
 - A notice period or a feature's name only changes along with an entry that shows the old one and
   the new. No such entry is logged without the change being made.
+- No feature, supplier or department is given a name with one of the characters that "Routes" rules
+  out. Which characters those are is tested against Unicode's list.
 - An entry is withdrawn only after a member's request for that very entry and the office's approval,
   which both stay in the log. It then stays withdrawn. Only the office's decision ends a dispute.
 - Only the office changes the policy, the departments and who is a member. Only a department's

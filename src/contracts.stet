@@ -7,7 +7,7 @@ import server/verbs { Verbs }
 import ./access
 import ./paging { Page, Wanted }
 import ./policy { Days }
-import ./state { Contract, database, Name }
+import ./state { Contract, database, LegibleName }
 
 pub fn add_routes(edit router: http.Router<Text>) {
   router.write("POST /departments/:department/contracts", create)
@@ -15,7 +15,7 @@ pub fn add_routes(edit router: http.Router<Text>) {
   router.read("GET /contracts/:contract", show)
 }
 
-data NewContract is Json { supplier: Name, notice_days: Days }
+data NewContract is Json { supplier: LegibleName, notice_days: Days }
 data ContractView is Json { id: Text, department: Text, supplier: Text, notice_days: Int }
 
 fn view_of(viewer: access.Viewer, id: Str, stored: Private<Contract>) -> ContractView {

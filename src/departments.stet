@@ -5,7 +5,7 @@ import server/http { Created, Reply, Request, Response, SignedIn, Staff }
 import server/verbs { Verbs }
 import ./access
 import ./paging { Page, Wanted }
-import ./state { database, Department, Name, office_role, Seat }
+import ./state { database, Department, LegibleName, office_role, Seat }
 
 pub fn add_routes(edit router: http.Router<Text>) {
   router.write("POST /departments", create)
@@ -15,7 +15,7 @@ pub fn add_routes(edit router: http.Router<Text>) {
   router.write("DELETE /departments/:department/members/:member", remove_member)
 }
 
-data NewDepartment is Json { name: Name }
+data NewDepartment is Json { name: LegibleName }
 data DepartmentView is Json { id: Text, name: Text }
 data MemberView is Json { id: Text, name: Text }
 

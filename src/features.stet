@@ -14,7 +14,8 @@ import ./log_spec { log_of, new_rename_says_nothing, say_the_same }
 import ./logbook { bad_field, EntryView }
 import ./paging { Page, Wanted }
 import ./state {
-  content, database, Feature, keeps_names, Name, name_hash, NameHash, row_moves_with_log, State,
+  content, database, Feature, keeps_names, LegibleName, name_hash, NameHash, row_moves_with_log,
+  State,
 }
 
 pub fn add_routes(edit router: http.Router<Text>) {
@@ -24,9 +25,9 @@ pub fn add_routes(edit router: http.Router<Text>) {
   router.write("POST /contracts/:contract/features/:feature/name", rename)
 }
 
-data NewFeature is Json { name: Name, records: Records, at: Moment, note: Note = "" }
+data NewFeature is Json { name: LegibleName, records: Records, at: Moment, note: Note = "" }
 data NewRetirement is Json { at: Moment, note: Note = "" }
-data NewName is Json { name: Name, note: Note = "" }
+data NewName is Json { name: LegibleName, note: Note = "" }
 
 data FeatureView is Json {
   id: Text,
@@ -185,6 +186,13 @@ pub fn without(state: State, viewer: Viewer, contract: Str, id: Str, event: Even
 
 fn add_feature(edit state: State, edit tx: Tx, contract: Str, new: NewFeature) -> FeatureView {
   claim if succeeds and (old state).matches_log() { state.matches_log() }
+
+  // The new feature has the name that was sent, and no other row changes.
+  claim if succeeds {
+    state.features.differs_only_at((old state).features, (contract, result.id))
+      and state.features.row((contract, result.id)) is some(row)
+      and content(row).name == new.name
+  }
 
   writer = access.contract_writer(state, tx, contract)
   id = tx.new_id()

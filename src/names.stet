@@ -1,5 +1,5 @@
 // A feature's row keeps its name, which the renames in its log also tell. This is what holds the
-// two together.
+// two together, and what a new name may be.
 part of state
 
 // Says whether `source` is a new entry that shows the feature's name before and after this change.
@@ -26,6 +26,9 @@ fn State.names_follow_log(self, before: State) -> Bool {
       @name_follows(before, contract, rename.feature, id)
     })
 }
+
+// What a request may send. A stored name is just a `Name`, since it may be from before this rule.
+pub type LegibleName = Name where is_legible(it), "can't have a control or an invisible character"
 
 // Says whether a reader sees all of the name, on one line. Otherwise it could pass for another.
 fn is_legible(name: Str) -> Bool { not name.char_list().any(c => is_unseen(c)) }
