@@ -11,6 +11,7 @@ pub data Made { id: Text }
 pub Made is Json
 
 const office_login = Login { name: "office", password: "a long password" }
+const member_password = "another long password"
 
 // Starts the server, and waits until it says that it's ready.
 pub fn start(memory: Str = "1G", folder: Str = "data") -> exec.Child {
@@ -42,9 +43,13 @@ fn sign_in(path: Url, login: Login) -> (web.Client, Text) {
 
 pub fn log_in_office() -> web.Client { sign_in("/login", office_login).0 }
 
+pub fn log_in(name: Str) -> web.Client {
+  sign_in("/login", Login { name, password: member_password }).0
+}
+
 // Makes an account, and gives it a seat in the department.
 pub fn new_member(office: web.Client, department: Str, name: Str) -> web.Client {
-  (member, account) = sign_in("/join", Login { name, password: "another long password" })
+  (member, account) = sign_in("/join", Login { name, password: member_password })
   _ = office.request("/departments/{department}/members/{account}", web.Request { method: "PUT" })
   member
 }
