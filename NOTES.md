@@ -24,8 +24,8 @@ Where a rule speaks of rehearsals, changes or features, it means those that aren
 9. No entry is dated in the future, no pass is logged before it can have ended, and each entry says
    when and by whom it was logged. A moment that has passed is never refused as the future.
 10. No account adds more than 60 MB to the logs in a day, by UTC. An entry counts as its note plus
-    500 bytes, and a rename also as its two names plus 100 bytes each. Each text counts as JSON writes
-    it, so a quotation mark is two bytes.
+    500 bytes, and a rename also as its two names plus 100 bytes each. Each text counts as JSON
+    writes it, so a quotation mark is two bytes.
 11. Every feature that we ever registered is in the report, either among the steps or among the
     retired, and never in both. Retiring a feature never hides that a step of it stood failed.
 12. A pass on too small a sample is never a step's evidence, so neither "proven" nor `fits` ever
@@ -80,15 +80,15 @@ Where a rule speaks of rehearsals, changes or features, it means those that aren
   still counts as drift. Its name can be used again, for a new feature that starts without evidence.
   That one's `at` can't be before any rehearsal or growth of the retired one.
 - A name that a feature gave up is free only for a feature adopted no earlier than that rename, and
-  no earlier than any rehearsal or growth logged for the former holder before it. If it gave the name
-  up more than once, each rename counts.
+  no earlier than any rehearsal or growth logged for the former holder before it. If it gave the
+  name up more than once, each rename counts.
 - A feature hasn't given up a name if it only changed the case, or has since taken the name back.
 - A feature can't be renamed to a name that it couldn't have been adopted with, at its own `at`.
   That gets 409 `taken`. Its own present name is never taken.
 - A rename can't be withdrawn, doesn't hold up the withdrawal of its feature's adoption, and its
   date doesn't limit those of the feature's other entries. A retired feature can't be renamed.
-- A stored name that isn't legible stays until its feature is renamed. Sending it again gets 400, even
-  as the feature's own name. Accounts' names aren't checked.
+- A stored name that isn't legible stays until its feature is renamed. Sending it again gets 400,
+  even as the feature's own name. Accounts' names aren't checked.
 - Two features in use under one contract can't share a name, whatever its case.
 - A new policy or notice period applies at once, to old evidence too.
 - The office can't be a member of a department. An account may be a member of several.

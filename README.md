@@ -94,9 +94,11 @@ It can keep its own name, in any case. Another name has to be free, so that reus
 back the passes from before a failure:
 
 - A name that a feature in use has isn't free. Asking for it gets 409 `taken`.
-- A retired feature's name is free for a feature adopted no earlier than its last rehearsal or growth.
+- A retired feature's name is free for a feature adopted no earlier than its last rehearsal or
+  growth.
 - A name that another feature gave up, and hasn't taken back, is free for a feature adopted no
-  earlier than that rename, and no earlier than any rehearsal or growth logged for the other before it.
+  earlier than that rename, and no earlier than any rehearsal or growth logged for the other before
+  it.
 
 An adoption that's dated too early gets 400 for `at`, and renaming a feature that was adopted too
 early gets 409 `taken`. Withdrawn features and entries don't count.
@@ -155,12 +157,25 @@ An approval gets 409, logs nothing and leaves the request open in three cases:
 | `GET /contracts/:id/report`, `…/features`, `…/log` | member, office | |
 
 A new name for a feature, supplier or department gets 400 if it has a control character, a line or
-paragraph separator, or a character that Unicode calls default ignorable, such as a zero-width space.
+paragraph separator, or a character that Unicode calls default ignorable, such as a zero-width
+space.
 
 `at` is an RFC 3339 time that says when something happened, or when a rehearsal began. Each POST
 under `/contracts` adds a log entry, and may have a `note`. Send an `Idempotency-Key` header, so
 that a retry within a day isn't counted twice. A list has `items` and `next`, and takes `?limit=`
 and `?from=NEXT`.
+
+## Limits
+
+- Stored data isn't checked again. Names and entries from an earlier version stay as they are, with
+  the same reports, even where today's rules would refuse them.
+- A different name, however alike, starts without the failures. Look-alike letters are allowed.
+- So does a second contract, even with the same supplier.
+- `/healthz` doesn't show whether entries can be saved.
+- The log gives a former member by id alone.
+- One account may log 60 MB in a day, counted as NOTES.md says. So on a 256 MB server, its flood of
+  any entries leaves other departments room for that day.
+- A rename counts toward a contract's quota like any entry, and so may fill it.
 
 ## What's proved, and what's tested
 
@@ -214,8 +229,8 @@ department or a contract that doesn't exist. The proof doesn't cover:
 
 - Departments' names and members, or the reply that's kept for a retry.
 - The checks on a write, which can read any record but only accept or refuse the write.
-- Ids, counts and the log's indexes. Those hold each account's daily total, the dates of rehearsals
-  and growth, which entries are disputed or withdrawn, and a hash of each former name.
+- Ids, counts and the log's indexes. Those hold each account's daily total, the dates of rehearsals,
+  growth and renames, which entries are disputed or withdrawn, and a hash of each former name.
 
 **Where the proofs stop:**
 
@@ -250,7 +265,9 @@ rename, is about a withdrawn feature.
   withdrawn ones.
 - That a `PUT /policy` sets what was sent, and keeps a `min_sample_percent` that's left out.
 - That one account's flood of any entries, with retry keys or without, leaves room for other
-  departments on a 256 MB server, for that day.
+  departments on a 256 MB server, for that day. The tests have the worst floods that were found by
+  hand.
+- That data from before the rules on legible and given-up names still opens.
 - That the log's order is the order of logging, even across a restart.
 - When a contract counts as full, and that names and dates are refused as NOTES.md says.
 - That entries survive crashes, and aren't counted twice by a retry with the same key.
@@ -259,4 +276,5 @@ rename, is about a withdrawn feature.
 - That a restart replaces the office as described, and that a replaced account gets 401 everywhere.
 - That a removed member can't read an earlier reply by repeating its request.
 
-The report on a full contract takes about half a second.
+The report on a full contract takes about half a second. Taking a name that another feature gave up
+can hold up other writes for 55 ms, if that feature has filled the contract since.
