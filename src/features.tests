@@ -1,6 +1,7 @@
 import server/scenarios { kill, start }
 import ./scene {
-  dated, failure, growth, new_contract, new_feature, new_team, pass, start_of, with_server,
+  adopt_at, dated, failure, growth, is_bad, new_contract, new_feature, new_team, pass, start_of,
+  with_server,
 }
 
 with scenarios
@@ -26,11 +27,10 @@ test "a name is taken while its feature is in use" {
     team = new_team("ann")
     contract = new_contract(team)
     mail = new_feature(team, contract, "mail", 1_000)
-    again = dated(-1).put("name", "Mail").put("records", 0).finish()
-    expect team.member.post("{contract}/features", again).text_at("error") == "taken"
+    expect scene.adopt(team, contract, "Mail", -1, records: 0).text_at("error") == "taken"
 
     expect team.member.post("{mail}/retirement", dated(-2).finish()).status() == 201
-    expect team.member.post("{contract}/features", again).status() == 201
+    expect scene.adopt(team, contract, "Mail", -1, records: 0).status() == 201
   })
 }
 
@@ -53,13 +53,9 @@ test "a name is free again from its last rehearsal or growth, even after a resta
     kill()
     start([])
 
-    early = dated(-11).put("name", "Mail").put("records", 0).finish()
-    refused = team.member.post("{contract}/features", early)
-    expect refused.status() == 400 and refused.text_at("field") == "at"
-    expect team.member.post("{other}/features", early).status() == 201
-
-    in_time = dated(-10).put("name", "Mail").put("records", 0).finish()
-    expect team.member.post("{contract}/features", in_time).status() == 201
+    expect is_bad(scene.adopt(team, contract, "Mail", -11), "at")
+    expect scene.adopt(team, other, "Mail", -11).status() == 201
+    expect scene.adopt(team, contract, "Mail", -10).status() == 201
   })
 }
 
@@ -69,8 +65,7 @@ test "a feature with a wrong date can be replaced while nothing is logged of it"
     contract = new_contract(team)
     mail = new_feature(team, contract, "mail", 1_000, day: -10)
     expect team.member.post("{mail}/retirement", dated(-1).finish()).status() == 201
-    again = dated(-1_000).put("name", "mail").put("records", 1_000).finish()
-    expect team.member.post("{contract}/features", again).status() == 201
+    expect scene.adopt(team, contract, "mail", -1_000).status() == 201
   })
 }
 
@@ -80,12 +75,10 @@ test "an entry is dated after its feature's adoption, and not in the future" {
     contract = new_contract(team)
     mail = new_feature(team, contract, "mail", 1_000, day: -10)
     for day in [-11, -10, 1, 2_000_000] {
-      refused = team.member.post("{mail}/retirement", dated(day).finish())
-      expect refused.status() == 400 and refused.text_at("field") == "at"
+      expect is_bad(team.member.post("{mail}/retirement", dated(day).finish()), "at")
     }
 
-    ancient = `{"at":"1969-12-31T23:59:59Z","name":"telex","records":0}`
-    expect team.member.post("{contract}/features", ancient).text_at("field") == "at"
+    expect is_bad(adopt_at(team, contract, "telex", Moment.epoch() - 1s), "at")
     expect team.member.get("{contract}/log").int_at("items.size") == 1
     expect team.member.get("{contract}/features").json_at("items.0.is_retired") == "false"
   })
@@ -119,8 +112,7 @@ test "evidence for a name overlooks no failure or growth under that name" (stint
     contract = new_contract(team)
     var failures = List<Day>(), growths = List<Day>()
     for stint in stints {
-      new = dated(stint.adopted).put("name", spelled(stint.spelling)).put("records", 100)
-      adopted = team.member.post("{contract}/features", new.finish())
+      adopted = scene.adopt(team, contract, spelled(stint.spelling), stint.adopted, records: 100)
       if adopted.status() != 201 { continue }
 
       mail = "{contract}/features/{adopted.text_at("id")}"

@@ -2,35 +2,21 @@ import json
 import server/saved_state
 import server/scenarios { kill, start, wait }
 import ./scene {
-  dated, growth, new_contract, new_feature, new_team, start_of, with_server, failure_at, is_bad,
-  large_mail, time_at, timed, pass_at,
+  adoption_at, dated, failure_at, growth, is_bad, large_mail, new_contract, new_feature, new_team,
+  pass_at, start_of, time_at, timed, with_server,
 }
 import ./entry { Pass, Rename, Upgrade }
 import ./state { Contract, Seat }
 
-fn try_to_log(edit state: State, edit tx: Tx, note: Note) -> error.Error? {
+const small_upgrade = Event.upgrade(Upgrade { size: 1 })
+
+const hour_long_pass =
+  Event.rehearsal_passed(Pass { feature: "mail", direction: :export, records: 1, seconds: 3_600 })
+
+// The entry is dated at the start of 1970. Returns the refusal, if there is one.
+fn try_to_log(edit state: State, edit tx: Tx, event: Event, note: Note = "") -> error.Error? {
   writer = access.contract_writer(state, tx, "acme")
-  event = Event.upgrade(Upgrade { size: 1 })
   _ = append(edit state, edit tx, writer, "acme", Moment.epoch(), event, note) catch e { return e }
-  none
-}
-
-// The pass begins with 1970, and takes an hour.
-fn try_to_log_pass(edit state: State, edit tx: Tx) -> error.Error? {
-  writer = access.contract_writer(state, tx, "acme")
-  pass = Pass { feature: "mail", direction: :export, records: 1, seconds: 3_600 }
-  _ = append(
-    edit state,
-    edit tx,
-    writer,
-    "acme",
-    Moment.epoch(),
-    :rehearsal_passed(pass),
-    "",
-  ) catch e {
-    return e
-  }
-
   none
 }
 
@@ -44,7 +30,7 @@ fn anns_contract() -> State {
 test "a pass may end at this very moment" {
   since_it_began = each(1h - 1us, 1h)
   var state = anns_contract(), tx = saved_state.fake_tx("ann", Moment.epoch() + since_it_began, 0)
-  expect try_to_log_pass(edit state, edit tx)?.status
+  expect try_to_log(edit state, edit tx, hour_long_pass)?.status
     == if since_it_began < 1h { some(400) } else { none }
 }
 
@@ -53,10 +39,10 @@ test "the allowance and the quota refuse a pass before its end does" {
   (entries, note_size, status) = each((24_000, 2_000, 429), (100_000, 0, 409))
   var state = anns_contract(), tx = saved_state.fake_tx("ann", Moment.epoch(), 0)
   for _ in 0..entries {
-    expect try_to_log(edit state, edit tx, "x".repeat(note_size)) is none
+    expect try_to_log(edit state, edit tx, small_upgrade, "x".repeat(note_size)) is none
   }
 
-  expect try_to_log_pass(edit state, edit tx)?.status == status
+  expect try_to_log(edit state, edit tx, hour_long_pass)?.status == status
 }
 
 test "an account that has used its allowance is told to wait until midnight" {
@@ -64,15 +50,15 @@ test "an account that has used its allowance is told to wait until midnight" {
   var state = anns_contract()
   var tx = saved_state.fake_tx("ann", Moment.epoch() + 23h, 0)
   for _ in 0..24_000 {
-    expect try_to_log(edit state, edit tx, "x".repeat(2_000)) is none
+    expect try_to_log(edit state, edit tx, small_upgrade, "x".repeat(2_000)) is none
   }
 
-  expect try_to_log(edit state, edit tx, "") is some(refusal)
+  expect try_to_log(edit state, edit tx, small_upgrade) is some(refusal)
     and refusal.status == 429
     and refusal.wait() == 1h
 
   tx = saved_state.fake_tx("ann", Moment.epoch() + 24h, 0)
-  expect try_to_log(edit state, edit tx, "") is none
+  expect try_to_log(edit state, edit tx, small_upgrade) is none
 }
 
 type Count = Int where 1 <= it <= 2_000
@@ -103,7 +89,7 @@ test "each route logs just what was sent, even after a restart" with scenarios {
   with_server(() => {
     team = new_team("ann")
     contract = new_contract(team)
-    new = dated(-9).put("name", "mail").put("records", 7).put("note", "note 0").finish()
+    new = adoption_at(start_of(-9), "mail", 7).put("note", "note 0").finish()
     id = team.member.post("{contract}/features", new).text_at("id")
     (mail, about) = ("{contract}/features/{id}", `"feature":` + json.quote(id))
 
@@ -161,8 +147,7 @@ test "to the microsecond, the past is accepted and the future isn't" (attempts: 
       end = Clock.now() + 1us * ahead
       at = if kind is :pass { end - 60s } else { end }
       (path, body): (Text, Text) = match kind {
-        :adoption =>
-          ("{contract}/features", timed(at).put("name", "fax").put("records", 1).finish())
+        :adoption => ("{contract}/features", adoption_at(at, "fax", 1).finish())
         :retirement => ("{mail}/retirement", timed(at).finish())
         :growth => ("{mail}/growth", timed(at).put("records", 1).finish())
         :upgrade => ("{contract}/upgrades", timed(at).put("size", 1).finish())

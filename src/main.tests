@@ -6,8 +6,8 @@ import server/request_search
 import server/scenarios { Reply, TestClient, anonymous }
 import server/two_worlds
 import ./scene {
-  Team, ask, log_entry, dated, failure, growth, log_in, new_contract, new_feature, new_team, pass,
-  rename, sign_up, upgrade, with_server,
+  ask, dated, failure, growth, log_entry, log_in, new_contract, new_feature, new_team, pass, rename,
+  sign_up, Team, try_to_log_in, upgrade, with_server,
 }
 
 with scenarios
@@ -44,8 +44,7 @@ test "a member sees their department until the office removes them" {
 test "a seat needs a department, and an account that isn't the office's" {
   with_server(() => {
     team = new_team("ann")
-    office_id =
-      anonymous().post("/login", "name=office&password=office+password", :form).text_at("id")
+    office_id = try_to_log_in("office").text_at("id")
     expect team.office.put("{team.path}/members/{office_id}", "").status() == 409
     expect team.office.put("{team.path}/members/nobody", "").status() == 404
     expect team.office.put("/departments/nowhere/members/{sign_up("bo").1}", "").status() == 404
@@ -59,8 +58,7 @@ test "a new password needs the old one, and ends other sessions" {
     expect stolen.post("/password", change.replace("office", "guessed")).status() == 403
     expect office.post("/password", change).status() == 200
     expect stolen.get("/policy").status() == 401
-    expect anonymous().post("/login", "name=office&password=a+better+password", :form).status()
-      == 200
+    expect try_to_log_in("office", "a better password").status() == 200
   })
 }
 

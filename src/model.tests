@@ -4,8 +4,8 @@
 import json
 import server/scenarios { Reply, kill, start }
 import ./scene {
-  Team, ask, last_entry, rule_on, dated, failure, growth, new_contract, new_feature, new_team, pass,
-  rename, start_of, upgrade, with_server,
+  adopt, ask, dated, failure, growth, last_entry, new_contract, new_team, pass, rename, rule_on,
+  start_of, Team, upgrade, with_server, withdraw,
 }
 
 type Slot = Int where 0 <= it <= 2
@@ -334,8 +334,7 @@ fn Model.rehearse(edit self, team: Team, contract: Str, run: ModelRun) {
 }
 
 fn Model.adopt(edit self, team: Team, contract: Str, name: Str, records: Int, since: Int) {
-  body = dated(since).put("name", name).put("records", records).finish()
-  reply = team.member.post("{contract}/features", body)
+  reply = adopt(team, contract, name, since, records)
   is_valid = @can_take(name, since)
   expect (reply.status() == 201) == is_valid
   if not is_valid { return }

@@ -1,6 +1,6 @@
 import json
 import server/scenarios
-import ./scene { dated, is_bad, large_mail, rename, with_server }
+import ./scene { adopt, is_bad, large_mail, rename, with_server }
 
 with scenarios
 
@@ -8,8 +8,7 @@ test "a new name can't have a character that isn't seen" {
   with_server(() => {
     (team, contract, mail) = large_mail()
     for name in ["mail\u{200b}", "ma\u{ad}il", "\u{0}", "\u{200e}", "a\nb", "a\u{2028}b"] {
-      adoption = dated(-200).put("name", name).put("records", 1).finish()
-      expect is_bad(team.member.post("{contract}/features", adoption), "name")
+      expect is_bad(adopt(team, contract, name, -200), "name")
       expect is_bad(rename(team.member, mail, name), "name")
       terms = json.object().put("supplier", name).put("notice_days", 90).finish()
       expect is_bad(team.member.post("{team.path}/contracts", terms), "supplier")
@@ -23,8 +22,7 @@ test "a new name can't have a character that isn't seen" {
 
     // The second has a Cyrillic letter.
     for name in ["Bürger-Post 2", "m\u{430}il"] {
-      adoption = dated(-200).put("name", name).put("records", 1).finish()
-      expect team.member.post("{contract}/features", adoption).status() == 201
+      expect adopt(team, contract, name, -200).status() == 201
     }
   })
 }

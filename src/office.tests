@@ -4,17 +4,15 @@ import server/saved_state
 import server/scenarios { anonymous, fill_in_path, Reply, served_routes, start, TestClient }
 import ./main
 import ./policy { initial_policy }
-import ./scene { log_entry, log_in, proven_mail, upgrade, with_server, withdraw, sign_up }
+import ./scene {
+  log_entry, log_in, proven_mail, sign_up, try_to_log_in, upgrade, with_server, withdraw,
+}
 import ./state { database, office_role }
 
 with scenarios
 
 fn restart_with(name: Str) {
   start(["OFFICE_NAME={name}", "OFFICE_PASSWORD={name} password"])
-}
-
-fn try_to_log_in(name: Str) -> Reply {
-  anonymous().post("/login", "name={name}&password={name}+password", :form)
 }
 
 test "a new office account shuts out the old one, whose decisions stand" {

@@ -1,7 +1,7 @@
 import json
 import server/scenarios
 import ./scene {
-  dated, failure, large_mail, new_contract, new_feature, new_team, pass, with_server,
+  dated, failure, is_bad, large_mail, new_contract, new_feature, new_team, pass, with_server,
 }
 
 with scenarios
@@ -40,8 +40,7 @@ test "a rehearsal that makes no sense is refused, and the reply says where" {
       ("records", pass(-1, "export", 1_000, 60).replace("passed", "failed")),
     ]
     for (field, body) in refusals {
-      refused = team.member.post("{mail}/rehearsals", body)
-      expect refused.status() == 400 and refused.text_at("field") == field
+      expect is_bad(team.member.post("{mail}/rehearsals", body), field)
     }
 
     expect team.member.get("{contract}/log").int_at("items.size") == 1
@@ -68,8 +67,7 @@ test "a pass is refused until it can have ended" {
     began = "{Clock.now() - 1h}"
     took = json.object().put("at", began).put("direction", "export").put("outcome", "passed")
     body = took.put("records", 1_000_000).put("seconds", 7_200).finish()
-    refused = team.member.post("{mail}/rehearsals", body)
-    expect refused.status() == 400 and refused.text_at("field") == "seconds"
+    expect is_bad(team.member.post("{mail}/rehearsals", body), "seconds")
     expect team.member.get("{contract}/log").int_at("items.size") == 1
     expect team.member.post("{mail}/rehearsals", body.replace("7200", "3000")).status() == 201
   })

@@ -1,9 +1,9 @@
 import tasks
 import server/scenarios { Reply, TestClient, kill, move_clock, start, wait }
 import ./scene {
-  Team, ask, dated, drifts, failure, growth, is_conflict, is_proven, large_mail, last_entry,
-  log_entry, new_contract, new_feature, new_team, pass, proven_mail, rename, rule_on, start_of,
-  with_server, withdraw, failure_at, is_bad, time_at, timed,
+  adopt, adopt_at, ask, dated, drifts, failure, failure_at, growth, is_bad, is_conflict, is_proven,
+  large_mail, last_entry, log_entry, new_contract, new_feature, new_team, pass, proven_mail, rename,
+  rule_on, start_of, Team, time_at, with_server, withdraw,
 }
 
 with scenarios
@@ -14,14 +14,6 @@ fn step_names(report: Reply) -> List<Text> {
 
 fn log_size(team: Team, contract: Str) -> Int {
   team.member.get("{contract}/log").int_at("items.size")
-}
-
-fn adopt(team: Team, contract: Str, name: Str, day: Int) -> Reply {
-  adopt_at(team, contract, name, start_of(day))
-}
-
-fn adopt_at(team: Team, contract: Str, name: Str, at: Moment) -> Reply {
-  team.member.post("{contract}/features", timed(at).put("name", name).put("records", 500).finish())
 }
 
 // Renames the feature with the server's clock set back to this day, some hours after its start.
@@ -114,8 +106,7 @@ test "a rename needs a valid name, a member and one of the contract's own featur
   with_server(() => {
     (team, contract, mail) = proven_mail()
     for name in ["", " ", "x".repeat(201)] {
-      refused = rename(team.member, mail, name)
-      expect refused.status() == 400 and refused.text_at("field") == "name"
+      expect is_bad(rename(team.member, mail, name), "name")
     }
 
     other = new_team("bo")

@@ -1,39 +1,23 @@
 import server/scenarios { Reply, day, wait }
 import ./policy { initial_policy }
 import ./scene {
-  Team, dated, failure, growth, large_mail, log_in, new_contract, new_feature, new_team, pass,
-  start_of, upgrade, with_server,
+  adopt, dated, failure, growth, is_bad, is_proven, log_in, new_contract, new_feature, new_team,
+  pass, proven_mail, start_of, upgrade, with_server,
 }
 
 with scenarios
 
-// A contract with 30 days' notice whose exit is proven. Its one feature has 1,000 records, and each
-// step took ten days when it was rehearsed on day -100.
-fn proven_exit() -> (Team, Text, Text) {
-  team = new_team("ann")
-  contract = new_contract(team, notice_days: 30)
-  mail = new_feature(team, contract, "mail", 1_000)
-  for direction in ["export", "import"] {
-    expect team.member.post("{mail}/rehearsals", pass(-100, direction, 1_000, 864_000)).status()
-      == 201
-  }
-
-  (team, contract, mail)
-}
-
-fn is_proven(report: Reply) -> Bool { report.json_at("is_proven") == "true" }
-
 test "growth lengthens the exit, until the evidence is stale and the notice period too short" {
   with_server(() => {
-    (team, contract, mail) = proven_exit()
-    _ = team.member.post("{mail}/growth", growth(-50, 500))
+    (team, contract, mail) = proven_mail(day: -100, seconds: 30 * 86_400)
+    _ = team.member.post("{mail}/growth", growth(-50, 500_000))
     at_limit = team.office.get("{contract}/report")
     expect is_proven(at_limit) and at_limit.text_at("fit") == "fits"
-    expect at_limit.json_at("exit_seconds") == "2592000"
+    expect at_limit.json_at("exit_seconds") == "7776000"  // the whole 90 days
     expect at_limit.json_at("steps.0.evidence")
       == `{"rehearsed_at":"2026-11-21T00:00:00.000Z",`
-        + `"expires_at":"2027-11-21T00:00:00.000Z","drift":100,"measured_records":1000,`
-        + `"measured_seconds":864000,"scaled_seconds":1296000}`
+        + `"expires_at":"2027-11-21T00:00:00.000Z","drift":100,"measured_records":1000000,`
+        + `"measured_seconds":2592000,"scaled_seconds":3888000}`
 
     _ = team.member.post("{mail}/growth", growth(-40, 1))
     beyond = team.office.get("{contract}/report")
@@ -44,23 +28,23 @@ test "growth lengthens the exit, until the evidence is stale and the notice peri
 
 test "a failure overrides an earlier success, even one that's logged afterward" {
   with_server(() => {
-    (team, contract, mail) = proven_exit()
+    (team, contract, mail) = proven_mail(day: -100)
     _ = team.member.post("{mail}/rehearsals", failure(-10, "import"))
-    _ = team.member.post("{mail}/rehearsals", pass(-11, "import", 1_000, 60))
+    _ = team.member.post("{mail}/rehearsals", pass(-11, "import", 1_000_000, 60))
     report = team.member.get("{contract}/report")
     expect not is_proven(report) and report.text_at("fit") == "unknown"
     expect report.json_at("steps.0.needs_repeating") == "false"
     expect report.json_at("steps.1.needs_repeating") == "true"
     expect report.text_at("steps.1.failed_at") == "2027-02-19T00:00:00.000Z"
 
-    _ = team.member.post("{mail}/rehearsals", pass(-9, "import", 1_000, 60))
+    _ = team.member.post("{mail}/rehearsals", pass(-9, "import", 1_000_000, 60))
     expect is_proven(team.member.get("{contract}/report"))
   })
 }
 
 test "a new feature needs its own evidence, and adds drift to the others" {
   with_server(() => {
-    (team, contract, _) = proven_exit()
+    (team, contract, _) = proven_mail(day: -100)
     chat = new_feature(team, contract, "chat", 0, day: -20)
     report = team.member.get("{contract}/report")
     expect not is_proven(report) and report.json_at("steps.2.reasons") == `["never_rehearsed"]`
@@ -73,7 +57,7 @@ test "a new feature needs its own evidence, and adds drift to the others" {
 
 test "evidence ages, and a new policy applies to it at once" {
   with_server(() => {
-    (team, contract, _) = proven_exit()
+    (team, contract, _) = proven_mail(day: -100)
     _ = team.member.post("{contract}/upgrades", upgrade(-5, 4))
     wait(day * 264)
     expect is_proven(log_in("ann").get("{contract}/report"))
@@ -100,20 +84,17 @@ test "a duration that's too large for 64 bits is still exact" {
 
 test "retiring a feature and adopting it again doesn't bring back its old passes" {
   with_server(() => {
-    (team, contract, mail) = proven_exit()
-    (path, body) = each(("rehearsals", failure(-10, "import")), ("growth", growth(-10, 501)))
+    (team, contract, mail) = proven_mail(day: -100)
+    (path, body) = each(("rehearsals", failure(-10, "import")), ("growth", growth(-10, 500_001)))
     expect team.member.post("{mail}/{path}", body).status() == 201
     expect not is_proven(team.office.get("{contract}/report"))
 
-    expect team.member.post("{mail}/retirement", dated(-200).finish()).status() == 400
+    expect team.member.post("{mail}/retirement", dated(-199).finish()).status() == 400
     expect team.member.post("{mail}/retirement", dated(each(-10, -1)).finish()).status() == 201
-    again = team.member.post(
-      "{contract}/features",
-      dated(-150).put("name", "mail").put("records", 1_501).finish(),
-    )
+    again = adopt(team, contract, "mail", -150, records: 1_500_001)
     if again.status() == 201 {
       for direction in ["export", "import"] {
-        old_pass = pass(-100, direction, 1_000, 864_000)
+        old_pass = pass(-100, direction, 1_000_000, 3_600)
         _ = team.member.post("{contract}/features/{again.text_at("id")}/rehearsals", old_pass)
       }
     }
@@ -124,16 +105,11 @@ test "retiring a feature and adopting it again doesn't bring back its old passes
 
 test "a retired feature stays in the report with its failure, even if its name is used again" {
   with_server(() => {
-    (team, contract, mail) = large_mail()
+    (team, contract, _) = proven_mail()
     files = new_feature(team, contract, "files", 500, day: -200)
     expect team.member.post("{files}/rehearsals", failure(-10, "export")).status() == 201
-    for direction in ["export", "import"] {
-      expect team.member.post("{mail}/rehearsals", pass(-20, direction, 1_000_000, 3_600)).status()
-        == 201
-    }
 
-    refused = team.member.post("{files}/retirement", dated(-100).finish())
-    expect refused.status() == 400 and refused.text_at("field") == "at"
+    expect is_bad(team.member.post("{files}/retirement", dated(-100).finish()), "at")
     expect team.office.get("{contract}/log").int_at("items.size") == 5
     expect team.office.get("{contract}/report").json_at("retired") == "[]"
 

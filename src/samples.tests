@@ -1,6 +1,8 @@
 // Passes on too small a sample. Mail has a million records, and the first policy asks for a tenth.
 import server/scenarios { Reply, kill, start }
-import ./scene { Team, dated, failure, growth, large_mail, pass, start_of, with_server }
+import ./scene {
+  dated, failure, growth, is_bad, is_proven, large_mail, pass, start_of, Team, with_server,
+}
 
 with scenarios
 
@@ -21,7 +23,7 @@ test "a small sample proves nothing, until the office accepts it" {
     for direction in ["export", "import"] { log_pass(team, mail, -20, 99_999, direction) }
     report = team.office.get("{contract}/report")
     expect has_only_small_sample(report, 0) and has_only_small_sample(report, 1)
-    expect report.json_at("is_proven") == "false" and report.text_at("fit") == "unknown"
+    expect not is_proven(report) and report.text_at("fit") == "unknown"
     expect report.int_at("exit_seconds") == 0 and report.int_at("policy.min_sample_percent") == 10
 
     old_fields = `{"max_age_days":365,"max_drift":100,"points_per_growth_percent":2,`
@@ -29,7 +31,7 @@ test "a small sample proves nothing, until the office accepts it" {
     any_sample = old_fields.replace("}", `,"min_sample_percent":0}`)
     expect team.office.put("/policy", any_sample).body == any_sample
     accepted = team.office.get("{contract}/report")
-    expect accepted.json_at("is_proven") == "true" and accepted.text_at("fit") == "fits"
+    expect is_proven(accepted) and accepted.text_at("fit") == "fits"
     expect accepted.int_at("exit_seconds") == 72_002
 
     expect team.office.put("/policy", old_fields).body == any_sample
@@ -38,7 +40,7 @@ test "a small sample proves nothing, until the office accepts it" {
     for bad in ["101", "-1", "1.5", "null"] {
       refused =
         team.office.put("/policy", old_fields.replace("}", `,"min_sample_percent":` + "{bad}}"))
-      expect refused.status() == 400 and refused.text_at("field") == "min_sample_percent"
+      expect is_bad(refused, "min_sample_percent")
     }
 
     expect team.member.get("/policy").body == any_sample

@@ -13,10 +13,13 @@ pub fn with_server(scene: fn()) {
   )
 }
 
-pub fn log_in(name: Str) -> TestClient {
-  as_user(name)
-    .with_login(anonymous().post("/login", "name={name}&password={name}+password", :form))
+// An account's password is its name and "password", unless a test has changed it.
+pub fn try_to_log_in(name: Str, password: Str? = none) -> Reply {
+  sent = if password is some(other) { "{other}" } else { "{name} password" }
+  anonymous().post("/login", "name={name}&password={sent.replace(" ", "+")}", :form)
 }
+
+pub fn log_in(name: Str) -> TestClient { as_user(name).with_login(try_to_log_in(name)) }
 
 // Signs up a new account, and returns its client and its id.
 pub fn sign_up(name: Str) -> (TestClient, Text) {
@@ -57,10 +60,22 @@ pub fn time_at(reply: Reply, path: Str) -> Moment {
   time.parse(reply.text_at(path)) else panic("that field is a time")
 }
 
+// Begins the body of an adoption.
+pub fn adoption_at(at: Moment, name: Str, records: Int) -> json.Writer {
+  timed(at).put("name", name).put("records", records)
+}
+
+pub fn adopt_at(team: Team, contract: Str, name: Str, at: Moment, records: Int = 500) -> Reply {
+  team.member.post("{contract}/features", adoption_at(at, name, records).finish())
+}
+
+pub fn adopt(team: Team, contract: Str, name: Str, day: Int, records: Int = 500) -> Reply {
+  adopt_at(team, contract, name, start_of(day), records)
+}
+
 // Returns the path of a new feature.
 pub fn new_feature(team: Team, contract: Str, name: Str, records: Int, day: Int = -1_000) -> Text {
-  body = dated(day).put("name", name).put("records", records).finish()
-  "{contract}/features/{team.member.post("{contract}/features", body).text_at("id")}"
+  "{contract}/features/{adopt(team, contract, name, day, records).text_at("id")}"
 }
 
 // These return the body of a rehearsal.
@@ -116,11 +131,11 @@ pub fn rule_on(client: TestClient, entry: Str, outcome: Str) -> Reply {
   client.post("{entry}/decision", json.object().put("outcome", outcome).finish())
 }
 
-// Mail has a million records, and passed both ways on day -20. So the log has three entries.
-pub fn proven_mail() -> (Team, Text, Text) {
+// Mail has a million records, and passed both ways on that day. So the log has three entries.
+pub fn proven_mail(day: Int = -20, seconds: Int = 3_600) -> (Team, Text, Text) {
   (team, contract, mail) = large_mail()
   for direction in ["export", "import"] {
-    _ = log_entry(team, contract, "{mail}/rehearsals", pass(-20, direction, 1_000_000, 3_600))
+    _ = log_entry(team, contract, "{mail}/rehearsals", pass(day, direction, 1_000_000, seconds))
   }
 
   (team, contract, mail)

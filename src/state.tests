@@ -9,19 +9,23 @@ fn contract_of(department: Str) -> Private<Contract> {
   Private(department, Contract { supplier: "Acme", notice_days: 30 })
 }
 
-fn log_event(edit state: State, id: Str, event: Event, department: Str = "tax", note: Str = "") {
-  at = Moment.epoch()
-  state.log.put(("acme", id), Private(department, Entry {
-    at,
-    event,
-    note,
-    logged_at: at,
-    logged_by: "ann",
-  }))
+// An entry that Ann logs at the tests' present, which is the start of 1970.
+fn entry_of(event: Event, note: Str = "") -> Entry {
+  Entry { at: Moment.epoch(), event, note, logged_at: Moment.epoch(), logged_by: "ann" }
 }
 
-fn log_entry(edit state: State, id: Int, department: Str = "tax", note: Str = "") {
-  log_event(edit state, "{id}", :upgrade(Upgrade { size: 1 }), department, note)
+fn put_entry(edit state: State, id: Str, added: Entry, department: Str = "tax") {
+  state.log.put(("acme", id), Private(department, added))
+}
+
+fn log_event(edit state: State, id: Str, event: Event) {
+  put_entry(edit state, id, entry_of(event))
+}
+
+const small_upgrade = Event.upgrade(Upgrade { size: 1 })
+
+fn log_upgrade(edit state: State, id: Int, department: Str = "tax", note: Str = "") {
+  put_entry(edit state, "{id}", entry_of(small_upgrade, note), department)
 }
 
 const mail = Feature { name: "mail", records: 10, adopted_at: Moment.epoch() }
@@ -47,7 +51,7 @@ fn sample_state() -> State {
   state.seats.put(("police", "bo"), Seat { name: "bo" })
   state.contracts.put("acme", contract_of("tax"))
   add_feature(edit state, 0)
-  log_entry(edit state, 0)
+  log_upgrade(edit state, 0)
   state
 }
 
@@ -99,7 +103,7 @@ test "only members write a contract's features and log" {
   (who, owner) = (each("office", "ann", "bo"), each("tax", "police"))
   is_own = who == "ann" and owner == "tax"
   expect is_allowed(who, state => add_feature(edit state, 1, owner)) == is_own
-  expect is_allowed(who, state => log_entry(edit state, 1, owner)) == is_own
+  expect is_allowed(who, state => log_upgrade(edit state, 1, owner)) == is_own
 
   renamed = Feature { ..mail, name: "post", name_source: "rename" }
   allowed = is_allowed(who, state => {
@@ -114,13 +118,13 @@ test "only members write a contract's features and log" {
 }
 
 test "an entry is never edited or removed" {
-  expect not is_allowed("ann", state => log_entry(edit state, 0, note: "edited"))
+  expect not is_allowed("ann", state => log_upgrade(edit state, 0, note: "edited"))
   expect not is_allowed("ann", state => state.log.remove(("acme", "0")))
 }
 
 fn set_status(edit state: State, id: Str, status: Status, source: Str) {
   was = opened(state.log.get(("acme", id)) else panic("the entry was logged"))
-  state.log.put(("acme", id), Private("tax", Entry { ..was, status, status_source: source }))
+  put_entry(edit state, id, Entry { ..was, status, status_source: source })
 }
 
 fn log_request(edit state: State, target: Str) {
@@ -145,7 +149,7 @@ test "an entry is disputed just when a request for that very entry is logged" {
 
 test "a request edits nothing else of its entry, and isn't for a notice change or a rename" {
   expect not is_allowed("ann", state => {
-    log_entry(edit state, 0, note: "edited")
+    log_upgrade(edit state, 0, note: "edited")
     dispute(edit state, "0")
   })
 
@@ -165,13 +169,8 @@ test "a pass that was stored before it had ended can be disputed" {
 }
 
 fn log_decision(edit state: State, who: Str, target: Str, outcome: Ruling) {
-  state.log.put(("acme", "decision"), Private("tax", Entry {
-    at: Moment.epoch(),
-    event: :withdrawal_decision(WithdrawalDecision { entry: target, outcome }),
-    note: "",
-    logged_at: Moment.epoch(),
-    logged_by: who,
-  }))
+  event = Event.withdrawal_decision(WithdrawalDecision { entry: target, outcome })
+  put_entry(edit state, "decision", Entry { ..entry_of(event), logged_by: who })
 }
 
 test "only the office's decision on an open request settles an entry, as its outcome says" {
@@ -266,28 +265,21 @@ test "a feature comes with its adoption, and no entry is about a feature that ha
 test "an entry is in the past, and says when and by whom it was logged" {
   (at, logged_at, logged_by) = (each(-1, 0, 1), each(-1, 0, 1), each("ann", "bo"))
   added = Entry {
+    ..entry_of(small_upgrade),
     at: Moment.from_ms(at),
-    event: :upgrade(Upgrade { size: 1 }),
-    note: "",
     logged_at: Moment.from_ms(logged_at),
     logged_by,
   }
 
-  allowed = is_allowed("ann", state => state.log.put(("acme", "new"), Private("tax", added)))
+  allowed = is_allowed("ann", state => put_entry(edit state, "new", added))
   expect allowed == (at <= 0 and logged_at == 0 and logged_by == "ann")
 }
 
 test "a pass has ended when it's logged" {
   since_it_began = each(0s, 60s - 1us, 60s, 61s)
-  added = Entry {
-    at: Moment.epoch() - since_it_began,
-    event: :rehearsal_passed(Pass { feature: "0", direction: :export, records: 10, seconds: 60 }),
-    note: "",
-    logged_at: Moment.epoch(),
-    logged_by: "ann",
-  }
-
-  allowed = is_allowed("ann", state => state.log.put(("acme", "new"), Private("tax", added)))
+  pass = Pass { feature: "0", direction: :export, records: 10, seconds: 60 }
+  added = Entry { ..entry_of(:rehearsal_passed(pass)), at: Moment.epoch() - since_it_began }
+  allowed = is_allowed("ann", state => put_entry(edit state, "new", added))
   expect allowed == (since_it_began >= 60s)
 }
 
@@ -306,7 +298,7 @@ test "a notice period changes only along with an entry that shows both periods" 
   // Another kind of entry won't do.
   expect not is_allowed("ann", state => {
     state.contracts.put("acme", Private("tax", Contract { supplier: "Acme", notice_days: 90 }))
-    log_entry(edit state, 1)
+    log_upgrade(edit state, 1)
   })
 }
 
@@ -404,7 +396,7 @@ test "of all the characters, just the unseen ones make a name illegible" {
 fn filled(features: Int, entries: Int) -> State {
   var state = sample_state()
   for i in 1..features { add_feature(edit state, i) }
-  for i in 1..entries - features { log_entry(edit state, i) }
+  for i in 1..entries - features { log_upgrade(edit state, i) }
   state
 }
 
@@ -413,7 +405,7 @@ test "a contract has at most 500 features and 100,000 entries" {
   nearly_full = filled(features: 499, entries: 99_999)
   expect is_allowed_from(nearly_full, "ann", state => add_feature(edit state, -1))
   expect not is_allowed_from(filled(500, 501), "ann", state => add_feature(edit state, -1))
-  expect not is_allowed_from(filled(1, 100_000), "ann", state => log_entry(edit state, -1))
+  expect not is_allowed_from(filled(1, 100_000), "ann", state => log_upgrade(edit state, -1))
 }
 
 test "a full contract takes a decision, but no request" {
@@ -439,13 +431,8 @@ test "a contract is full once it has reached either quota" {
 
 test "a rename counts both of its names, and each text counts as JSON has it" {
   var state = State {}
-  log_event(
-    edit state,
-    "rename",
-    :rename(Rename { feature: "0", from_name: "Bür", to_name: `"a"` }),
-    note: "1\n",
-  )
-
+  event = Event.rename(Rename { feature: "0", from_name: "Bür", to_name: `"a"` })
+  put_entry(edit state, "rename", entry_of(event, note: "1\n"))
   expect state.log.sum_by(it => it.bytes, ("ann", Moment.epoch())) == 500 + 104 + 105 + 3
 }
 
@@ -455,7 +442,7 @@ test "an account logs at most 60 MB in a day" {
   // With the sample's two entries, this leaves Ann 1,500 bytes. Cy is her colleague.
   var busy = sample_state()
   busy.seats.put(("tax", "cy"), Seat { name: "cy" })
-  for i in 1..24_000 { log_entry(edit busy, i, note: "x".repeat(2_000)) }
+  for i in 1..24_000 { log_upgrade(edit busy, i, note: "x".repeat(2_000)) }
 
   cases: List<(Text, Duration, Size, Bool)> = [
     ("ann", 0s, 1_000, true),
@@ -467,14 +454,8 @@ test "an account logs at most 60 MB in a day" {
   for (who, later, note_size, is_expected) in cases {
     now = Moment.epoch() + later
     var after = copy busy, tx = saved_state.fake_tx(who, now, 0)
-    after.log.put(("acme", "new"), Private("tax", Entry {
-      at: Moment.epoch(),
-      event: :upgrade(Upgrade { size: 1 }),
-      note: "x".repeat(note_size),
-      logged_at: now,
-      logged_by: who,
-    }))
-
+    added = entry_of(small_upgrade, "x".repeat(note_size))
+    put_entry(edit after, "new", Entry { ..added, logged_at: now, logged_by: who })
     saved_state.run_rules(busy, after, edit tx)
     expect (tx.broken_rule is none) == is_expected
   }

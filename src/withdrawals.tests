@@ -1,9 +1,9 @@
 import tasks
 import server/scenarios { kill, start }
 import ./scene {
-  Team, ask, last_entry, growth, new_feature, rule_on, dated, failure, large_mail, log_entry,
-  new_contract, new_team, pass, upgrade, with_server, proven_mail, drifts, is_proven, withdraw,
-  is_conflict,
+  adopt, ask, dated, drifts, failure, growth, is_bad, is_conflict, is_proven, large_mail,
+  last_entry, log_entry, new_contract, new_feature, new_team, pass, proven_mail, rule_on, Team,
+  upgrade, with_server, withdraw,
 }
 
 with scenarios
@@ -42,8 +42,7 @@ test "a request needs a note, a member and one of the contract's own entries" {
     typo = log_entry(team, contract, "{contract}/upgrades", upgrade(-10, 11))
     too_long = json.object().put("note", "x".repeat(2_001)).finish()
     for body in [`{}`, `{"note":""}`, `{"note":" \n\u00a0"}`, too_long] {
-      refused = team.member.post("{typo}/withdrawal", body)
-      expect refused.status() == 400 and refused.text_at("field") == "note"
+      expect is_bad(team.member.post("{typo}/withdrawal", body), "note")
     }
 
     other = new_team("bo")
@@ -118,7 +117,7 @@ test "a decision needs the office, and an open request for one of the contract's
 
     expect rule_on(team.office, typo.replace(contract, new_contract(team)), "rejected").status()
       == 404
-    expect rule_on(team.office, typo, "postponed").text_at("field") == "outcome"
+    expect is_bad(rule_on(team.office, typo, "postponed"), "outcome")
 
     // The request outlasts its author's membership.
     expect team.office.delete(team.seat).status() == 204
@@ -255,9 +254,7 @@ test "an adoption is withdrawn after its feature's other entries, and frees the 
     listed = team.member.get("{contract}/features?limit=1")
     expect listed.text_at("items.0.name") == "mail" and listed.json_at("next") == "null"
     expect team.member.post("{files}/{path}", body).status() == 404
-
-    again = dated(-100).put("name", "files").put("records", 500).finish()
-    expect team.member.post("{contract}/features", again).status() == 201
+    expect adopt(team, contract, "files", -100).status() == 201
   })
 }
 
@@ -293,8 +290,7 @@ test "a withdrawn feature still counts toward the quota" {
     adoption = last_entry(team, contract)
     for i in 1..500 { _ = new_feature(team, contract, "{i}", 1) }
     withdraw(team, adoption)
-    one_more = dated(-1).put("name", "mail").put("records", 1).finish()
-    expect team.member.post("{contract}/features", one_more).status() == 409
+    expect adopt(team, contract, "mail", -1).status() == 409
     expect team.office.get("{contract}/report").json_at("is_full") == "true"
   })
 }
