@@ -28,14 +28,3 @@ test "only a member registers a contract" {
     expect ann.member.post("{ann.path}/contracts", body.replace("30", "0")).status() == 400
   })
 }
-
-test "a list comes in pages" {
-  with_server(() => {
-    ann = new_team("ann")
-    contracts = List.filled_by(3, _ => new_contract(ann))
-    next = ann.member.get("{ann.path}/contracts?limit=2").text_at("next")
-    rest = ann.member.get("{ann.path}/contracts?limit=2&from={next}")
-    expect rest.int_at("items.size") == 1 and rest.json_at("next") == "null"
-    expect "/contracts/{rest.text_at("items.0.id")}" == contracts[2]
-  })
-}

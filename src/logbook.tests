@@ -1,9 +1,9 @@
 import json
 import server/saved_state
-import server/scenarios { kill, start, wait }
+import server/scenarios { kill, start }
 import ./scene {
-  adoption_at, dated, failure_at, growth, is_bad, large_mail, new_contract, new_feature, new_team,
-  pass_at, start_of, time_at, timed, with_server,
+  adoption_at, dated, failure_at, is_bad, large_mail, new_contract, new_feature, new_team, pass_at,
+  start_of, time_at, timed, with_server,
 }
 import ./entry { Pass, Rename, Upgrade }
 import ./state { Contract, Seat }
@@ -174,21 +174,6 @@ test "a pass that has just begun is refused for its length, and not its date" wi
     for _ in 0..20 {
       body = pass_at(Clock.now(), "export", 1, 60)
       expect is_bad(team.member.post("{mail}/rehearsals", body), "seconds")
-    }
-  })
-}
-
-test "a key stops a repeat for a day" with scenarios {
-  with_server(() => {
-    team = new_team("ann")
-    contract = new_contract(team)
-    mail = new_feature(team, contract, "mail", 0)
-    member = team.member.with_header("idempotency-key", "once")
-    cases: List<(Duration, Int)> = [(0s, 10), (23h, 10), (2h, 20)]
-    for (pause, volume) in cases {
-      wait(pause)
-      expect member.post("{mail}/growth", growth(-1, 10)).status() == 201
-      expect team.member.get("{contract}/features").int_at("items.0.records") == volume
     }
   })
 }

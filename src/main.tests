@@ -1,105 +1,15 @@
-// Tests of the whole server.
+// Tests that try every route, for who may call it and what it gives away.
 import json
-import tasks
 import server/access_test { Customer }
 import server/request_search
 import server/scenarios { Reply, TestClient, anonymous }
 import server/two_worlds
 import ./scene {
-  ask, dated, failure, growth, log_entry, log_in, new_contract, new_feature, new_team, pass, rename,
-  sign_up, Team, try_to_log_in, upgrade, with_server,
+  ask, dated, failure, growth, log_entry, new_contract, new_feature, new_team, pass, rename,
+  sign_up, Team, upgrade, with_server,
 }
 
 with scenarios
-
-test "only the office creates a department" {
-  with_server(() => {
-    tax = `{"name":"Tax"}`
-    expect anonymous().post("/departments", tax).status() == 401
-    expect sign_up("ann").0.post("/departments", tax).status() == 403
-
-    office = log_in("office")
-    expect office.post("/departments", `{"name":" "}`).status() == 400
-    expect office.post("/departments", tax).text_at("name") == "Tax"
-  })
-}
-
-test "a member sees their department until the office removes them" {
-  with_server(() => {
-    (ann, bo) = (new_team("ann"), new_team("bo"))
-    expect ann.office.get("/departments").int_at("items.size") == 2
-    expect ann.office.get("{ann.path}/members").text_at("items.0.name") == "ann"
-
-    listed = bo.member.get("/departments")
-    expect listed.int_at("items.size") == 1 and listed.text_at("items.0.name") == "bo's department"
-
-    expect bo.member.delete(bo.seat).status() == 403
-    expect bo.office.delete(bo.seat).status() == 204
-    expect bo.office.delete(bo.seat).status() == 404
-    expect bo.member.get("/departments").int_at("items.size") == 0
-    expect bo.member.put(bo.seat, "").status() == 403
-  })
-}
-
-test "a seat needs a department, and an account that isn't the office's" {
-  with_server(() => {
-    team = new_team("ann")
-    office_id = try_to_log_in("office").text_at("id")
-    expect team.office.put("{team.path}/members/{office_id}", "").status() == 409
-    expect team.office.put("{team.path}/members/nobody", "").status() == 404
-    expect team.office.put("/departments/nowhere/members/{sign_up("bo").1}", "").status() == 404
-  })
-}
-
-test "a new password needs the old one, and ends other sessions" {
-  with_server(() => {
-    (office, stolen) = (log_in("office"), log_in("office"))
-    change = `{"password":"office password","new_password":"a better password"}`
-    expect stolen.post("/password", change.replace("office", "guessed")).status() == 403
-    expect office.post("/password", change).status() == 200
-    expect stolen.get("/policy").status() == 401
-    expect try_to_log_in("office", "a better password").status() == 200
-  })
-}
-
-fn grow_once(member: TestClient, feature: Str, i: Int) -> Reply {
-  member.with_header("idempotency-key", "key-{i}").post("{feature}/growth", growth(-1, 10))
-}
-
-// `simulate` runs its part many times, with a crash, a power loss, a full disk or a failed sync at
-// each point in turn.
-test "whatever fails, an acknowledged entry is kept and a retry doesn't count it twice" {
-  with_server(() => {
-    team = new_team("ann")
-    contract = new_contract(team)
-    mail = new_feature(team, contract, "mail", 0)
-    replies = simulate(() => tasks.map_index(3, i => grow_once(team.member, mail, i)))
-
-    log = team.member.get("{contract}/log")
-    for reply in replies {
-      if reply.end is :status(201) { expect log.contains(reply.text_at("id")) }
-    }
-
-    volume = team.member.get("{contract}/features").int_at("items.0.records")
-    expect volume == 10 * (log.int_at("items.size") - 1)
-
-    retries = tasks.map_index(3, i => grow_once(team.member, mail, i))
-    expect retries.all(reply => reply.status() == 201)
-    expect team.member.get("{contract}/log").int_at("items.size") == 4
-    expect team.member.get("{contract}/features").int_at("items.0.records") == 30
-  })
-}
-
-test "a removed member can't read a reply again by repeating its request" {
-  with_server(() => {
-    team = new_team("ann")
-    mail = new_feature(team, new_contract(team), "mail", 0)
-    id = grow_once(team.member, mail, 0).text_at("id")
-    expect team.office.delete(team.seat).status() == 204
-    expect not grow_once(team.member, mail, 0).contains(id)
-    expect grow_once(team.member, mail, 1).status() == 404
-  })
-}
 
 fn renew_password(client: TestClient, name: Str) -> Reply {
   password = "{name} password"

@@ -1,15 +1,21 @@
-import json
-import server/members
 import server/saved_state
-import server/scenarios { anonymous, fill_in_path, Reply, served_routes, start, TestClient }
+import server/scenarios { fill_in_path, served_routes, start, TestClient }
 import ./main
 import ./policy { initial_policy }
-import ./scene {
-  log_entry, log_in, proven_mail, sign_up, try_to_log_in, upgrade, with_server, withdraw,
-}
-import ./state { database, office_role }
+import ./scene { log_entry, proven_mail, sign_up, try_to_log_in, upgrade, with_server, withdraw }
 
 with scenarios
+
+test "a new password needs the old one, and ends other sessions" {
+  with_server(() => {
+    (office, stolen) = (scene.log_in("office"), scene.log_in("office"))
+    change = `{"password":"office password","new_password":"a better password"}`
+    expect stolen.post("/password", change.replace("office", "guessed")).status() == 403
+    expect office.post("/password", change).status() == 200
+    expect stolen.get("/policy").status() == 401
+    expect try_to_log_in("office", "a better password").status() == 200
+  })
+}
 
 fn restart_with(name: Str) {
   start(["OFFICE_NAME={name}", "OFFICE_PASSWORD={name} password"])
@@ -26,7 +32,7 @@ test "a new office account shuts out the old one, whose decisions stand" {
       expect team.office.get("{contract}/report").status() == 401
       expect try_to_log_in("office").status() == 403
 
-      expect log_in("office2").put("/policy", policy).status() == 200
+      expect scene.log_in("office2").put("/policy", policy).status() == 200
       expect team.member.get("{contract}/log").text_at("items.3.status") == "withdrawn"
       expect team.member.put("/policy", policy).status() == 403
     }
@@ -71,7 +77,7 @@ test "after any restarts, just the office that was last named has any rights" (s
   scenarios.run(main_after_two_offices, settings: two_offices, () => {
     ann = sign_up("ann").0
     var working: List<Account> = [:first, :second]
-    var sessions = Map.of(working, office => (office, log_in(office.name)))
+    var sessions = Map.of(working, office => (office, scene.log_in(office.name)))
     for next in starts {
       (name, password) = match next {
         :named(account) => ("{account.name}", "{account.name} password")
@@ -83,7 +89,7 @@ test "after any restarts, just the office that was last named has any rights" (s
       start(["OFFICE_NAME={name}", "OFFICE_PASSWORD={password}"])
       if Account.from_name(name.lower_ascii()) is some(account) {
         is_new = account is not :ann and not sessions.has(account) and not password.is_empty()
-        if is_new { sessions[account] = log_in(account.name) }
+        if is_new { sessions[account] = scene.log_in(account.name) }
         if is_new or working.has(account) { working = [account] }
       }
 
