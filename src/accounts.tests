@@ -2,7 +2,9 @@ import server/saved_state
 import server/scenarios { fill_in_path, served_routes, start, TestClient }
 import ./main
 import ./policy { initial_policy }
-import ./scene { log_entry, proven_mail, sign_up, try_to_log_in, upgrade, with_server, withdraw }
+import ./scene {
+  large_mail, log_entry, proven_mail, sign_up, try_to_log_in, upgrade, with_server, withdraw,
+}
 
 with scenarios
 
@@ -14,6 +16,26 @@ test "a new password needs the old one, and ends other sessions" {
     expect office.post("/password", change).status() == 200
     expect stolen.get("/policy").status() == 401
     expect try_to_log_in("office", "a better password").status() == 200
+  })
+}
+
+test "a logout ends one session, and a new OFFICE_PASSWORD changes no session or password" {
+  with_server(() => {
+    (team, contract, _) = large_mail()
+    ended = scene.log_in("ann")
+    expect ended.post("/logout", "").status() == 204
+    for is_restarted in [false, true] {
+      if is_restarted {
+        start(["OFFICE_NAME=office", "OFFICE_PASSWORD=another password"])
+      }
+
+      statuses =
+        [ended, team.member, team.office].map(client => client.get("{contract}/report").status())
+      expect statuses == [401, 200, 200]
+    }
+
+    expect try_to_log_in("office").status() == 200
+    expect try_to_log_in("office", "another password").status() == 401
   })
 }
 

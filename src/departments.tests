@@ -1,5 +1,7 @@
 import server/scenarios { anonymous }
-import ./scene { log_in, new_team, sign_up, try_to_log_in, with_server }
+import ./scene {
+  large_mail, log_in, new_contract, new_team, sign_up, Team, try_to_log_in, upgrade, with_server,
+}
 
 with scenarios
 
@@ -39,5 +41,25 @@ test "a seat needs a department, and an account that isn't the office's" {
     expect team.office.put("{team.path}/members/{office_id}", "").status() == 409
     expect team.office.put("{team.path}/members/nobody", "").status() == 404
     expect team.office.put("/departments/nowhere/members/{sign_up("bo").1}", "").status() == 404
+  })
+}
+
+test "a member of two departments who is removed from one keeps the other" {
+  with_server(() => {
+    (ann, first, _) = large_mail()
+    police = "/departments/{ann.office.post("/departments", `{"name":"Police"}`).text_at("id")}"
+    seat = ann.seat.replace(ann.path, police)
+    expect ann.office.put(seat, "").status() == 204
+    second = new_contract(Team { ..ann, path: police, seat })
+    expect ann.member.get("/departments").int_at("items.size") == 2
+    for contract in [first, second] {
+      expect ann.member.post("{contract}/upgrades", upgrade(-1, 1)).status() == 201
+    }
+
+    expect ann.office.delete(seat).status() == 204
+    expect ann.member.get("/departments").int_at("items.size") == 1
+    expect ann.member.post("{first}/upgrades", upgrade(-1, 1)).status() == 201
+    expect ann.member.post("{second}/upgrades", upgrade(-1, 1)).status() == 404
+    expect ann.member.get("{second}/report").status() == 404
   })
 }

@@ -132,6 +132,20 @@ test "each route logs just what was sent, even after a restart" with scenarios {
   })
 }
 
+test "a note's limit is in bytes, and it may have characters that a name can't" with scenarios {
+  with_server(() => {
+    (team, contract, _) = large_mail()
+    notes: List<Text> = ["\u{e9}".repeat(1_000), "\u{e9}".repeat(1_001), "a\nb\u{200b}"]
+    replies = notes.map(note => {
+      team.member.post("{contract}/upgrades", dated(-1).put("size", 1).put("note", note).finish())
+    })
+
+    expect replies[0].status() == 201 and is_bad(replies[1], "note") and replies[2].status() == 201
+    log = team.member.get("{contract}/log")
+    expect (log.text_at("items.1.note"), log.text_at("items.2.note")) == (notes[0], notes[2])
+  })
+}
+
 type Dated = adoption | retirement | growth | upgrade | failure | pass
 type Micros = Int where -1_000 <= it <= 12_000  // A request takes up to 10 ms here.
 type Attempts = List<(Dated, Micros)> where it.size <= 20

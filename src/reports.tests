@@ -1,8 +1,8 @@
 import server/scenarios { Reply, day, wait }
 import ./policy { initial_policy }
 import ./scene {
-  adopt, dated, failure, growth, is_bad, is_proven, log_in, new_contract, new_feature, new_team,
-  pass, proven_mail, start_of, upgrade, with_server,
+  adopt, dated, failure, growth, is_bad, is_proven, large_mail, log_entry, log_in, new_contract,
+  new_feature, new_team, pass, proven_mail, start_of, upgrade, with_server,
 }
 
 with scenarios
@@ -133,5 +133,31 @@ test "a retired feature stays in the report with its failure, even if its name i
     expect later.text_at("retired.1.name") == "files"
     expect later.json_at("retired.1.failed_steps") == "[]"
     for step in 0..2 { expect later.int_at("steps.{step}.evidence.drift") == 25 }
+  })
+}
+
+test "rehearsals are ordered by their moment, to the microsecond, whatever their time zone" {
+  with_server(() => {
+    (team, contract, mail) = large_mail()
+
+    // The bodies are built for this time of day, which is then replaced.
+    midnight = "T00:00:00.000Z"
+    (failed, passed) = (failure(-20, "export"), pass(-20, "export", 1_000_000, 3_600))
+    for body in [
+      failed.replace(midnight, "T09:00:00+01:00"),
+      passed.replace(midnight, "T08:00:00Z"),
+    ] {
+      _ = log_entry(team, contract, "{mail}/rehearsals", body)
+    }
+
+    tied = team.office.get("{contract}/report")
+    expect tied.json_at("steps.0.reasons") == `["failed"]`
+    expect tied.text_at("steps.0.failed_at").ends_with("T08:00:00.000Z")
+
+    just_after = passed.replace(midnight, "T03:00:00.000001-05:00")
+    _ = log_entry(team, contract, "{mail}/rehearsals", just_after)
+    report = team.office.get("{contract}/report")
+    expect report.json_at("steps.0.reasons") == "[]"
+    expect report.text_at("steps.0.evidence.rehearsed_at").ends_with("T08:00:00.000001Z")
   })
 }

@@ -1,7 +1,7 @@
 // Requests that are sent again with the same `Idempotency-Key`.
 import tasks
 import server/scenarios { Reply, TestClient, wait }
-import ./scene { growth, new_contract, new_feature, new_team, with_server }
+import ./scene { growth, is_conflict, large_mail, new_contract, new_feature, new_team, with_server }
 
 with scenarios
 
@@ -21,6 +21,18 @@ test "a key stops a repeat for a day" {
       expect member.post("{mail}/growth", growth(-1, 10)).status() == 201
       expect team.member.get("{contract}/features").int_at("items.0.records") == volume
     }
+  })
+}
+
+test "a key can't be used for another request" {
+  with_server(() => {
+    (team, contract, mail) = large_mail()
+    member = team.member.with_header("idempotency-key", "once")
+    expect member.post("{mail}/growth", growth(-1, 10)).status() == 201
+    expect is_conflict(member.post("{mail}/growth", growth(-1, 20)), "key_reused")
+    expect member.post("{mail}/growth", growth(-1, 10)).status() == 201
+    expect team.member.get("{contract}/features").int_at("items.0.records") == 1_000_010
+    expect team.member.get("{contract}/log").int_at("items.size") == 2
   })
 }
 

@@ -103,10 +103,10 @@ pub fn growth(day: Int, records: Int) -> Text { dated(day).put("records", record
 pub fn upgrade(day: Int, size: Int) -> Text { dated(day).put("size", size).finish() }
 
 // A contract with 90 days' notice, and its one feature: a million records since day -200.
-pub fn large_mail() -> (Team, Text, Text) {
+pub fn large_mail(name: Str = "mail") -> (Team, Text, Text) {
   team = new_team("ann")
   contract = new_contract(team, notice_days: 90)
-  (team, contract, new_feature(team, contract, "mail", 1_000_000, day: -200))
+  (team, contract, new_feature(team, contract, name, 1_000_000, day: -200))
 }
 
 // Has the member post an entry, and returns its path in the contract's log.
