@@ -5,9 +5,10 @@ import server/http { Created, Reply, Request, Response, SignedIn }
 import server/private_rows { Private }
 import server/verbs { Verbs }
 import ./access
+import ./names { LegibleName }
 import ./paging { Page, Wanted }
 import ./policy { Days }
-import ./state { Contract, database, LegibleName }
+import ./state { Contract, database }
 
 pub fn add_routes(edit router: http.Router<Text>) {
   router.write("POST /departments/:department/contracts", create)

@@ -4,8 +4,9 @@ import json { Json }
 import server/http { Created, Reply, Request, Response, SignedIn, Staff }
 import server/verbs { Verbs }
 import ./access
+import ./names { LegibleName }
 import ./paging { Page, Wanted }
-import ./state { database, Department, LegibleName, office_role, Seat }
+import ./state { database, Department, office_role, Seat }
 
 pub fn add_routes(edit router: http.Router<Text>) {
   router.write("POST /departments", create)

@@ -1,14 +1,13 @@
 // The stored data, and the rules that every change to it follows.
-part names, statuses, tallies
+part rules/renames, statuses, tallies
 
 import json
-import sha256
-import unicode
 import server/private_rows { Private }
 import server/saved_state { Tx }
 import server/store
 import ./entry { Entry, Event, Rename, Status, Tally, WithdrawalDecision, WithdrawalRequest }
 import ./evidence { Records }
+import ./names { is_legible, NameHash, NameKey }
 import ./policy { Days, initial_policy, Policy }
 
 // The role of the oversight office's accounts. All other accounts have role 0.
@@ -93,9 +92,9 @@ pub LogIndexes is store.Indexes<(Text, Text), Private<Entry>> {
     }
 
     if entry.event is :rename(rename) {
-      given_up = name_hash(rename.from_name)
-      if given_up != name_hash(rename.to_name) {
-        @former_names.add((key.0, given_up, rename.feature, entry.at))
+      given_up = NameKey(rename.from_name)
+      if not given_up.is_same_as(rename.to_name) {
+        @former_names.add((key.0, given_up.hash(), rename.feature, entry.at))
       }
     }
   }
@@ -123,17 +122,6 @@ pub fn State.has_seat(self, department: Str, account: Str) -> Bool {
 // Says whether a rehearsal of the feature, or its growth, is dated after `at`.
 pub fn State.has_activity_after(self, feature: Str, at: Moment) -> Bool {
   @log.all_by(it => it.activity).under(feature).after((feature, at)).limit(1).count() > 0
-}
-
-// Of those that are, returns the id of the one that was logged first.
-pub fn State.first_activity_after(self, feature: Str, at: Moment) -> Text? {
-  var first: Text? = none
-  for row in @log.all_by(it => it.activity).under(feature).after((feature, at)) {
-    id = row.key().1
-    if first is not some(earliest) or id < earliest { first = id }
-  }
-
-  first
 }
 
 // Says whether a rehearsal, growth or a retirement of the feature still counts.
