@@ -1,7 +1,9 @@
 import tasks
 import server/scenarios
 import ./drift { max_records }
-import ./scene { dated, growth, new_contract, new_feature, new_team, upgrade, with_server }
+import ./scene {
+  dated, growth, log_size, new_contract, new_feature, new_team, upgrade, with_server,
+}
 
 with scenarios
 
@@ -18,7 +20,7 @@ test "growth and deletions move a feature's volume, within its range" {
 
     expect team.member.post("{mail}/growth", growth(1, 7)).status() == 400
     expect team.member.get("{contract}/features").int_at("items.0.records") == 1_300
-    expect team.member.get("{contract}/log").int_at("items.size") == 3
+    expect log_size(team, contract) == 3
   })
 }
 

@@ -1,7 +1,8 @@
 import json
 import server/scenarios
 import ./scene {
-  dated, failure, is_bad, large_mail, new_contract, new_feature, new_team, pass, with_server,
+  dated, failure, is_bad, large_mail, log_size, new_contract, new_feature, new_team, pass,
+  with_server,
 }
 
 with scenarios
@@ -43,7 +44,7 @@ test "a rehearsal that makes no sense is refused, and the reply says where" {
       expect is_bad(team.member.post("{mail}/rehearsals", body), field)
     }
 
-    expect team.member.get("{contract}/log").int_at("items.size") == 1
+    expect log_size(team, contract) == 1
   })
 }
 
@@ -68,7 +69,7 @@ test "a pass is refused until it can have ended" {
     took = json.object().put("at", began).put("direction", "export").put("outcome", "passed")
     body = took.put("records", 1_000_000).put("seconds", 7_200).finish()
     expect is_bad(team.member.post("{mail}/rehearsals", body), "seconds")
-    expect team.member.get("{contract}/log").int_at("items.size") == 1
+    expect log_size(team, contract) == 1
     expect team.member.post("{mail}/rehearsals", body.replace("7200", "3000")).status() == 201
   })
 }

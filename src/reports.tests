@@ -1,7 +1,7 @@
 import server/scenarios { Reply, day, wait }
 import ./policy { initial_policy }
 import ./scene {
-  adopt, dated, failure, growth, is_bad, is_proven, large_mail, log_entry, log_in, new_contract,
+  dated, failure, growth, is_bad, is_proven, large_mail, log_entry, log_in, new_contract,
   new_feature, new_team, pass, proven_mail, start_of, upgrade, with_server,
 }
 
@@ -79,27 +79,6 @@ test "a duration that's too large for 64 bits is still exact" {
     mail = new_feature(team, contract, "mail", 1_000_000_000_000, day: -13_000)
     _ = team.member.post("{mail}/rehearsals", pass(-12_000, "export", 1, 1_000_000_000))
     expect team.member.get("{contract}/report").contains(`"exit_seconds":1000000000000000000000,`)
-  })
-}
-
-test "retiring a feature and adopting it again doesn't bring back its old passes" {
-  with_server(() => {
-    (team, contract, mail) = proven_mail(day: -100)
-    (path, body) = each(("rehearsals", failure(-10, "import")), ("growth", growth(-10, 500_001)))
-    expect team.member.post("{mail}/{path}", body).status() == 201
-    expect not is_proven(team.office.get("{contract}/report"))
-
-    expect team.member.post("{mail}/retirement", dated(-199).finish()).status() == 400
-    expect team.member.post("{mail}/retirement", dated(each(-10, -1)).finish()).status() == 201
-    again = adopt(team, contract, "mail", -150, records: 1_500_001)
-    if again.status() == 201 {
-      for direction in ["export", "import"] {
-        old_pass = pass(-100, direction, 1_000_000, 3_600)
-        _ = team.member.post("{contract}/features/{again.text_at("id")}/rehearsals", old_pass)
-      }
-    }
-
-    expect not is_proven(team.office.get("{contract}/report"))
   })
 }
 

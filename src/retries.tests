@@ -1,7 +1,9 @@
 // Requests that are sent again with the same `Idempotency-Key`.
 import tasks
 import server/scenarios { Reply, TestClient, wait }
-import ./scene { growth, is_conflict, large_mail, new_contract, new_feature, new_team, with_server }
+import ./scene {
+  growth, is_conflict, large_mail, log_size, new_contract, new_feature, new_team, with_server,
+}
 
 with scenarios
 
@@ -32,7 +34,7 @@ test "a key can't be used for another request" {
     expect is_conflict(member.post("{mail}/growth", growth(-1, 20)), "key_reused")
     expect member.post("{mail}/growth", growth(-1, 10)).status() == 201
     expect team.member.get("{contract}/features").int_at("items.0.records") == 1_000_010
-    expect team.member.get("{contract}/log").int_at("items.size") == 2
+    expect log_size(team, contract) == 2
   })
 }
 
@@ -55,7 +57,7 @@ test "whatever fails, an acknowledged entry is kept and a retry doesn't count it
 
     retries = tasks.map_index(3, i => grow_once(team.member, mail, i))
     expect retries.all(reply => reply.status() == 201)
-    expect team.member.get("{contract}/log").int_at("items.size") == 4
+    expect log_size(team, contract) == 4
     expect team.member.get("{contract}/features").int_at("items.0.records") == 30
   })
 }

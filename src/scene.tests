@@ -164,3 +164,11 @@ pub fn is_bad(reply: Reply, field: Str) -> Bool {
 pub fn rename(client: TestClient, feature: Str, name: Str) -> Reply {
   client.post("{feature}/name", json.object().put("name", name).finish())
 }
+
+pub fn step_names(report: Reply) -> List<Text> {
+  List.filled_by(report.int_at("steps.size"), i => report.text_at("steps.{i}.name"))
+}
+
+pub fn log_size(team: Team, contract: Str) -> Int {
+  team.member.get("{contract}/log").int_at("items.size")
+}

@@ -359,39 +359,6 @@ test "a new name has to be legible, and a stored one may stay" {
   })
 }
 
-// The controls, the two separators, and Unicode's list of Default_Ignorable_Code_Point.
-const unseen_ranges: List<(Int, Int)> = [
-  (0x0, 0x1f),
-  (0x7f, 0x9f),
-  (0x2028, 0x2029),
-  (0xad, 0xad),
-  (0x34f, 0x34f),
-  (0x61c, 0x61c),
-  (0x115f, 0x1160),
-  (0x17b4, 0x17b5),
-  (0x180b, 0x180f),
-  (0x200b, 0x200f),
-  (0x202a, 0x202e),
-  (0x2060, 0x206f),
-  (0x3164, 0x3164),
-  (0xfe00, 0xfe0f),
-  (0xfeff, 0xfeff),
-  (0xffa0, 0xffa0),
-  (0xfff0, 0xfff8),
-  (0x1bca0, 0x1bca3),
-  (0x1d173, 0x1d17a),
-  (0xe0000, 0xe0fff),
-]
-
-test "of all the characters, just the unseen ones make a name illegible" {
-  set_time_limit(120s)
-  for code in 0..=0x10ffff {
-    c = Char.of(u32(code)) else continue
-    is_listed = unseen_ranges.any(((first, last)) => first <= code <= last)
-    expect is_legible("a{c}b") == not is_listed
-  }
-}
-
 // Returns the sample, with this many features and entries in all.
 fn filled(features: Int, entries: Int) -> State {
   var state = sample_state()

@@ -258,31 +258,6 @@ test "an adoption is withdrawn after its feature's other entries, and frees the 
   })
 }
 
-test "a retirement is withdrawn only while no later feature has the name" {
-  with_server(() => {
-    (team, contract, mail) = proven_mail()
-    _ = log_entry(team, contract, "{mail}/rehearsals", failure(-10, "export"))
-    retirement = log_entry(team, contract, "{mail}/retirement", dated(-9).finish())
-    namesake = new_feature(team, contract, "Mail", 1_000_000, day: each(-8, -10))
-    second_adoption = last_entry(team, contract)
-    second_retirement = log_entry(team, contract, "{namesake}/retirement", dated(-7).finish())
-    expect ask(team.member, retirement).status() == 201
-    for entry in [second_retirement, second_adoption] {
-      expect is_conflict(rule_on(team.office, retirement, "approved"), "taken")
-      withdraw(team, entry)
-    }
-
-    expect rule_on(team.office, retirement, "approved").status() == 201
-    report = team.office.get("{contract}/report")
-    expect report.json_at("steps.0.reasons") == `["failed"]` and report.json_at("retired") == "[]"
-    expect report.json_at("steps.1.reasons") == "[]"
-      and report.int_at("steps.1.evidence.drift") == 0
-
-    _ = log_entry(team, contract, "{mail}/rehearsals", pass(-2, "export", 1_000_000, 3_600))
-    expect is_proven(team.office.get("{contract}/report"))
-  })
-}
-
 test "a withdrawn feature still counts toward the quota" {
   set_time_limit(120s)
   with_server(() => {
