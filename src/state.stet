@@ -1,5 +1,5 @@
 // The stored data, and the rules that every change to it follows.
-part rules/renames, statuses, tallies
+part rules/notices, rules/quotas, rules/renames, rules/statuses, rules/tallies
 
 import json
 import server/private_rows { Private }
@@ -12,32 +12,6 @@ import ./policy { Days, initial_policy, Policy }
 
 // The role of the oversight office's accounts. All other accounts have role 0.
 pub const office_role = 1
-
-const max_contracts_per_department = 1_000
-const max_features_per_contract = 500
-const max_entries_per_contract = 100_000
-pub const over_quota: Literal = "The contract has too many features or log entries."
-
-// All departments share the server's memory. An entry counts as its note and about what the rest of
-// it takes there, so one account can log a whole contract afresh in a day, with short notes.
-const max_daily_bytes_per_account = 60_000_000
-const bytes_per_entry = 500
-
-// With this, even the shortest renames use up the allowance before an account's 100,000 retry keys.
-const bytes_per_name = 100
-
-// The reply that's kept for a retry has each text again, with JSON's escapes.
-fn size_in_json(text: Str) -> Size { json.quote(text).size - 2 }
-
-fn counted_bytes(entry: Entry) -> Size {
-  names = match entry.event {
-    :rename(Rename { from_name, to_name, .. }) =>
-      2 * bytes_per_name + size_in_json(from_name) + size_in_json(to_name)
-    else => 0
-  }
-
-  bytes_per_entry + size_in_json(entry.note) + names
-}
 
 pub type Name = Text
   where it.size <= 200, "can have at most 200 bytes", not it.is_blank(), "can't be blank"
@@ -100,6 +74,9 @@ pub LogIndexes is store.Indexes<(Text, Text), Private<Entry>> {
   }
 }
 
+type Log = store.Table<(Text, Text), Private<Entry>, store.InMemory, LogIndexes>
+type Features = store.Table<(Text, Text), Private<Feature>>
+
 // The owner of a `Private` row is a department.
 pub type State {
   pub policy: Policy = initial_policy,
@@ -114,6 +91,14 @@ pub type State {
 }
 
 pub State is store.Tables
+
+// Only the rules may call this, as a claim in main.stet makes sure.
+fn opened<T: Copy + Owned>(row: Private<T>) -> T {
+  row.read(private_rows.read_as(row.owner)) else panic("a row's owner can read it")
+}
+
+// What a claim sees of a row, whoever owns it.
+pub spec fn content<T: Copy + Owned>(row: Private<T>) -> T { opened(row) }
 
 pub fn State.has_seat(self, department: Str, account: Str) -> Bool {
   @seats.has((department, account))
@@ -135,22 +120,6 @@ pub fn State.entries_with(self, contract: Str, status: Status) -> Int {
   @log.count_by(it => it.statuses, (contract, status.name))
 }
 
-// Says whether what the account has logged on this day, by UTC, is within its allowance.
-pub fn State.is_within_allowance(self, account: Str, now: Moment) -> Bool {
-  @log.sum_by(it => it.bytes, (account, now.round_down(24h))) <= max_daily_bytes_per_account
-}
-
-pub fn State.is_within_quotas(self, contract: Str) -> Bool {
-  @log.count_under(contract) <= max_entries_per_contract
-    and @features.count_under(contract) <= max_features_per_contract
-}
-
-// Says whether the contract has reached a quota, and so may have had an entry refused.
-pub fn State.is_full(self, contract: Str) -> Bool {
-  @log.count_under(contract) >= max_entries_per_contract
-    or @features.count_under(contract) >= max_features_per_contract
-}
-
 // Says whether this row has the same owner as `contract`. None is a removal, which nobody may make.
 fn State.belongs_under<T>(self, contract: Str, row: Private<T>?) -> Bool {
   row is some(saved) and @contracts.get(contract)?.owner == saved.owner
@@ -166,29 +135,6 @@ fn State.may_save<T>(self, account: Str, contract: Str, row: Private<T>?) -> Boo
 fn moves_only_tallies(old_row: Private<Feature>?, new_row: Private<Feature>?) -> Bool {
   (was, now) = (opened(old_row else return false), opened(new_row else return false))
   now.name == was.name and now.adopted_at == was.adopted_at
-}
-
-fn State.notice_days(self, contract: Str) -> Int? {
-  opened(try @contracts.get(contract)).notice_days
-}
-
-// A longer period can make an exit fit. So it only changes along with an entry that shows the
-// office both periods, and no entry tells of a change that wasn't made.
-fn State.notices_follow_log(self, before: State) -> Bool {
-  is_logged = @contracts.all_changes(before.contracts, (id, old_row, _) => {
-    old_row is none
-      or @notice_days(id) == before.notice_days(id)
-      or @log.count_under(id) > before.log.count_under(id)
-  })
-
-  is_logged and @log.all_changes(before.log, ((contract, _), old_row, row) => {
-    if old_row is not none { return true }
-    (old_days, new_days) = (before.notice_days(contract), @notice_days(contract))
-    match opened(row else return true).event {
-      :notice_change(change) => old_days == change.from_days and new_days == change.to_days
-      else => old_days == new_days
-    }
-  })
 }
 
 pub const database = saved_state.Database<State>.new()

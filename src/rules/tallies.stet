@@ -2,17 +2,6 @@
 // the two together: a rule for each change, and the fact that it's meant to keep.
 part of state
 
-type Log = store.Table<(Text, Text), Private<Entry>, store.InMemory, LogIndexes>
-type Features = store.Table<(Text, Text), Private<Feature>>
-
-// Only the rules may call this, as a claim in main.stet makes sure.
-fn opened<T: Copy + Owned>(row: Private<T>) -> T {
-  row.read(private_rows.read_as(row.owner)) else panic("a row's owner can read it")
-}
-
-// What a claim sees of a row, whoever owns it.
-pub spec fn content<T: Copy + Owned>(row: Private<T>) -> T { opened(row) }
-
 fn tally_of(row: Private<Feature>?, tally: Tally) -> Int {
   feature = opened(row else return 0)
   match tally {
