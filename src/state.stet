@@ -1,5 +1,12 @@
-// The stored data, and the rules that every change to it follows.
-part rules/notices, rules/quotas, rules/renames, rules/statuses, rules/tallies
+// The stored data, and the list of rules that every change to it follows. Each rule is defined with
+// its subject, in rules/.
+part rules/authors
+part rules/entries
+part rules/notices
+part rules/quotas
+part rules/renames
+part rules/statuses
+part rules/tallies
 
 import json
 import server/private_rows { Private }
@@ -120,155 +127,42 @@ pub fn State.entries_with(self, contract: Str, status: Status) -> Int {
   @log.count_by(it => it.statuses, (contract, status.name))
 }
 
-// Says whether this row has the same owner as `contract`. None is a removal, which nobody may make.
-fn State.belongs_under<T>(self, contract: Str, row: Private<T>?) -> Bool {
-  row is some(saved) and @contracts.get(contract)?.owner == saved.owner
-}
-
-// Says whether `account` may save this row under `contract`, as a member.
-fn State.may_save<T>(self, account: Str, contract: Str, row: Private<T>?) -> Bool {
-  @belongs_under(contract, row) and row is some(saved) and @has_seat(saved.owner, account)
-}
-
-// Says whether an approval may save this row. What it lets change has to follow the log, where the
-// office can only settle a request.
-fn moves_only_tallies(old_row: Private<Feature>?, new_row: Private<Feature>?) -> Bool {
-  (was, now) = (opened(old_row else return false), opened(new_row else return false))
-  now.name == was.name and now.adopted_at == was.adopted_at
-}
-
 pub const database = saved_state.Database<State>.new()
 
 pub State is saved_state.Stored {
   keeps_members = true
 
+  // Each rule is checked on every write. Those that have a `proved require` are also proved of
+  // every route.
   fn rules(before: State, after: State, edit tx: Tx) {
-    // A new table won't compile until it's listed here.
-    State { policy, departments, seats, contracts, features, log } = after
-    is_office = tx.role >= office_role
-    policy_by_office = is_office or policy == before.policy
-    kept_policy_by_office = tx.keeps_rule("only the office sets the policy", policy_by_office)
-    proved require kept_policy_by_office
+    // A new table won't compile until it's listed here, as a reminder to give it rules.
+    State { policy: _, departments: _, seats: _, contracts: _, features: _, log: _ } = after
 
-    by_office = departments.all_changes(before.departments, (_, _, _) => is_office)
-      and seats.all_changes(before.seats, (_, _, _) => is_office)
-    kept_by_office =
-      tx.keeps_rule("only the office changes departments and their members", by_office)
-    proved require kept_by_office
+    only_office_sets_policy(before, after, edit tx)
+    only_office_changes_departments(before, after, edit tx)
+    only_members_change_contracts(before, after, edit tx)
+    departments_keep_their_quota(before, after, edit tx)
+    members_write_and_office_decides(before, after, edit tx)
+    entries_stay_as_written(before, after, edit tx)
+    statuses_follow_log(before, after, edit tx)
+    entries_are_past_and_signed(before, after, edit tx)
+    passes_have_ended(before, after, edit tx)
+    notices_follow_log(before, after, edit tx)
+    names_follow_log(before, after, edit tx)
+    new_names_are_legible(before, after, edit tx)
+    tallies_follow_log(before, after, edit tx)
+    accounts_keep_their_allowance(before, after, edit tx)
+    contracts_keep_their_quotas(before, after, edit tx)
 
-    // A contract is never removed or handed to another department, which would hide its failures.
-    by_member = contracts.all_changes(before.contracts, (_, old_row, new_row) => {
-      new_row is some(row)
-        and before.has_seat(row.owner, tx.user_id)
-        and (old_row?.owner else row.owner) == row.owner
-    })
-
-    kept_by_member = tx.keeps_rule(
-      "a contract stays with its department, and only its members change it",
-      by_member,
-    )
-    proved require kept_by_member
-
-    within_quota = contracts.all_new_values(
-      before.contracts,
-      row => row.owner,
-      department => {
-        contracts.count_by(it => it.department, department) <= max_contracts_per_department
-      },
-    )
-    tx.guard_rule(
-      "a department has a quota of contracts",
-      within_quota,
-      message: "The department has too many contracts.",
-    )
-
-    own_records = features.all_changes(before.features, ((contract, _), old_row, row) => {
-      before.may_save(tx.user_id, contract, row)
-        or (is_office and before.belongs_under(contract, row) and moves_only_tallies(old_row, row))
-    })
-      and log.all_changes(before.log, ((contract, _), old_row, row) => {
-        if is_part_of_decision(old_row, row) {
-          is_office and before.belongs_under(contract, row)
-        } else {
-          before.may_save(tx.user_id, contract, row)
-        }
-      })
-
-    kept_own_records = tx.keeps_rule(
-      "only the office decides, and only members write the rest of a contract",
-      own_records,
-    )
-    proved require kept_own_records
-
-    log_is_fixed = log.all_changes(before.log, (_, old_row, new_row) => {
-      was = opened(old_row else return true)
-      now = opened(new_row else return false)
-      now == Entry { ..was, status: now.status, status_source: now.status_source }
-    })
-
-    kept_log_is_fixed =
-      tx.keeps_rule("an entry is never removed, and only its status changes", log_is_fixed)
-    proved require kept_log_is_fixed
-
-    kept_statuses =
-      tx.keeps_rule("an entry's status follows its log", after.statuses_follow_log(before))
-    proved require kept_statuses
+    // The rules on statuses and tallies look at one change. What they're for is proved here, of the
+    // whole log. Keep these lines in this function: the rules' proofs are only passed on to the
+    // routes if it has a `proved require` of its own.
+    //
+    // package.stet forbids a route to skip its proof. But state.tests breaks the rules on purpose,
+    // and its `run_rules` sets `skips_proof` to say so. `keeps_rule` allows for that by itself.
     if not tx.skips_proof {
       proved require if before.shows_consent() { after.shows_consent() }
-    }
-
-    // A pass that was dated ahead would outlive the policy, and outrank every failure until then.
-    is_dated_right = log.all_changes(before.log, (_, old_row, row) => {
-      if old_row is not none { return true }
-      added = opened(row else return true)
-      added.at <= tx.now and added.logged_at == tx.now and added.logged_by == tx.user_id
-    })
-
-    kept_is_dated_right = tx.keeps_rule(
-      "an entry is in the past, and says when and by whom it was logged",
-      is_dated_right,
-    )
-    proved require kept_is_dated_right
-
-    // A rehearsal that's still running may yet fail.
-    has_ended = log.all_changes(before.log, (_, old_row, row) => {
-      if old_row is not none { return true }
-      added = opened(row else return true)
-      :rehearsal_passed(pass) = added.event else return true
-      tx.now - added.at >= 1s * pass.seconds
-    })
-
-    kept_has_ended = tx.keeps_rule("a pass has ended when it's logged", has_ended)
-    proved require kept_has_ended
-
-    kept_notice = tx.keeps_rule("a notice period follows its log", after.notices_follow_log(before))
-    proved require kept_notice
-
-    kept_names = tx.keeps_rule("a feature's name follows its log", after.names_follow_log(before))
-    proved require kept_names
-
-    kept_legible = tx.keeps_rule("a new name is legible", after.new_names_are_legible(before))
-    proved require kept_legible
-
-    tx.guard_rule(
-      "a feature's volume and retirement follow its log",
-      after.features_follow_log(before),
-    )
-
-    // That rule looks at one change. What it's for is proved here, of the whole log.
-    if not tx.skips_proof {
       proved require if before.matches_log() { after.matches_log() }
     }
-
-    within_allowance =
-      log.all_changes(before.log, (_, _, _) => after.is_within_allowance(tx.user_id, tx.now))
-    kept_within_allowance = tx.keeps_rule("an account has a daily allowance", within_allowance)
-    proved require kept_within_allowance
-
-    has_room = log.all_changes(before.log, ((contract, _), old_row, row) => {
-      is_part_of_decision(old_row, row) or after.is_within_quotas(contract)
-    })
-
-    tx.guard_rule("a contract has a quota of features and entries", has_room, message: over_quota)
   }
 }

@@ -42,3 +42,35 @@ pub fn State.is_full(self, contract: Str) -> Bool {
   @log.count_under(contract) >= max_entries_per_contract
     or @features.count_under(contract) >= max_features_per_contract
 }
+
+fn departments_keep_their_quota(before: State, after: State, edit tx: Tx) {
+  holds = after.contracts.all_new_values(
+    before.contracts,
+    row => row.owner,
+    department => {
+      after.contracts.count_by(it => it.department, department) <= max_contracts_per_department
+    },
+  )
+
+  tx.guard_rule(
+    "a department has a quota of contracts",
+    holds,
+    message: "The department has too many contracts.",
+  )
+}
+
+fn accounts_keep_their_allowance(before: State, after: State, edit tx: Tx) {
+  holds =
+    after.log.all_changes(before.log, (_, _, _) => after.is_within_allowance(tx.user_id, tx.now))
+  kept = tx.keeps_rule("an account has a daily allowance", holds)
+  proved require kept
+}
+
+// A full contract still takes a decision, so that no request is left open for good.
+fn contracts_keep_their_quotas(before: State, after: State, edit tx: Tx) {
+  holds = after.log.all_changes(before.log, ((contract, _), old_row, row) => {
+    is_part_of_decision(old_row, row) or after.is_within_quotas(contract)
+  })
+
+  tx.guard_rule("a contract has a quota of features and entries", holds, message: over_quota)
+}

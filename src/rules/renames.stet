@@ -13,29 +13,36 @@ fn State.name_follows(self, before: State, contract: Str, id: Str, source: Str) 
 }
 
 // A name never changes without such an entry, and no entry tells of a rename that wasn't made.
-fn State.names_follow_log(self, before: State) -> Bool {
-  @features.all_changes(before.features, ((contract, id), old_row, new_row) => {
+fn names_follow_log(before: State, after: State, edit tx: Tx) {
+  holds = after.features.all_changes(before.features, ((contract, id), old_row, new_row) => {
     was = opened(old_row else return true)
     now = opened(new_row else return false)
     if now.name == was.name and now.name_source == was.name_source { return true }
-    @name_follows(before, contract, id, now.name_source else return false)
+    after.name_follows(before, contract, id, now.name_source else return false)
   })
-    and @log.all_changes(before.log, ((contract, id), old_row, new_row) => {
+    and after.log.all_changes(before.log, ((contract, id), old_row, new_row) => {
       if old_row is not none { return true }
       :rename(rename) = opened(new_row else return true).event else return true
-      @name_follows(before, contract, rename.feature, id)
+      after.name_follows(before, contract, rename.feature, id)
     })
+
+  kept = tx.keeps_rule("a feature's name follows its log", holds)
+  proved require kept
 }
 
 // A name that's already stored may stay as it is.
-fn State.new_names_are_legible(self, before: State) -> Bool {
-  @departments.all_new_values(before.departments, row => row.name, name => is_legible(name))
-    and @contracts.all_new_values(
+fn new_names_are_legible(before: State, after: State, edit tx: Tx) {
+  State { departments, contracts, features, .. } = after
+  holds = departments.all_new_values(before.departments, row => row.name, name => is_legible(name))
+    and contracts.all_new_values(
       before.contracts,
       row => opened(row).supplier,
       name => is_legible(name),
     )
-    and @features.all_new_values(before.features, row => opened(row).name, name => is_legible(name))
+    and features.all_new_values(before.features, row => opened(row).name, name => is_legible(name))
+
+  kept = tx.keeps_rule("a new name is legible", holds)
+  proved require kept
 }
 
 // Says that no feature has been renamed since `was`.

@@ -19,16 +19,19 @@ fn State.status_follows(self, before: State, contract: Str, target: Str, source:
 }
 
 // A status never moves without such an entry, and no such entry leaves its target as it was.
-fn State.statuses_follow_log(self, before: State) -> Bool {
-  @log.all_changes(before.log, ((contract, id), old_row, new_row) => {
+fn statuses_follow_log(before: State, after: State, edit tx: Tx) {
+  holds = after.log.all_changes(before.log, ((contract, id), old_row, new_row) => {
     saved = opened(new_row else return false)
     if old_row is none {
       saved.status is :stands
-        and @status_follows(before, contract, saved.event.target() else return true, id)
+        and after.status_follows(before, contract, saved.event.target() else return true, id)
     } else {
-      @status_follows(before, contract, id, saved.status_source else return false)
+      after.status_follows(before, contract, id, saved.status_source else return false)
     }
   })
+
+  kept = tx.keeps_rule("an entry's status follows its log", holds)
+  proved require kept
 }
 
 // Says whether this change to a row of the log is a new decision, or settles a disputed entry.

@@ -24,15 +24,17 @@ fn State.feature_follows_log(self, before: State, contract: Str, id: Str) -> Boo
 }
 
 // A change to either table can set the two apart.
-fn State.features_follow_log(self, before: State) -> Bool {
-  @features.all_changes(
+fn tallies_follow_log(before: State, after: State, edit tx: Tx) {
+  holds = after.features.all_changes(
     before.features,
-    ((contract, id), _, _) => @feature_follows_log(before, contract, id),
+    ((contract, id), _, _) => after.feature_follows_log(before, contract, id),
   )
-    and @log.all_changes(before.log, ((contract, _), _, row) => {
+    and after.log.all_changes(before.log, ((contract, _), _, row) => {
       added = opened(row else return false)
-      @feature_follows_log(before, contract, added.event.feature() else return true)
+      after.feature_follows_log(before, contract, added.event.feature() else return true)
     })
+
+  tx.guard_rule("a feature's volume and retirement follow its log", holds)
 }
 
 // What all the entries in a contract's log add to one of a feature's tallies.
