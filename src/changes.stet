@@ -1,7 +1,7 @@
 // The routes that log what has changed under a contract: growth, upgrades and the notice period.
 import error
 import json { Json }
-import server/http { Created, Reply, Request, Response, SignedIn }
+import server/http { Request, Response, SignedIn }
 import server/private_rows { Private }
 import server/saved_state { Tx }
 import server/verbs { Verbs }
@@ -9,9 +9,9 @@ import ./access
 import ./drift { Amount }
 import ./entry { Event, Growth, Note, NoticeChange, Upgrade, UpgradeSize }
 import ./features
-import ./logbook { EntryView }
+import ./logbook { EntryView, SentTime }
 import ./policy { Days }
-import ./state { database, keeps_names, row_moves_with_log, State }
+import ./state { keeps_names, row_moves_with_log, State }
 
 pub fn add_routes(edit router: http.Router<Text>) {
   router.write("POST /contracts/:contract/features/:feature/growth", log_growth)
@@ -23,7 +23,14 @@ data NewGrowth is Json { at: Moment, records: Amount, note: Note = "" }
 data NewUpgrade is Json { at: Moment, size: UpgradeSize, note: Note = "" }
 data NewNotice is Json { notice_days: Days, note: Note = "" }
 
-fn grow(edit state: State, edit tx: Tx, contract: Str, feature: Str, new: NewGrowth) -> EntryView {
+fn grow(
+  edit state: State,
+  edit tx: Tx,
+  contract: Str,
+  feature: Str,
+  new: NewGrowth,
+  sent: SentTime,
+) -> EntryView {
   claim if succeeds and (old state).matches_log() { state.matches_log() }
   claim if succeeds { keeps_names(old state, state) }
 
@@ -33,7 +40,7 @@ fn grow(edit state: State, edit tx: Tx, contract: Str, feature: Str, new: NewGro
   state.features.put((contract, feature), Private(writer.department(), grown))
 
   event = Event.growth(Growth { feature, records: new.records })
-  added = logbook.append(edit state, edit tx, writer, contract, new.at, event, new.note)
+  added = logbook.append(edit state, edit tx, writer, contract, sent, event, new.note)
   proof row_moves_with_log(old state, state, (contract, feature), event)
   added
 }
@@ -45,9 +52,8 @@ fn log_growth(
   feature: Str,
   new: NewGrowth,
 ) -> Response {
-  logbook.catch_up_with(new.at)
-  database.write(request, caller, (state, tx) => {
-    Created(grow(edit state, edit tx, contract, feature, new)).respond()
+  logbook.write_dated(request, caller, new.at, (state, tx, sent) => {
+    grow(edit state, edit tx, contract, feature, new, sent)
   })
 }
 
@@ -57,12 +63,10 @@ fn log_upgrade(
   contract: Str,
   new: NewUpgrade,
 ) -> Response {
-  logbook.catch_up_with(new.at)
-  database.write(request, caller, (state, tx) => {
+  logbook.write_dated(request, caller, new.at, (state, tx, sent) => {
     writer = access.contract_writer(state, tx, contract)
     event = Event.upgrade(Upgrade { size: new.size })
-    Created(logbook.append(edit state, edit tx, writer, contract, new.at, event, new.note))
-      .respond()
+    logbook.append(edit state, edit tx, writer, contract, sent, event, new.note)
   })
 }
 
@@ -73,7 +77,7 @@ fn change_notice(
   contract: Str,
   new: NewNotice,
 ) -> Response {
-  database.write(request, caller, (state, tx) => {
+  logbook.write(request, caller, (state, tx) => {
     writer = access.contract_writer(state, tx, contract)
     var terms = writer.open(error.found(state.contracts.get(contract)))
     event =
@@ -81,7 +85,7 @@ fn change_notice(
     terms.notice_days = new.notice_days
     state.contracts.put(contract, Private(writer.department(), terms))
 
-    now = tx.now
-    Created(logbook.append(edit state, edit tx, writer, contract, now, event, new.note)).respond()
+    id = tx.new_id()
+    logbook.append_now(edit state, tx, writer, contract, id, event, new.note)
   })
 }

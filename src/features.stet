@@ -1,7 +1,7 @@
 // The routes for the features that a department uses under a contract, such as mail or a calendar.
 import error
 import json { Json }
-import server/http { Created, Reply, Request, Response, SignedIn }
+import server/http { Request, Response, SignedIn }
 import server/private_rows { Private }
 import server/saved_state { Tx }
 import server/verbs { Verbs }
@@ -10,7 +10,7 @@ import ./drift { max_records }
 import ./entry { Adoption, Event, Note, Rename, Retirement }
 import ./evidence { Records }
 import ./log_spec { log_of, new_rename_says_nothing, say_the_same }
-import ./logbook { bad_field, EntryView }
+import ./logbook { bad_field, EntryView, SentTime }
 import ./names { LegibleName }
 import ./paging { Page, Wanted }
 import ./state { content, database, Feature, keeps_names, row_moves_with_log, State }
@@ -89,7 +89,13 @@ pub fn without(state: State, viewer: Viewer, contract: Str, id: Str, event: Even
   feature
 }
 
-fn add_feature(edit state: State, edit tx: Tx, contract: Str, new: NewFeature) -> FeatureView {
+fn add_feature(
+  edit state: State,
+  edit tx: Tx,
+  contract: Str,
+  new: NewFeature,
+  sent: SentTime,
+) -> FeatureView {
   claim if succeeds and (old state).matches_log() { state.matches_log() }
 
   // The new feature has the name that was sent, and no other row changes.
@@ -104,7 +110,7 @@ fn add_feature(edit state: State, edit tx: Tx, contract: Str, new: NewFeature) -
   names.check_adoption(state, writer, contract, id, new.name, new.at)
 
   event = Event.adoption(Adoption { feature: id, records: new.records })
-  _ = logbook.append(edit state, edit tx, writer, contract, new.at, event, new.note)
+  _ = logbook.append(edit state, edit tx, writer, contract, sent, event, new.note)
   feature = Feature { name: new.name, records: new.records, adopted_at: new.at }
   state.features.insert((contract, id), Private(writer.department(), feature))
   proof row_moves_with_log(old state, state, (contract, id), event)
@@ -112,9 +118,8 @@ fn add_feature(edit state: State, edit tx: Tx, contract: Str, new: NewFeature) -
 }
 
 fn adopt(caller: SignedIn<Text>, request: Request, contract: Str, new: NewFeature) -> Response {
-  logbook.catch_up_with(new.at)
-  database.write(request, caller, (state, tx) => {
-    Created(add_feature(edit state, edit tx, contract, new)).respond()
+  logbook.write_dated(request, caller, new.at, (state, tx, sent) => {
+    add_feature(edit state, edit tx, contract, new, sent)
   })
 }
 
@@ -124,6 +129,7 @@ fn retire_feature(
   contract: Str,
   feature: Str,
   new: NewRetirement,
+  sent: SentTime,
 ) -> EntryView {
   claim if succeeds and (old state).matches_log() { state.matches_log() }
   claim if succeeds { keeps_names(old state, state) }
@@ -136,7 +142,7 @@ fn retire_feature(
 
   state.features.put((contract, feature), Private(writer.department(), retired))
   event = Event.retirement(Retirement { feature })
-  added = logbook.append(edit state, edit tx, writer, contract, new.at, event, new.note)
+  added = logbook.append(edit state, edit tx, writer, contract, sent, event, new.note)
   proof row_moves_with_log(old state, state, (contract, feature), event)
   added
 }
@@ -148,9 +154,8 @@ fn retire(
   feature: Str,
   new: NewRetirement,
 ) -> Response {
-  logbook.catch_up_with(new.at)
-  database.write(request, caller, (state, tx) => {
-    Created(retire_feature(edit state, edit tx, contract, feature, new)).respond()
+  logbook.write_dated(request, caller, new.at, (state, tx, sent) => {
+    retire_feature(edit state, edit tx, contract, feature, new, sent)
   })
 }
 
@@ -185,7 +190,7 @@ fn rename_feature(
   source = tx.new_id()
   renamed = Feature { ..was, name: new.name, name_source: source }
   state.features.put((contract, feature), Private(writer.department(), renamed))
-  added = logbook.append_as(edit state, tx, writer, contract, source, tx.now, event, new.note)
+  added = logbook.append_now(edit state, tx, writer, contract, source, event, new.note)
   proof new_rename_says_nothing(old state, state, (contract, source))
   proof row_moves_with_log(old state, state, (contract, feature), event)
   added
@@ -198,8 +203,8 @@ fn rename(
   feature: Str,
   new: NewName,
 ) -> Response {
-  database.write(request, caller, (state, tx) => {
-    Created(rename_feature(edit state, edit tx, contract, feature, new)).respond()
+  logbook.write(request, caller, (state, tx) => {
+    rename_feature(edit state, edit tx, contract, feature, new)
   })
 }
 

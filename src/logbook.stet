@@ -2,12 +2,14 @@
 import error
 import json { Json }
 import tasks
-import server/http { Request, SignedIn }
+import server/http { Created, Reply, Request, Response, SignedIn }
+import server/marks
 import server/private_rows { Private }
-import server/saved_state { Tx }
+import server/saved_state { Author, Edit, Tx }
 import server/verbs { Verbs }
 import ./access { Viewer }
 import ./entry { Entry, Event, Note, Status }
+import ./evidence { Seconds }
 import ./paging { Page, Wanted }
 import ./state {
   content, counts_once, database, new_entry_counts_once, no_row_moves, over_quota, State,
@@ -43,9 +45,8 @@ fn over_allowance(now: Moment) -> error.Error {
 }
 
 // A change's `tx.now` is in whole milliseconds, so a moment that has only just passed can be after
-// it. This then waits for the next millisecond. Call it before the write, for each time that's
-// sent.
-pub fn catch_up_with(moment: Moment) {
+// it. This then waits for the next millisecond.
+fn catch_up_with(moment: Moment) {
   loop {
     now = Clock.now()
     if not (now.round_down(1ms) < moment <= now) { return }
@@ -55,21 +56,57 @@ pub fn catch_up_with(moment: Moment) {
   }
 }
 
+// A time that a request sent, and that `tx.now` has reached unless it's in the future. `append`
+// needs one and only `write_dated` makes one, so no route can forget to wait.
+pub check SentTime { pub at: Moment }
+
+// Makes a route's change to a log, and replies 201 with what that returns.
+pub inline fn write<T: Json>(request: Request, by: any Author, change: Edit<State, T>) -> Response {
+  database.write(request, by, (state, tx) => Created(change(edit state, edit tx)).respond())
+}
+
+// The same, for a request that says when something happened, and for a pass how long it took.
+pub inline fn write_dated<T: Json>(
+  request: Request,
+  caller: SignedIn<Text>,
+  at: Moment,
+  seconds: Seconds? = none,
+  change: pure fn(edit State, edit Tx, SentTime) -> T fails error.Error allowing marks.InTx,
+) -> Response {
+  catch_up_with(at)
+  if seconds is some(length) { catch_up_with(at + 1s * length) }
+  write(request, caller, (state, tx) => change(edit state, edit tx, SentTime { at }))
+}
+
+// Adds an entry that's dated as its request says.
 pub fn append(
   edit state: State,
   edit tx: Tx,
   writer: Viewer,
   contract: Str,
-  at: Moment,
+  sent: SentTime,
   event: Event,
   note: Note,
 ) -> EntryView {
   id = tx.new_id()
-  append_as(edit state, tx, writer, contract, id, at, event, note)
+  insert(edit state, tx, writer, contract, id, sent.at, event, note)
 }
 
-// The same, for a caller that needs the entry's id first.
-pub fn append_as(
+// Adds an entry that's dated at the present. The caller makes its id, since a row may have to name
+// it.
+pub inline fn append_now(
+  edit state: State,
+  tx: Tx,
+  writer: Viewer,
+  contract: Str,
+  id: Str,
+  event: Event,
+  note: Note,
+) -> EntryView {
+  insert(edit state, tx, writer, contract, id, tx.now, event, note)
+}
+
+fn insert(
   edit state: State,
   tx: Tx,
   writer: Viewer,
@@ -92,6 +129,7 @@ pub fn append_as(
       and state.log.differs_only_at((old state).log, (contract, result.id))
       and state.log.row((contract, result.id)) is some(row)
       and content(row) == Entry { at, event, note, logged_at: tx.now, logged_by: tx.user_id }
+      and row.owner == writer.department()
   }
 
   claim if succeeds { counts_once((old state).log, state.log, contract, event) }

@@ -16,7 +16,8 @@ const hour_long_pass =
 // The entry is dated at the start of 1970. Returns the refusal, if there is one.
 fn try_to_log(edit state: State, edit tx: Tx, event: Event, note: Note = "") -> error.Error? {
   writer = access.contract_writer(state, tx, "acme")
-  _ = append(edit state, edit tx, writer, "acme", Moment.epoch(), event, note) catch e { return e }
+  sent = SentTime { at: Moment.epoch() }
+  _ = append(edit state, edit tx, writer, "acme", sent, event, note) catch e { return e }
   none
 }
 

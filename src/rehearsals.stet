@@ -1,7 +1,7 @@
 // The route that logs a rehearsal.
 import error
 import json { Json }
-import server/http { Created, Reply, Request, Response, SignedIn }
+import server/http { Request, Response, SignedIn }
 import server/verbs { Verbs }
 import ./access
 import ./drift { MovedRecords }
@@ -9,7 +9,6 @@ import ./entry { Event, Failure, Note, Pass }
 import ./evidence { Direction, Seconds }
 import ./features
 import ./logbook { bad_field }
-import ./state { database }
 
 pub fn add_routes(edit router: http.Router<Text>) {
   router.write("POST /contracts/:contract/features/:feature/rehearsals", log_rehearsal)
@@ -63,13 +62,10 @@ fn log_rehearsal(
   feature: Str,
   new: NewRehearsal,
 ) -> Response {
-  logbook.catch_up_with(new.at)
-  if new.seconds is some(seconds) { logbook.catch_up_with(new.at + 1s * seconds) }
-  database.write(request, caller, (state, tx) => {
+  logbook.write_dated(request, caller, new.at, new.seconds, (state, tx, sent) => {
     event = new.event(feature)
     writer = access.contract_writer(state, tx, contract)
     _ = features.in_use_at(state, writer, contract, feature, new.at)
-    Created(logbook.append(edit state, edit tx, writer, contract, new.at, event, new.note))
-      .respond()
+    logbook.append(edit state, edit tx, writer, contract, sent, event, new.note)
   })
 }

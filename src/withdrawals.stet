@@ -1,7 +1,7 @@
 // The routes that take back a wrong entry. Its department asks, and the office decides.
 import error
 import json { Json }
-import server/http { Created, Reply, Request, Response, SignedIn, Staff }
+import server/http { Request, Response, SignedIn, Staff }
 import server/private_rows { Private }
 import server/saved_state { Tx }
 import server/verbs { Verbs }
@@ -53,6 +53,7 @@ fn move_status(
     (old state).log.row((contract, id)) is some(old_row)
       and state.log.row((contract, id)) is some(new_row)
       and content(new_row) == Entry { ..content(old_row), status, status_source: result.id }
+      and new_row.owner == viewer.department()
   }
 
   claim if succeeds {
@@ -60,6 +61,7 @@ fn move_status(
       and state.log.row((contract, result.id)) is some(row)
       and content(row)
         == Entry { at: tx.now, event, note, logged_at: tx.now, logged_by: tx.user_id }
+      and row.owner == viewer.department()
   }
 
   claim every key: (Text, Text) {
@@ -81,7 +83,7 @@ fn move_status(
   moved = Entry { ..target, status, status_source: source }
   state.log.put((contract, id), Private(viewer.department(), moved))
   spec marked = state.log
-  added = logbook.append_as(edit state, tx, viewer, contract, source, tx.now, event, note)
+  added = logbook.append_now(edit state, tx, viewer, contract, source, event, note)
   prove if event.feature() is none and was.status is not :withdrawn {
     counts_as((old state).log, state.log, contract, was.event, status)
   } by {
@@ -124,8 +126,8 @@ fn log_request(
   entry: Str,
   new: NewRequest,
 ) -> Response {
-  database.write(request, caller, (state, tx) => {
-    Created(dispute(edit state, edit tx, contract, entry, new.note)).respond()
+  logbook.write(request, caller, (state, tx) => {
+    dispute(edit state, edit tx, contract, entry, new.note)
   })
 }
 
@@ -139,6 +141,17 @@ fn decide(
 ) -> EntryView {
   claim if succeeds and (old state).matches_log() { state.matches_log() }
   claim if succeeds { keeps_names(old state, state) }
+
+  // No feature is added or given another date, and only this contract's are touched.
+  claim every key: (Text, Text) {
+    if succeeds and not identical(state.features.row(key), (old state).features.row(key)) {
+      key.0 == contract
+        and (old state).features.row(key) is some(old_row)
+        and state.features.row(key) is some(new_row)
+        and new_row.owner == viewer.department()
+        and content(new_row).adopted_at == content(old_row).adopted_at
+    }
+  }
 
   target = entry_of(state, viewer, contract, id)
   if target.status is not :disputed {
@@ -172,9 +185,9 @@ fn log_decision(
   new: NewDecision,
 ) -> Response {
   caller = http.caller_of_staff(office)
-  database.write(request, office, (state, tx) => {
+  logbook.write(request, office, (state, tx) => {
     viewer = access.contract_viewer(state, caller, contract)
-    Created(decide(edit state, edit tx, viewer, contract, entry, new)).respond()
+    decide(edit state, edit tx, viewer, contract, entry, new)
   })
 }
 
