@@ -56,43 +56,6 @@ pub spec fn is_last_word(rehearsals: [Rehearsal], index: Int) -> Bool {
   }
 }
 
-// Of two passes at the same moment, the one that was logged later counts, as a correction.
-fn Rehearsal.replaces(self, logged_earlier: Rehearsal) -> Bool {
-  @at > logged_earlier.at or (@at == logged_earlier.at and logged_earlier.outcome is :passed(_))
-}
-
-fn latest(rehearsals: [Rehearsal], direction: Direction) -> Rehearsal? {
-  claim (result is none) == every rehearsal in rehearsals { rehearsal.direction != direction }
-  claim if result is some(found) {
-    found.direction == direction
-      and any i, rehearsal in rehearsals { rehearsal == found and is_last_word(rehearsals, i) }
-  }
-
-  // The rule leaves no choice.
-  claim every i, rehearsal in rehearsals {
-    if rehearsal.direction == direction and is_last_word(rehearsals, i) { result == rehearsal }
-  }
-
-  var found: Rehearsal? = none
-  spec var index = 0
-  for done, rehearsal in rehearsals {
-    invariant match found {
-      none => every other in rehearsals[..done] { other.direction != direction }
-      some(best) => 0 <= index < done
-        and rehearsals[index] == best
-        and best.direction == direction
-        and is_last_word(rehearsals[..done], index)
-    }
-
-    if rehearsal.direction != direction { continue }
-    if found is some(earlier) and not rehearsal.replaces(earlier) { continue }
-    found = rehearsal
-    spec index = done
-  }
-
-  found
-}
-
 pub spec fn is_small_sample(policy: Policy, feature: FeatureHistory, rehearsal: Rehearsal) -> Bool {
   rehearsal.outcome is :passed(measured)
     and 100 * measured.records
@@ -139,53 +102,92 @@ pub spec fn decides(policy: Policy, feature: FeatureHistory, index: Int) -> Bool
   }
 }
 
-// Says that `kept` has just the step's rehearsals that count, of those from index `from` on.
-spec fn are_counted_from(
-  kept: [Rehearsal],
-  policy: Policy,
-  feature: FeatureHistory,
+// Says that the rehearsal at this index is of this step, is wanted, and isn't a corrected pass.
+spec fn is_candidate(
+  rehearsals: [Rehearsal],
   direction: Direction,
+  is_wanted: fn(Rehearsal) -> Bool,
+  index: Int,
+) -> Bool {
+  rehearsal = rehearsals.get(index) else return false
+  rehearsal.direction == direction
+    and is_wanted(rehearsal)
+    and (rehearsal.outcome is :failed or not is_corrected(rehearsals, index))
+}
+
+// Says that `found` is the latest candidate, of those from index `from` on.
+spec fn is_latest_from(
+  found: Rehearsal?,
+  rehearsals: [Rehearsal],
+  direction: Direction,
+  is_wanted: fn(Rehearsal) -> Bool,
   from: Int,
 ) -> Bool {
-  (every one in kept {
-    one.direction == direction and any i, rehearsal in feature.rehearsals {
-      i >= from and rehearsal == one and counts(policy, feature, i)
+  (if found is some(best) {
+    any i, rehearsal in rehearsals {
+      i >= from and rehearsal == best and is_candidate(rehearsals, direction, is_wanted, i)
     }
   })
-    and every i, rehearsal in feature.rehearsals {
-      if i >= from and rehearsal.direction == direction and counts(policy, feature, i) {
-        kept.has(rehearsal)
+    and every i, other in rehearsals {
+      if i >= from and is_candidate(rehearsals, direction, is_wanted, i) {
+        found is some(best)
+          and (other.at < best.at
+            or (other.at == best.at and (best.outcome is :failed or other == best)))
       }
     }
 }
 
-// Returns the step's rehearsals that count, the last logged first.
-fn counted(policy: Policy, feature: FeatureHistory, direction: Direction) -> List<Rehearsal> {
-  claim are_counted_from(result, policy, feature, direction, 0)
+// Returns the step's latest rehearsal that `is_wanted`. This alone settles ties: a failure
+// overrides any pass at the same moment, and a pass corrects those that were logged before it, even
+// if it isn't wanted itself.
+fn latest_where(
+  rehearsals: [Rehearsal],
+  direction: Direction,
+  is_wanted: fn(Rehearsal) -> Bool,
+) -> Rehearsal? {
+  claim is_latest_from(result, rehearsals, direction, is_wanted, 0)
 
-  volumes = Volumes(feature.records, feature.changes)
-  var kept = List<Rehearsal>(), passed_at = Set<Moment>()
-  for index, rehearsal in reverse feature.rehearsals {
-    invariant are_counted_from(kept, policy, feature, direction, index)
+  // The last logged comes first, so a pass has been corrected if its moment is already in the set.
+  var found: Rehearsal? = none, passed_at = Set<Moment>()
+  for index, rehearsal in reverse rehearsals {
+    invariant is_latest_from(found, rehearsals, direction, is_wanted, index)
     invariant every at: Moment {
-      passed_at.has(at) == any i, other in feature.rehearsals {
-        i >= index
-          and other.outcome is :passed(_)
-          and other.direction == direction
-          and other.at == at
+      if found is not some(best) or at >= best.at {
+        passed_at.has(at) == any i, other in rehearsals {
+          i >= index
+            and other.outcome is :passed(_)
+            and other.direction == direction
+            and other.at == at
+        }
       }
     }
 
     if rehearsal.direction != direction { continue }
+    if found is some(best) and rehearsal.at < best.at { continue }
     if rehearsal.outcome is :passed(_) {
       has_correction = not passed_at.add(rehearsal.at)
-      if has_correction or rehearsal.is_too_small(policy, volumes) { continue }
+      if has_correction or found?.at == rehearsal.at { continue }
     }
 
-    kept.push(rehearsal)
+    if is_wanted(rehearsal) { found = rehearsal }
   }
 
-  kept
+  found
+}
+
+fn latest(rehearsals: [Rehearsal], direction: Direction) -> Rehearsal? {
+  claim (result is none) == every rehearsal in rehearsals { rehearsal.direction != direction }
+  claim if result is some(found) {
+    found.direction == direction
+      and any i, rehearsal in rehearsals { rehearsal == found and is_last_word(rehearsals, i) }
+  }
+
+  // The rule leaves no choice.
+  claim every i, rehearsal in rehearsals {
+    if rehearsal.direction == direction and is_last_word(rehearsals, i) { result == rehearsal }
+  }
+
+  latest_where(rehearsals, direction, _ => true)
 }
 
 fn deciding(policy: Policy, feature: FeatureHistory, direction: Direction) -> Rehearsal? {
@@ -204,7 +206,12 @@ fn deciding(policy: Policy, feature: FeatureHistory, direction: Direction) -> Re
     if rehearsal.direction == direction and decides(policy, feature, i) { result == rehearsal }
   }
 
-  latest(counted(policy, feature, direction), direction)
+  volumes = Volumes(feature.records, feature.changes)
+  latest_where(
+    feature.rehearsals,
+    direction,
+    rehearsal => not rehearsal.is_too_small(policy, volumes),
+  )
 }
 
 // Returns how long `records` would take at the measured rate. It's rounded up to a whole second.
