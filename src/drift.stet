@@ -70,7 +70,8 @@ pub fn divide_up(amount: i128, divisor: MovedRecords) -> i128 {
 }
 
 // Many small changes since a rehearsal give exactly the same drift as one equal large change,
-// whatever else has changed.
+// whatever else has changed. `pieces_give_the_same_standing` in evidence.stet doesn't cover this:
+// it's only about the pass that decides a step, and pieces that no other rehearsal falls among.
 pub proof fn small_changes_add_up(
   policy: Policy,
   baseline: Baseline,

@@ -1,7 +1,7 @@
 // What must never happen to those who rely on a report, said of the stored log itself. Nothing
 // calls this code, but `stet prove` proves it. `report_on` is proved to show these same verdicts.
 import ./access { Viewer }
-import ./assessment { assess, known_seconds }
+import ./assessment { assess, AssessedFeature, known_seconds }
 import ./drift { Baseline, Change }
 import ./entry { Entry }
 import ./evidence {
@@ -60,58 +60,39 @@ pub proof fn fitting_exit_is_in_time(state: State, viewer: Viewer, contract: Str
       is_in_use(log, id) == any feature in verdict.features { feature.id == id }
     })
       and (every feature in verdict.features {
-        rests_on_log(feature.export, state.policy, log, feature.id, :export)
-          and rests_on_log(feature.import, state.policy, log, feature.id, :import)
+        every direction: Direction {
+          rests_on_log(standing_in(feature, direction), state.policy, log, feature.id, direction)
+        }
       })
       and state.contracts.row(contract) is some(terms)
-      and verdict.features.sum(feature => {
-        seconds_for(feature.export, volume_of(log, feature.id))
-          + seconds_for(feature.import, volume_of(log, feature.id))
-      }) <= content(terms).notice_days * 86_400
+      and verdict.features.sum(feature => exit_seconds_of(feature, log))
+        <= content(terms).notice_days * 86_400
   }
 
-  if history_of(state, viewer, contract) returns past
-      and assess(state.policy, past, now) returns verdict
-      and verdict.fit is :fits {
-    prove every i, feature in verdict.features {
-      rests_on_log(feature.export, state.policy, log, feature.id, :export)
-        and rests_on_log(feature.import, state.policy, log, feature.id, :import)
-        and known_seconds(feature.export) == seconds_for(feature.export, volume_of(log, feature.id))
-        and known_seconds(feature.import) == seconds_for(feature.import, volume_of(log, feature.id))
-    } by {
-      standing_is_logged(feature.export, state.policy, past.features[i], log, :export, now)
-      standing_is_logged(feature.import, state.policy, past.features[i], log, :import, now)
-    }
-  }
+  steps_are_logged(state, viewer, contract, now, :export)
+  steps_are_logged(state, viewer, contract, now, :import)
 }
 
 // Whatever the verdict, a step's evidence is a logged pass that's large enough.
-pub proof fn no_evidence_is_too_small(state: State, viewer: Viewer, contract: Str, now: Moment) {
+pub proof fn no_evidence_is_too_small(
+  state: State,
+  viewer: Viewer,
+  contract: Str,
+  now: Moment,
+  direction: Direction,
+) {
   require state.matches_log()
 
-  spec log = log_of(state, contract)
   claim if history_of(state, viewer, contract) returns past
       and assess(state.policy, past, now) returns verdict {
     every feature in verdict.features {
-      (feature.export is not :passed(_)
-          or rests_on_log(feature.export, state.policy, log, feature.id, :export))
-        and (feature.import is not :passed(_)
-          or rests_on_log(feature.import, state.policy, log, feature.id, :import))
+      standing = standing_in(feature, direction)
+      standing is not :passed(_)
+        or rests_on_log(standing, state.policy, log_of(state, contract), feature.id, direction)
     }
   }
 
-  if history_of(state, viewer, contract) returns past
-      and assess(state.policy, past, now) returns verdict {
-    prove every i, feature in verdict.features {
-      (feature.export is not :passed(_)
-          or rests_on_log(feature.export, state.policy, log, feature.id, :export))
-        and (feature.import is not :passed(_)
-          or rests_on_log(feature.import, state.policy, log, feature.id, :import))
-    } by {
-      standing_is_logged(feature.export, state.policy, past.features[i], log, :export, now)
-      standing_is_logged(feature.import, state.policy, past.features[i], log, :import, now)
-    }
-  }
+  steps_are_logged(state, viewer, contract, now, direction)
 }
 
 // If a step failed at `at`, and no large enough pass has followed, then retiring the feature leaves
@@ -265,6 +246,60 @@ spec fn is_pass(entry: Entry, id: Str, direction: Direction, measured: Measureme
 spec fn seconds_for(standing: Standing, records: Int) -> Int {
   :passed(evidence) = standing else return 0
   (evidence.measured.seconds * records).ceil_div(evidence.measured.records)
+}
+
+spec fn standing_in(feature: AssessedFeature, direction: Direction) -> Standing {
+  if direction is :export { feature.export } else { feature.import }
+}
+
+// How long both steps take, for the records that the log gives the feature.
+spec fn exit_seconds_of(feature: AssessedFeature, log: [Entry]) -> Int {
+  records = volume_of(log, feature.id)
+  seconds_for(feature.export, records) + seconds_for(feature.import, records)
+}
+
+// Says that the step's evidence, if it has any, and its duration come from the log.
+spec fn is_step_logged(
+  policy: Policy,
+  log: [Entry],
+  feature: AssessedFeature,
+  direction: Direction,
+) -> Bool {
+  standing = standing_in(feature, direction)
+  (standing is not :passed(_) or rests_on_log(standing, policy, log, feature.id, direction))
+    and known_seconds(standing) == seconds_for(standing, volume_of(log, feature.id))
+}
+
+proof fn steps_are_logged(
+  state: State,
+  viewer: Viewer,
+  contract: Str,
+  now: Moment,
+  direction: Direction,
+) {
+  require state.matches_log()
+
+  spec log = log_of(state, contract)
+  claim if history_of(state, viewer, contract) returns past
+      and assess(state.policy, past, now) returns verdict {
+    every feature in verdict.features { is_step_logged(state.policy, log, feature, direction) }
+  }
+
+  if history_of(state, viewer, contract) returns past
+      and assess(state.policy, past, now) returns verdict {
+    prove every i, feature in verdict.features {
+      is_step_logged(state.policy, log, feature, direction)
+    } by {
+      standing_is_logged(
+        standing_in(feature, direction),
+        state.policy,
+        past.features[i],
+        log,
+        direction,
+        now,
+      )
+    }
+  }
 }
 
 proof fn standing_is_logged(
