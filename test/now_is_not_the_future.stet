@@ -3,7 +3,7 @@ import exec
 import json { Json }
 import tasks
 import web
-import ./built { adopt, log_in_office, new_contract, start }
+import ./helpers/program { adopt, log_in_office, new_contract, start }
 
 data Logged is Json { at: Moment }
 data Report is Json { as_of: Moment }

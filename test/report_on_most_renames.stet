@@ -4,7 +4,7 @@ import exec
 import json { Json }
 import tasks
 import web
-import ./built {
+import ./helpers/program {
   add_contract, adopt, is_conflict, log_in_office, Made, new_contract, new_department, new_member,
   start,
 }

@@ -4,7 +4,7 @@ import exec
 import json { Json }
 import tasks
 import web
-import ./built { days_ago, log_in_office, Made, new_contract, start }
+import ./helpers/program { days_ago, log_in_office, Made, new_contract, start }
 
 data Evidence is Json { measured_records: Int }
 data Step is Json { evidence: Evidence }

@@ -4,7 +4,7 @@ import exec
 import json { Json }
 import tasks
 import web
-import ./built { days_ago, is_conflict, log_in_office, Made, new_contract, start }
+import ./helpers/program { days_ago, is_conflict, log_in_office, Made, new_contract, start }
 
 data Report is Json {
   is_full: Bool,

@@ -3,7 +3,7 @@ import exec
 import json { Json }
 import tasks
 import web
-import ./built { days_ago, is_conflict, log_in_office, Made, new_contract, start }
+import ./helpers/program { days_ago, is_conflict, log_in_office, Made, new_contract, start }
 
 data Evidence is Json { drift: Int }
 data Step is Json { evidence: Evidence }

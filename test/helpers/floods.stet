@@ -1,10 +1,13 @@
 // What the floods share. One member logs entries for as long as a 256 MB server takes them, and
 // another department then has to be able to log its failures.
+//
+// Each flood takes about 15 seconds while the other scripts run. They're split over two scripts,
+// which run side by side, to keep each under a minute.
 import exec
 import json
 import tasks
 import web
-import ./built { add_contract, adopt, days_ago, log_in_office, Made, new_department, start }
+import ./program { add_contract, adopt, days_ago, log_in_office, Made, new_department, start }
 
 pub const longest_note = "x".repeat(2_000)
 

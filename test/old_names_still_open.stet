@@ -5,9 +5,9 @@ import exec
 import io
 import json { Json }
 import web
-import ./built { days_ago, log_in, log_in_office, Made, start }
+import ./helpers/program { days_ago, log_in, log_in_office, Made, start }
 
-const stored = embed "earlier_data/"
+const stored = embed "old_names_data/"
 
 data Contract is Json { id: Text, supplier: Text }
 data Page<T> { items: List<T> }
