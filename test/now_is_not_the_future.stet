@@ -1,14 +1,11 @@
 // Logs entries that are dated with this machine's clock, the moment that it has been read.
-import exec
 import json { Json }
 import tasks
 import web
-import ./helpers/program { adopt, log_in_office, new_contract, start }
+import ./helpers/program { adopt, failure, log_in_office, new_contract, pass, start, stop, timed }
 
 data Logged is Json { at: Moment }
 data Report is Json { as_of: Moment }
-
-fn timed(at: Moment) -> json.Writer { json.object().put("at", "{at}") }
 
 fn log(member: web.Client, path: Url, at: Moment, body: Str) {
   logged = member.post_json<Logged>(path, body) catch _ { panic("a past moment was refused") }
@@ -18,20 +15,10 @@ fn log(member: web.Client, path: Url, at: Moment, body: Str) {
 fn log_each_kind(member: web.Client, contract: Str, mail: Str) {
   rehearsals: Url = "/contracts/{contract}/features/{mail}/rehearsals"
   now = Clock.now()
-  log(
-    member,
-    rehearsals,
-    now,
-    timed(now).put("direction", "export").put("outcome", "failed").finish(),
-  )
+  log(member, rehearsals, now, failure(now, "export").finish())
 
   began = Clock.now() - 60s
-  pass = timed(began)
-    .put("direction", "import")
-    .put("outcome", "passed")
-    .put("records", 1_000)
-    .put("seconds", 60)
-  log(member, rehearsals, began, pass.finish())
+  log(member, rehearsals, began, pass(began, "import", 1_000, seconds: 60).finish())
 
   as_of = member.get_json<Report>("/contracts/{contract}/report").as_of
   log(member, "/contracts/{contract}/upgrades", as_of, timed(as_of).put("size", 1).finish())
@@ -51,5 +38,5 @@ fn main() {
     panic("the future wasn't refused")
   }
 
-  if exec.stop(server, :term, 10s) is not :exited(0) { panic("the server didn't stop cleanly") }
+  stop(server)
 }

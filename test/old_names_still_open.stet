@@ -1,17 +1,14 @@
 // Opens data that an earlier release wrote, and that today's rules on names would refuse. Mail was
 // renamed to "old", and then a second "mail" and "files" with a zero-width space were adopted, both
 // dated 100 days before that. The supplier's name has such a space too.
-import exec
 import io
 import json { Json }
 import web
-import ./helpers/program { days_ago, log_in, log_in_office, Made, start }
+import ./helpers/program { days_ago, log_in, log_in_office, Made, Page, start, stop, timed }
 
 const stored = embed "old_names_data/"
 
 data Contract is Json { id: Text, supplier: Text }
-data Page<T> { items: List<T> }
-Page<T: Json> is Json
 data Step is Json { feature: Text, name: Text, reasons: List<Text> }
 data Report is Json { steps: List<Step> }
 
@@ -38,10 +35,10 @@ fn main() {
 
   // These save the rows again, with the names that they have.
   _ = ann.post_json<Made>("/contracts/{contract.id}/notice", `{"notice_days":30}`)
-  growth = days_ago(1).put("records", 1).finish()
+  growth = timed(days_ago(1)).put("records", 1).finish()
   _ = ann.post_json<Made>("/contracts/{contract.id}/features/{files}/growth", growth)
 
   _ = ann.post_json<Made>("/contracts/{contract.id}/features/{files}/name", `{"name":"files"}`)
   _ = expect_names(office, contract.id, ["old", "mail", "files"])
-  if exec.stop(server, :term, 10s) is not :exited(0) { panic("the server didn't stop cleanly") }
+  stop(server)
 }

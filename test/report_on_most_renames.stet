@@ -6,7 +6,7 @@ import tasks
 import web
 import ./helpers/program {
   add_contract, adopt, is_conflict, log_in_office, Made, new_contract, new_department, new_member,
-  start,
+  start, stop,
 }
 
 data Step is Json { name: Text }
@@ -55,5 +55,5 @@ fn main() {
   report = office.get_json<Report>("/contracts/{contract}/report")
   steps = List.filled_by(2 * feature_count, i => Step { name: name_of(i / 2, -1) })
   if report != (Report { is_full: true, steps }) { panic("the report is wrong") }
-  if exec.stop(server, :term, 10s) is not :exited(0) { panic("the server didn't stop cleanly") }
+  stop(server)
 }

@@ -3,7 +3,10 @@ import exec
 import json { Json }
 import tasks
 import web
-import ./helpers/program { days_ago, is_conflict, log_in_office, Made, new_contract, start }
+import ./helpers/program {
+  adopt, days_ago, is_conflict, log_in_office, Made, new_contract, pass_both_ways, start, stop,
+  timed,
+}
 
 data Evidence is Json { drift: Int }
 data Step is Json { evidence: Evidence }
@@ -13,16 +16,8 @@ const feature_count = 500
 const entry_count = 100_000
 
 fn add_rehearsed_feature(member: web.Client, contract: Str, number: Int) {
-  new = days_ago(3).put("name", "{number}".pad_end(200, 'x')).put("records", 2_000)
-  feature = member.post_json<Made>("/contracts/{contract}/features", new.finish()).id
-  for direction in ["export", "import"] {
-    pass = days_ago(2)
-      .put("direction", direction)
-      .put("outcome", "passed")
-      .put("records", 1_000)
-      .put("seconds", 60)
-    _ = member.post_json<Made>("/contracts/{contract}/features/{feature}/rehearsals", pass.finish())
-  }
+  feature = adopt(member, contract, "{number}".pad_end(200, 'x'), records: 2_000)
+  pass_both_ways(member, contract, feature, days_ago(2), 1_000, seconds: 60)
 }
 
 fn main() {
@@ -34,7 +29,7 @@ fn main() {
   // Upgrades are the slowest entries for a report, since each concerns every step. Even with these
   // notes, the whole contract is within one account's daily allowance.
   upgrade_count = entry_count - 3 * feature_count
-  upgrade = days_ago(1).put("size", 1).put("note", "x".repeat(100)).finish()
+  upgrade = timed(days_ago(1)).put("size", 1).put("note", "x".repeat(100)).finish()
   tasks.each_index(upgrade_count, max_tasks: 64, _ => {
     _ = member.post_json<Made>("/contracts/{contract}/upgrades", upgrade)
   })
@@ -56,5 +51,5 @@ fn main() {
     panic("the report is wrong")
   }
 
-  if exec.stop(server, :term, 10s) is not :exited(0) { panic("the server didn't stop cleanly") }
+  stop(server)
 }

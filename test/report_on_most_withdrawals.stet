@@ -4,7 +4,10 @@ import exec
 import json { Json }
 import tasks
 import web
-import ./helpers/program { days_ago, is_conflict, log_in_office, Made, new_contract, start }
+import ./helpers/program {
+  adopt, days_ago, is_conflict, log_in_office, Made, new_contract, Page, pass_both_ways, start,
+  stop, timed,
+}
 
 data Report is Json {
   is_full: Bool,
@@ -14,7 +17,6 @@ data Report is Json {
 }
 
 data OpenRequest is Json { entry: Made }
-data Page is Json { items: List<OpenRequest>, next: Text? }
 
 // Each takes three entries. That makes 99,996, with mail's adoption and its two passes.
 const mistake_count = 33_331
@@ -24,7 +26,7 @@ const approval = `{"outcome":"approved"}`
 fn disputed_ids(office: web.Client) -> List<Text> {
   var ids = List<Text>(), cursor = ""
   loop {
-    page = office.get_json<Page>("/withdrawals?limit=200&from={cursor}")
+    page = office.get_json<Page<OpenRequest>>("/withdrawals?limit=200&from={cursor}")
     ids += page.items.map(item => item.entry.id)
     cursor = page.next else return ids
   }
@@ -34,19 +36,11 @@ fn main() {
   var server = start()
   office = log_in_office()
   (member, contract) = new_contract(office, "ann")
-  new = days_ago(200).put("name", "mail").put("records", 1_000_000).finish()
-  mail = member.post_json<Made>("/contracts/{contract}/features", new).id
-  for direction in ["export", "import"] {
-    pass = days_ago(20)
-      .put("direction", direction)
-      .put("outcome", "passed")
-      .put("records", 1_000_000)
-      .put("seconds", 3_600)
-    _ = member.post_json<Made>("/contracts/{contract}/features/{mail}/rehearsals", pass.finish())
-  }
+  mail = adopt(member, contract, "mail", records: 1_000_000, days: 200)
+  pass_both_ways(member, contract, mail, days_ago(20), 1_000_000, seconds: 3_600)
 
   // Each of these adds two hours to the exit. Three are left for the end.
-  growth = days_ago(10).put("records", 1_000_000).finish()
+  growth = timed(days_ago(10)).put("records", 1_000_000).finish()
   ids = tasks.map_index(mistake_count + 3, max_tasks: 64, _ => {
     member.post_json<Made>("/contracts/{contract}/features/{mail}/growth", growth).id
   })
@@ -82,5 +76,5 @@ fn main() {
   }
 
   if report != expected { panic("the report is wrong") }
-  if exec.stop(server, :term, 10s) is not :exited(0) { panic("the server didn't stop cleanly") }
+  stop(server)
 }

@@ -3,13 +3,13 @@
 //
 // Each flood takes about 15 seconds while the other scripts run. They're split over two scripts,
 // which run side by side, to keep each under a minute.
-import exec
 import json
 import tasks
 import web
-import ./program { add_contract, adopt, days_ago, log_in_office, Made, new_department, start }
-
-pub const longest_note = "x".repeat(2_000)
+import ./program {
+  add_contract, adopt, adoption, days_ago, failure, log_in_office, longest_note, Made,
+  new_department, pass, start, stop, timed,
+}
 
 // Each text is a name or a note. A name is varied, so that it's new.
 pub type Flood = adoptions(Text) | renames(Text) | passes(Text) | upgrades(Text)
@@ -35,7 +35,7 @@ fn keep_logging(member: web.Client, department: Str, flood: Flood, key: Str?) ->
     (path, body): (Url, json.Writer) = match flood {
       :adoptions(name) => (
         "/contracts/{contract}/features",
-        days_ago(1).put("name", varied(name, number)).put("records", 1_000).put("note", short_note),
+        adoption(days_ago(1), varied(name, number), 1_000).put("note", short_note),
       )
       :renames(name) => (
         "/contracts/{contract}/features/{mail}/name",
@@ -43,15 +43,10 @@ fn keep_logging(member: web.Client, department: Str, flood: Flood, key: Str?) ->
       )
       :passes(note) => (
         "/contracts/{contract}/features/{mail}/rehearsals",
-        days_ago(1)
-          .put("direction", "export")
-          .put("outcome", "passed")
-          .put("records", 1_000)
-          .put("seconds", 60)
-          .put("note", note),
+        pass(days_ago(1), "export", 1_000).put("note", note),
       )
       :upgrades(note) =>
-        ("/contracts/{contract}/upgrades", days_ago(1).put("size", 1).put("note", note))
+        ("/contracts/{contract}/upgrades", timed(days_ago(1)).put("size", 1).put("note", note))
     }
 
     var sender = copy member
@@ -85,16 +80,12 @@ pub fn expect_room_after(title: Str, flood: Flood, has_keys: Bool = true) {
     panic("the flood didn't end at the allowance")
   }
 
-  failure = days_ago(1)
-    .put("direction", "export")
-    .put("outcome", "failed")
-    .put("note", longest_note)
-    .finish()
+  failed = failure(days_ago(1), "export").put("note", longest_note).finish()
   for _ in 0..1_000 {
-    _ = bo.post_json<Made>("/contracts/{contract}/features/{mail}/rehearsals", failure) catch e {
+    _ = bo.post_json<Made>("/contracts/{contract}/features/{mail}/rehearsals", failed) catch e {
       panic("another department's failure was refused with {e.code}")
     }
   }
 
-  if exec.stop(server, :term, 10s) is not :exited(0) { panic("the server didn't stop cleanly") }
+  stop(server)
 }

@@ -9,6 +9,10 @@ data Login is Json { name: Text, password: Text }
 data Session is Json { id: Text, token: Text }
 pub data Made { id: Text }
 pub Made is Json
+pub data Page<T> { items: List<T>, next: Text? }
+pub Page<T: Json> is Json
+
+pub const longest_note = "x".repeat(2_000)
 
 const office_login = Login { name: "office", password: "a long password" }
 const member_password = "another long password"
@@ -30,6 +34,10 @@ pub fn start(memory: Str = "1G", folder: Str = "data") -> exec.Child {
   :started(server) = exec.start(program, options) else panic("the server didn't start")
   if Exec.stream(server, :output)?.next() is none { panic("the server didn't start") }
   server
+}
+
+pub fn stop(take server: exec.Child) {
+  if exec.stop(server, :term, 10s) is not :exited(0) { panic("the server didn't stop cleanly") }
 }
 
 // Returns a client that's signed in, and its account's id.
@@ -72,13 +80,53 @@ pub fn new_contract(office: web.Client, name: Str) -> (web.Client, Text) {
   (member, add_contract(member, department))
 }
 
-// Returns the id of a new feature, which has had 1,000 records for three days.
-pub fn adopt(member: web.Client, contract: Str, name: Str) -> Text {
-  new = days_ago(3).put("name", name).put("records", 1_000).finish()
+pub fn days_ago(days: Int) -> Moment { Clock.now() - 24h * days }
+
+// These four begin the body of an entry, so that a note can be added.
+pub fn timed(at: Moment) -> json.Writer { json.object().put("at", "{at}") }
+
+pub fn adoption(at: Moment, name: Str, records: Int) -> json.Writer {
+  timed(at).put("name", name).put("records", records)
+}
+
+pub fn pass(at: Moment, direction: Str, records: Int, seconds: Int = 60) -> json.Writer {
+  timed(at)
+    .put("direction", direction)
+    .put("outcome", "passed")
+    .put("records", records)
+    .put("seconds", seconds)
+}
+
+pub fn failure(at: Moment, direction: Str) -> json.Writer {
+  timed(at).put("direction", direction).put("outcome", "failed")
+}
+
+// Returns the id of a new feature, which has had its records for that many days.
+pub fn adopt(
+  member: web.Client,
+  contract: Str,
+  name: Str,
+  records: Int = 1_000,
+  days: Int = 3,
+) -> Text {
+  new = adoption(days_ago(days), name, records).finish()
   member.post_json<Made>("/contracts/{contract}/features", new).id
 }
 
-pub fn days_ago(days: Int) -> json.Writer { json.object().put("at", "{Clock.now() - 24h * days}") }
+// Logs a pass in each direction.
+pub fn pass_both_ways(
+  member: web.Client,
+  contract: Str,
+  feature: Str,
+  at: Moment,
+  records: Int,
+  seconds: Int = 60,
+) {
+  for direction in ["export", "import"] {
+    body = pass(at, direction, records, seconds).finish()
+    _ = member.post_json<Made>("/contracts/{contract}/features/{feature}/rehearsals", body)
+  }
+}
 
 pub fn is_conflict(member: web.Client, path: Url, body: Str) -> Bool {
   _ = member.post_json<Made>(path, body) catch e { return e.source is :peer and e.code == "409" }
