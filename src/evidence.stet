@@ -166,7 +166,8 @@ fn latest_where(
     if found is some(best) and rehearsal.at < best.at { continue }
     if rehearsal.outcome is :passed(_) {
       has_correction = not passed_at.add(rehearsal.at)
-      if has_correction or found?.at == rehearsal.at { continue }
+      is_overridden = found?.at == rehearsal.at  // by a failure, unless it has a correction
+      if has_correction or is_overridden { continue }
     }
 
     if is_wanted(rehearsal) { found = rehearsal }
