@@ -29,10 +29,10 @@ Where a rule speaks of rehearsals, changes or features, it means those that aren
 9. Only a department's members write its records, and only they and the office read them. Only the
    office sets the policy and writes a decision on a withdrawal. A replaced office account can read
    and change nothing, and its decisions stand.
-10. No account adds more than 60 MB to the logs in a day, by UTC, and its flood of any entries leaves
-    other departments room for that day on a 256 MB server. An entry counts as its note plus 500
-    bytes, and a rename also as its two names plus 100 bytes each. Each text counts as JSON writes
-    it, so a quotation mark is two bytes.
+10. No account adds more than 60 MB to the logs in a day, by UTC, and its flood of any entries
+    leaves other departments room for that day on a 256 MB server. An entry counts as its note plus
+    500 bytes, and a rename also as its two names plus 100 bytes each. Each text counts as JSON
+    writes it, so a quotation mark is two bytes.
 11. No new name for a feature, supplier or department has a control character, a line or paragraph
     separator, or a character that Unicode calls default ignorable.
 

@@ -181,7 +181,8 @@ An approval gets 409, logs nothing and leaves the request open in three cases:
   feature still counts.
 
 `GET /withdrawals` lists every department's open requests, in the order asked. Each has the ids
-`department` and `contract`, the `supplier`, and the `request` and the `entry` as the log shows them.
+`department` and `contract`, the `supplier`, and the `request` and the `entry` as the log shows
+them.
 
 ## Routes
 
